@@ -1,0 +1,106 @@
+// One section of a roof: how far along it is, and the rotten boards that were found in it.
+import json { Json }
+import ./day { Stamp }
+import ./stage { Stage }
+
+pub type SquareFeet = Int where it >= 1
+
+pub table Lumber | label: Str {
+  plywood        | "Plywood sheet"
+  plank          | "Deck plank"
+  fascia         | "Fascia board"
+}
+
+Lumber is Json
+
+// A board that was marked by mistake is struck out, so that the others keep their numbers.
+pub type Condition = rotten | replaced(Stamp) | struck_out
+
+pub data Board { lumber: Lumber, condition: Condition }
+
+pub fn Board.is_rotten(self) -> Bool { @condition is :rotten }
+
+pub fn Board.is_replaced(self) -> Bool { @condition is :replaced(_) }
+
+pub type Refusal = out_of_order | not_stripped | no_such_board
+
+pub type Section {
+  pub readonly area: SquareFeet,
+  pub readonly stage: Stage = :old_roof,
+  pub readonly boards: List<Board> = [],
+}
+  // Known rot is never covered over.
+  claim if @stage.has_reached(:repaired) {
+    every board in @boards { not board.is_rotten() }
+  }
+
+pub fn Section.new(area: SquareFeet) -> Section { Section { area } }
+
+pub fn Section.rotten_count(self) -> Size { @boards.count(board => board.is_rotten()) }
+
+pub fn Section.replaced_count(self) -> Size { @boards.count(board => board.is_replaced()) }
+
+// Calling a section repaired says that all of its rotten boards have been replaced.
+pub fn Section.move_to(edit self, stage: Stage, now: Stamp) {
+  claim succeeds == (old @stage.next() == stage)
+  claim if fails { identical(self, old self) } else { @stage == stage }
+  claim @boards.size == old @boards.size
+  claim every i, before in old @boards {
+    if succeeds and stage == :repaired and before.is_rotten() {
+      @boards[i] == Board { ..before, condition: :replaced(now) }
+    } else {
+      @boards[i] == before
+    }
+  }
+
+  if @stage.next() != stage { fail Refusal.out_of_order }
+  if stage == :repaired {
+    for edit board in @boards {
+      if board.is_rotten() { board.condition = :replaced(now) }
+    }
+  }
+
+  @stage = stage
+}
+
+// Rot in a deck that had passed means taking off whatever was laid on it.
+pub fn Section.mark_rot(edit self, lumber: Lumber) {
+  claim @boards == old @boards + [Board { lumber, condition: :rotten }]
+  claim @stage == if old @stage.has_reached(:repaired) { :stripped } else { old @stage }
+
+  if @stage.has_reached(:repaired) { @stage = :stripped }
+  @boards.push(Board { lumber, condition: :rotten })
+}
+
+pub fn Section.replace_board(edit self, index: Size, now: Stamp) {
+  claim succeeds
+    == (@stage.is_open() and index < old @boards.size and old @boards[index].is_rotten())
+  claim if fails { identical(self, old self) } else { @boards[index].condition == :replaced(now) }
+  claim @boards.size == old @boards.size
+  claim every i, before in old @boards { i == index or @boards[i] == before }
+
+  if not @stage.is_open() { fail Refusal.not_stripped }
+  if index >= @boards.size or not @boards[index].is_rotten() { fail Refusal.no_such_board }
+  @boards[index].condition = :replaced(now)
+}
+
+// This is for a board that went in before anyone thought to record it.
+pub fn Section.add_replaced_board(edit self, lumber: Lumber, now: Stamp) {
+  claim if fails {
+    identical(self, old self)
+  } else {
+    @boards == old @boards + [Board { lumber, condition: :replaced(now) }]
+  }
+
+  if @stage == :old_roof { fail Refusal.not_stripped }
+  @boards.push(Board { lumber, condition: :replaced(now) })
+}
+
+pub fn Section.strike_board(edit self, index: Size) {
+  claim if fails { identical(self, old self) } else { @boards[index].condition == :struck_out }
+  claim @boards.size == old @boards.size
+  claim every i, before in old @boards { i == index or @boards[i] == before }
+
+  if index >= @boards.size or @boards[index].condition == :struck_out { fail Refusal.no_such_board }
+  @boards[index].condition = :struck_out
+}
