@@ -1,0 +1,104 @@
+// How fast the crew works. Work is counted in worker-seconds, so a pace holds for any size of crew.
+import json { Json }
+import ./day { minute }
+
+// Roofers count area in squares of 100 square feet.
+pub const square = 100
+
+// A pace is the work that one unit takes, and `unit_size` is the square feet or boards in a unit.
+pub table Chore | label: Str          | unit: Str | unit_size: Int {
+  strip         | "Stripping"         | "square"  | square
+  deck          | "Checking the deck" | "square"  | square
+  board         | "Replacing boards"  | "board"   | 1
+  waterproof    | "Waterproofing"     | "square"  | square
+  shingle       | "Shingling"         | "square"  | square
+}
+
+pub type Pace = Int where it >= minute
+
+pub data Paces {
+  strip: Pace = 45 * minute,
+  deck: Pace = 10 * minute,
+  board: Pace = 24 * minute,
+  waterproof: Pace = 20 * minute,
+  shingle: Pace = 80 * minute,
+}
+
+Paces is Json
+
+pub fn Paces.of(self, chore: Chore) -> Pace {
+  match chore {
+    :strip => @strip
+    :deck => @deck
+    :board => @board
+    :waterproof => @waterproof
+    :shingle => @shingle
+  }
+}
+
+pub fn Paces.set(edit self, chore: Chore, pace: Pace) {
+  claim every other: Chore {
+    @of(other) == if other == chore { pace } else { old @of(other) }
+  }
+
+  match chore {
+    :strip => @strip = pace
+    :deck => @deck = pace
+    :board => @board = pace
+    :waterproof => @waterproof = pace
+    :shingle => @shingle = pace
+  }
+}
+
+// The work in so many square feet or boards, rounded up.
+pub fn Paces.work_for(self, chore: Chore, amount: Int) -> Int {
+  (@of(chore) * amount).ceil_div(chore.unit_size)
+}
+
+// A finished step, and the work that went into it.
+pub data Timing { chore: Chore, amount: Size, work: Size }
+
+// A step that seems three times as fast as usual was most likely tapped while catching up.
+pub fn Timing.is_believable(self, usual: Paces) -> Bool {
+  @work * 3 >= usual.work_for(@chore, @amount)
+}
+
+// The believable timings of one chore, added up.
+pub fn total_timing(timings: [Timing], chore: Chore, usual: Paces) -> Timing {
+  counted = timings.filter(timing => timing.chore == chore and timing.is_believable(usual))
+  Timing { chore, amount: counted.sum(it => it.amount), work: counted.sum(it => it.work) }
+}
+
+pub fn learn_paces(timings: [Timing], usual: Paces) -> Paces {
+  var paces = usual
+  for chore in Chore.all {
+    paces.set(chore, learn_pace(total_timing(timings, chore, usual), usual.of(chore)))
+  }
+
+  paces
+}
+
+// The usual pace counts for as much as this many timed units.
+const usual_weight = 2
+
+// A slow day is believed at once. A fast one has to outweigh the usual pace, so that one lucky
+// porch doesn't open the whole house.
+fn learn_pace(timed: Timing, usual: Pace) -> Pace {
+  spec unit = timed.chore.unit_size
+  claim if timed.amount == 0 { result == usual }
+
+  // The crew is never taken to be faster than it was timed.
+  claim if timed.amount > 0 { result * timed.amount >= timed.work * unit }
+
+  // Nor is it taken to be slower than both its timing and its usual pace.
+  claim result <= usual or (result - 1) * timed.amount < timed.work * unit
+
+  if timed.amount == 0 { return usual }
+  unit_size = timed.chore.unit_size
+  measured = (timed.work * unit_size).ceil_div(timed.amount)
+  if measured >= usual { return measured }
+  blended = ((timed.work + usual * usual_weight) * unit_size).ceil_div(
+    timed.amount + unit_size * usual_weight
+  )
+  max(blended, minute)
+}
