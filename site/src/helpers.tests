@@ -1,7 +1,27 @@
 import time
 import ./day { Stamp, hour, minute }
+import ./pace { Paces }
+import ./section { SquareFeet }
+import ./stage { Stage }
+import ./tally { Crew, Tally }
 
 // A time on a day in June.
 pub fn at(hours: Int, minutes: Int, day: time.Day = 7) -> Stamp {
   Stamp { date: time.Date { year: 2027, month: 6, day }, second: hours * hour + minutes * minute }
+}
+
+// An untouched roof at 8:00, for a crew with the standard paces.
+pub fn morning(areas: [SquareFeet], crew: Crew) -> Tally {
+  var tally = Tally(areas, Paces {}, at(8, 0))
+  tally.apply(:crew(crew))
+  tally
+}
+
+// Taps each stage that a section has yet to reach, up to this one.
+pub fn move(edit tally: Tally, index: Size, stage: Stage, now: Stamp) {
+  tally.run_until(now)
+  while tally.sections[index].stage != stage {
+    next = tally.sections[index].stage.next() else panic("the stage comes later")
+    tally.apply(:section(index, :move_to(next)))
+  }
 }

@@ -22,7 +22,7 @@ pub fn Board.is_rotten(self) -> Bool { @condition is :rotten }
 
 pub fn Board.is_replaced(self) -> Bool { @condition is :replaced(_) }
 
-pub type Refusal = out_of_order | not_stripped | no_such_board
+pub type Refusal = out_of_order | not_stripped | no_such_section | no_such_board
 
 pub type Section {
   pub readonly area: SquareFeet,

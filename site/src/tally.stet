@@ -1,0 +1,159 @@
+// The state of the roof and the crew at one moment, which is worked out from the foreman's taps.
+import json { Json }
+import ./day { Stamp }
+import ./pace { Paces, Timing }
+import ./section { Lumber, Refusal, Section, SquareFeet }
+import ./stage { Stage }
+
+pub const max_crew = 30
+pub type Crew = Int where 0 <= it <= max_crew
+
+pub type Change =
+  | move_to(stage: Stage)
+  | mark_rot(lumber: Lumber)
+  | replace_board(board: Size)
+  | add_replaced_board(lumber: Lumber)
+  | strike_board(board: Size)
+
+pub type Tap = crew(workers: Crew) | section(index: Size, change: Change)
+
+Change is Json
+Tap is Json
+
+// The work that has gone into an open section's current step.
+pub data Stopwatch {
+  // This is none unless the whole step was done today, since part of one would look too fast.
+  spent: Size? = none,
+  // This starts over when any section finishes a step, as the crew may have been working there.
+  headway: Size = 0,
+}
+
+pub type Tally {
+  pub readonly now: Stamp,
+  pub readonly sections: List<Section>,
+  pub readonly stopwatches: List<Stopwatch>,
+  pub readonly usual: Paces,
+  pub readonly timings: List<Timing> = [],
+  pub readonly crew: Crew = 0,
+  // The size of the crew before it last came down, for a break or for the night.
+  pub readonly resting: Crew = 0,
+  spent_shingling: Size = 0,
+}
+  claim @stopwatches.size == @sections.size
+
+pub fn Tally.new(areas: [SquareFeet], usual: Paces, now: Stamp) -> Tally {
+  sections = areas.map(area => Section(area))
+  Tally { now, usual, sections, stopwatches: List.filled(areas.size, Stopwatch {}) }
+}
+
+pub fn Tally.paces(self) -> Paces { pace.learn_paces(@timings, @usual) }
+
+// Lets time pass. If the clock is set back within a day, the tally waits for it to catch up.
+pub fn Tally.run_until(edit self, now: Stamp) {
+  // Only a tap can cover a section or replace a board.
+  claim @sections == old @sections
+  claim @now.date == now.date and @now.second >= now.second
+  claim if now.date != old @now.date { @crew == 0 and @timings.is_empty() }
+
+  if now.date != @now.date {
+    @start_day(now)
+  } else if now.second > @now.second {
+    @share_out((now.second - @now.second) * @crew)
+    @now = now
+  }
+}
+
+fn Tally.start_day(edit self, now: Stamp) {
+  @now = now
+  @set_crew(0)
+  @timings = []
+  @spent_shingling = 0
+  @stopwatches = List.filled(@sections.size, Stopwatch {})
+}
+
+// The crew is taken to be spread evenly over the open sections, and to shingle when none is open.
+fn Tally.share_out(edit self, work: Size) {
+  open_count = @sections.count(section => section.stage.is_open())
+  if open_count == 0 {
+    if @sections.any(section => section.stage == :waterproofed) { @spent_shingling += work }
+    return
+  }
+
+  share = work / open_count
+  for i, section in @sections {
+    if not section.stage.is_open() { continue }
+    edit watch = @stopwatches[i]
+    watch.headway += share
+    if edit watch.spent is some(spent) { spent += share }
+  }
+}
+
+fn Tally.set_crew(edit self, workers: Crew) {
+  if workers == 0 and @crew > 0 { @resting = @crew }
+  @crew = workers
+}
+
+pub fn Tally.apply(edit self, tap: Tap) {
+  // A tap reaches only the section that it names, so no board can land on another.
+  claim @sections.size == old @sections.size
+  claim every i, before in old @sections {
+    (tap is :section(index, _) and index == i) or @sections[i] == before
+  }
+
+  match tap {
+    :crew(workers) => @set_crew(workers)
+    :section(index, change) => @change_section(index, change)
+  }
+}
+
+fn Tally.change_section(edit self, index: Size, change: Change) {
+  if index >= @sections.size { fail Refusal.no_such_section }
+  edit section = @sections[index]
+  match change {
+    :move_to(stage) => {
+      section.move_to(stage, @now)
+      if stage != :tearing_off { @finish_step(index) }
+      @stopwatches[index] = Stopwatch { spent: 0 }
+    }
+    :mark_rot(lumber) => {
+      if section.stage.has_reached(:repaired) { @stopwatches[index] = Stopwatch {} }
+      section.mark_rot(lumber)
+    }
+    :replace_board(board) => section.replace_board(board, @now)
+    :add_replaced_board(lumber) => section.add_replaced_board(lumber, @now)
+    :strike_board(board) => section.strike_board(board)
+  }
+}
+
+fn Tally.finish_step(edit self, index: Size) {
+  if @timing_of(index) is some(timing) { @timings.push(timing) }
+  if @sections[index].stage == :shingled { @spent_shingling = 0 }
+  for edit watch in @stopwatches { watch.headway = 0 }
+}
+
+// What the step that a section has just finished says about the crew's pace.
+fn Tally.timing_of(self, index: Size) -> Timing? {
+  section = @sections[index]
+  (area, spent) = (section.area, @stopwatches[index].spent)
+  match section.stage {
+    :old_roof | :tearing_off => none
+    :stripped => Timing { chore: :strip, amount: area, work: try spent }
+    :repaired => repair_timing(section, try spent, @paces())
+    :waterproofed => Timing { chore: :waterproof, amount: area, work: try spent }
+    :shingled => Timing { chore: :shingle, amount: area, work: @spent_shingling }
+  }
+}
+
+// A sound deck times the check. On any other, the boards took whatever the check doesn't explain.
+fn repair_timing(section: Section, spent: Size, paces: Paces) -> Timing {
+  boards = section.replaced_count()
+  if boards == 0 {
+    return Timing { chore: :deck, amount: section.area, work: spent }
+  }
+
+  Timing {
+    chore: :board,
+    amount: boards,
+    work: max(0, spent - paces.work_for(:deck, section.area)),
+  }
+}

@@ -1,0 +1,75 @@
+import ./day { minute }
+import ./helpers { at, morning, move }
+
+test "a step's work follows the workers as they come and go" {
+  var tally = morning([300], 3)
+  move(edit tally, 0, :tearing_off, at(8, 30))
+  for (now, workers) in [(at(8, 50), 0), (at(9, 20), 4)] {
+    tally.run_until(now)
+    tally.apply(:crew(workers))
+  }
+
+  // That's 20 minutes with three, a break, and 30 minutes with four.
+  move(edit tally, 0, :stripped, at(9, 50))
+  expect tally.timings == [Timing { chore: :strip, amount: 300, work: 180 * minute }]
+}
+
+test "two open sections share the crew" {
+  var tally = morning([200, 200], 4)
+  move(edit tally, 0, :tearing_off, at(8, 0))
+  move(edit tally, 1, :tearing_off, at(8, 0))
+  move(edit tally, 0, :stripped, at(9, 0))
+  expect tally.paces().strip == 60 * minute
+  expect tally.stopwatches[1] == Stopwatch { spent: 120 * minute, headway: 0 }
+}
+
+test "a sound deck times the check, and a rotten one times its boards" {
+  var tally = morning([200, 200], 2)
+  move(edit tally, 0, :stripped, at(8, 0))
+  move(edit tally, 0, :waterproofed, at(8, 15))
+  expect tally.paces().deck == 15 * minute
+
+  move(edit tally, 1, :stripped, at(9, 0))
+  for _ in 0..2 { tally.apply(:section(1, :mark_rot(:plank))) }
+  move(edit tally, 1, :repaired, at(9, 45))
+  expect tally.paces() == Paces { deck: 15 * minute, board: 30 * minute }
+}
+
+test "shingling gets the time when nothing is open" {
+  var tally = morning([100, 100], 2)
+  move(edit tally, 0, :waterproofed, at(8, 30))
+  move(edit tally, 1, :tearing_off, at(9, 0))
+  move(edit tally, 1, :waterproofed, at(10, 0))
+  move(edit tally, 0, :shingled, at(10, 20))
+  expect tally.paces().shingle == 100 * minute
+  move(edit tally, 1, :shingled, at(11, 30))
+  expect tally.paces().shingle == 120 * minute
+}
+
+test "a new day keeps the roof, and forgets the crew and its pace" {
+  var tally = morning([300], 3)
+  move(edit tally, 0, :tearing_off, at(8, 0))
+  move(edit tally, 0, :repaired, at(10, 0))
+  tally.run_until(at(7, 0, day: 8))
+  expect tally.sections[0].stage == :repaired
+  expect (tally.crew, tally.resting, tally.paces()) == (0, 3, Paces {})
+
+  tally.apply(:crew(3))
+  move(edit tally, 0, :waterproofed, at(7, 10, day: 8))
+  expect tally.timings == []
+}
+
+test "going back for one board doesn't time the whole deck" {
+  var tally = morning([300], 3)
+  move(edit tally, 0, :waterproofed, at(8, 0))
+  tally.apply(:section(0, :mark_rot(:plywood)))
+  move(edit tally, 0, :repaired, at(9, 0))
+  expect tally.paces() == Paces {}
+}
+
+test "a clock that's set back doesn't count the same time twice" {
+  var tally = morning([300], 3)
+  move(edit tally, 0, :tearing_off, at(8, 0))
+  for now in [at(9, 0), at(8, 30), at(9, 0)] { tally.run_until(now) }
+  expect tally.stopwatches[0].spent == 180 * minute
+}
