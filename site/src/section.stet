@@ -65,6 +65,7 @@ pub fn Section.move_to(edit self, stage: Stage, now: Stamp) {
 
 // Rot in a deck that had passed means taking off whatever was laid on it.
 pub fn Section.mark_rot(edit self, lumber: Lumber) {
+  claim @area == old @area
   claim @boards == old @boards + [Board { lumber, condition: :rotten }]
   claim @stage == if old @stage.has_reached(:repaired) { :stripped } else { old @stage }
 
