@@ -1,0 +1,138 @@
+// Whether the crew can cover what's open in time, and which section it can open next.
+import ./day { Second, minute }
+import ./deadline { Deadline, Limits }
+import ./estimate { Need, work_left }
+import ./pace { Paces }
+import ./tally { Crew, Tally }
+
+pub type Verdict =
+  | watertight  // The whole roof is new and covered.
+  | no_deadline
+  | no_crew
+  | late   // What's open can't be covered by the deadline.
+  | tight  // It can, but only by using the margin.
+  | hold   // It can, but no other section fits.
+  | open(section: Size)
+
+// A section that's marked `fits` may be opened now, though not necessarily along with another.
+pub data Prospect { need: Need, fits: Bool }
+
+pub data Forecast {
+  now: Second,
+  crew: Crew,
+  paces: Paces,
+  deadline: Deadline?,
+  margin: Size,
+  // The work in all the open sections, in worker-seconds.
+  exposed: Int,
+  sections: List<Prospect>,
+}
+
+// `paces` is a parameter so that the claims can name it. They hold for any.
+pub fn forecast(tally: Tally, paces: Paces, limits: Limits) -> Forecast {
+  claim (result.now, result.crew) == (tally.now.second, tally.crew)
+  claim result.deadline == limits.deadline_on(tally.now.date)
+  claim result.margin == limits.margin_minutes * 60
+  claim result.exposed == open_work(tally, paces)
+  claim result.sections.size == tally.sections.size
+  claim every i, prospect in result.sections {
+    prospect.need.stage == tally.sections[i].stage
+      and prospect.fits == can_open(tally, paces, limits, i)
+  }
+
+  // Whatever the paces, no roof is opened with nobody on it, or once the rain or the dark is due.
+  claim if result.sections.any(prospect => prospect.fits) {
+    tally.crew > 0
+      and (limits.quitting is not some(quitting) or tally.now.second < quitting)
+      and (limits.rain_on(tally.now.date) is not some(rain) or tally.now.second < rain)
+  }
+
+  var needs = List<Need>(), exposed = 0
+  for i, section in tally.sections {
+    need = estimate.need(section, tally.stopwatches[i].headway, paces)
+    if section.stage.is_open() { exposed += need.work() }
+    needs.push(need)
+  }
+
+  (now, crew, margin) = (tally.now.second, tally.crew, limits.margin_minutes * minute)
+  deadline = limits.deadline_on(tally.now.date)
+  room = if deadline is some(end) { (end.second - margin - now) * crew - exposed } else { 0 }
+  sections =
+    needs.map(need => Prospect { need, fits: need.stage == :old_roof and need.work() <= room })
+  Forecast { now, crew, paces, deadline, margin, exposed, sections }
+}
+
+// The brief's rule: the section and all that are open can be covered, with the margin left over.
+spec fn can_open(tally: Tally, paces: Paces, limits: Limits, index: Int) -> Bool {
+  deadline = limits.deadline_on(tally.now.date) else return false
+  seconds = deadline.second - tally.now.second - limits.margin_minutes * 60
+  tally.sections[index].stage == :old_roof
+    and work_left(tally.sections[index], 0, paces) + open_work(tally, paces) <= seconds * tally.crew
+}
+
+spec fn open_work(tally: Tally, paces: Paces) -> Int {
+  range_list(0, tally.sections.size).sum(i => {
+    if tally.sections[i].stage is :tearing_off | :stripped | :repaired {
+      work_left(tally.sections[i], tally.stopwatches[i].headway, paces)
+    } else {
+      0
+    }
+  })
+}
+
+pub fn Forecast.verdict(self) -> Verdict {
+  claim if result is :open(i) { i < @sections.size and @sections[i].fits }
+  claim if result == :hold {
+    every prospect in @sections { not prospect.fits }
+  }
+
+  // The foreman is never put at ease while the roof would still be open inside his margin.
+  claim if result is :hold | :open(_) and @exposed > 0 {
+    @deadline is some(end) and @exposed <= (end.second - @margin - @now) * @crew
+  }
+
+  claim (result == :watertight)
+    == every prospect in @sections { prospect.need.stage is :waterproofed | :shingled }
+
+  if @sections.all(it => it.need.stage.has_reached(:waterproofed)) { return :watertight }
+  deadline = @deadline else return :no_deadline
+  covered_at = @finish(@exposed) else return :no_crew
+  if @exposed > 0 and covered_at > deadline.second { return :late }
+  if @exposed > 0 and covered_at > deadline.second - @margin { return :tight }
+  :open(@biggest_fit() else return :hold)
+}
+
+// The big sections go first, since the small ones will still fit late in the day.
+fn Forecast.biggest_fit(self) -> Size? {
+  var best: Size? = none
+  for i, prospect in @sections {
+    if not prospect.fits { continue }
+    if best is some(other) and @sections[other].need.work() >= prospect.need.work() { continue }
+    best = i
+  }
+
+  best
+}
+
+// When the crew would be through this much work, which may be past midnight.
+pub fn Forecast.finish(self, work: Int) -> Int? {
+  if @crew == 0 { none } else { @now + work.ceil_div(@crew) }
+}
+
+// The work that's open, or that would be if this section were opened as well.
+pub fn Forecast.exposed_with(self, index: Size) -> Int {
+  need = @sections[index].need
+  if need.stage == :old_roof { @exposed + need.work() } else { @exposed }
+}
+
+// The smallest crew that would cover what's open by the deadline itself.
+pub fn Forecast.crew_needed(self) -> Crew? {
+  seconds = (try @deadline).second - @now
+  if seconds <= 0 { none } else { Crew.of(@exposed.ceil_div(seconds)) }
+}
+
+// How many more rotten boards could turn up, on top of this much work, without using the margin.
+pub fn Forecast.spare_boards(self, work: Int) -> Int {
+  deadline = @deadline else return 0
+  max(0, (deadline.second - @margin - @now) * @crew - work) / @paces.board
+}

@@ -1,0 +1,85 @@
+import ./helpers { at, morning, move }
+import ./stage { Stage }
+import ./tally { Change }
+
+// At the standard paces a square takes 75 worker-minutes to cover, which is 25 minutes for three.
+fn outlook(tally: Tally, hours: Int, minutes: Int) -> Forecast {
+  forecast(tally, tally.paces(), Limits { quitting: at(hours, minutes).second })
+}
+
+test "a section is suggested only while it fits along with the margin" {
+  tally = morning([400], 3)
+  expect outlook(tally, 10, 10).verdict() == :open(0)
+  expect outlook(tally, 10, 9).verdict() == :hold
+}
+
+test "the biggest section that fits is suggested, and the first of two that tie" {
+  ahead = outlook(morning([100, 300, 900, 300], 3), 10, 0)
+  expect ahead.verdict() == :open(1)
+  expect ahead.sections.map(it => it.fits) == [true, true, false, true]
+}
+
+test "open sections use up the time first" {
+  var tally = morning([400, 200], 3)
+  move(edit tally, 0, :tearing_off, at(8, 0))
+  verdicts = [(11, 0), (10, 59), (10, 10), (10, 9), (9, 40), (9, 39), (7, 0)].map(
+    ((hours, minutes)) => outlook(tally, hours, minutes).verdict()
+  )
+  expect verdicts == [:open(1), :hold, :hold, :tight, :tight, :late, :late]
+}
+
+test "one rotten board, in the new section or an open one, can withdraw a suggestion" {
+  rotten_in = each(0, 1)
+  var tally = morning([400, 200], 3)
+  move(edit tally, 0, :tearing_off, at(8, 0))
+  tally.apply(:section(rotten_in, :mark_rot(:plank)))
+  expect outlook(tally, 11, 7).verdict() == :hold
+  expect outlook(tally, 11, 8).verdict() == :open(1)
+}
+
+test "the earlier of rain and quitting time counts, but not yesterday's rain" {
+  tally = morning([400], 3)
+  verdicts = [(at(9, 0), 17), (at(17, 0), 9), (at(9, 0, day: 6), 17)].map(((rain, quitting)) => {
+    forecast(tally, Paces {}, Limits { rain, quitting: at(quitting, 0).second }).verdict()
+  })
+
+  expect verdicts == [:hold, :hold, :open(0)]
+}
+
+test "nothing is suggested without a crew or a deadline" {
+  expect outlook(morning([100], 0), 17, 0).verdict() == :no_crew
+  expect forecast(morning([100], 3), Paces {}, Limits {}).verdict() == :no_deadline
+}
+
+test "a late crew is told how many hands would make it, and an early one how many boards" {
+  var tally = morning([400], 3)
+  move(edit tally, 0, :tearing_off, at(8, 0))
+  expect outlook(tally, 9, 0).crew_needed() == 5
+  expect outlook(tally, 8, 59).crew_needed() == 6
+  expect outlook(tally, 8, 0).crew_needed() is none
+  expect outlook(tally, 10, 33).spare_boards(300 * minute) == 2
+}
+
+type Small = Int where 0 <= it <= 3
+type Minutes = Int where 0 <= it <= 40
+
+test "after any morning, taking the advice leaves the crew on time" (
+  taps: List<(Minutes, Small, Small)>,
+) {
+  var tally = morning([150, 400, 275, 90], 3), elapsed = 0
+  for (minutes, index, kind) in taps {
+    elapsed = min(elapsed + minutes, 8 * 60)
+    tally.run_until(at(8, elapsed))
+    next = tally.sections[index].stage.next() else Stage.shingled
+    change = if kind == 0 { Change.mark_rot(:plank) } else { Change.move_to(next) }
+    if tally.sections[index].stage != :shingled { tally.apply(:section(index, change)) }
+
+    before = outlook(tally, 14, 0)
+    :open(advised) = before.verdict() else continue
+    var opened = copy tally
+    opened.apply(:section(advised, :move_to(:tearing_off)))
+    after = outlook(opened, 14, 0)
+    expect after.verdict() is :hold | :open(_)
+    expect after.exposed == before.exposed_with(advised)
+  }
+}
