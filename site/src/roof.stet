@@ -1,0 +1,181 @@
+// Turns the measurements of a house into sections, each with its outline from above and its area.
+import json { Json }
+import ./section { SquareFeet }
+
+pub type Feet = Int where 1 <= it <= 500, "Give a whole number of feet, from 1 to 500."
+
+// The inches that a roof rises in a foot.
+pub type Pitch = Int where 0 <= it <= 24, "A pitch is from 0 to 24 in 12."
+
+pub const max_strips = 6
+pub type Strips = Int where 1 <= it <= max_strips
+
+pub table Shape | label: Str {
+  gable         | "Gable"
+  hip           | "Hip"
+  shed          | "Single slope"
+}
+
+// These are as seen from the street, which is at the bottom of the diagram.
+pub type Side = front | back | left | right
+
+// A block of the building with a roof of its own, such as the house or the garage.
+pub data Part {
+  name: Text,
+  shape: Shape = :gable,
+  width: Feet,
+  depth: Feet,
+  pitch: Pitch = 6,
+  // How many sections each long slope is cut into.
+  strips: Strips = 1,
+  // The ridge runs from front to back, and not along the street.
+  is_turned: Bool = false,
+  // Where it stands beside the parts before it. The first part ignores this.
+  side: Side = :right,
+}
+
+Shape is Json
+Side is Json
+Part is Json
+
+pub data Point { x: F64, y: F64 }
+
+pub data Facet { name: Text, faces: Side, outline: List<Point>, area: SquareFeet }
+
+pub data Bounds { left: F64, top: F64, right: F64, bottom: F64 }
+
+pub data Plan { facets: List<Facet>, bounds: Bounds }
+
+// Sections are lettered as a spreadsheet's columns are.
+pub fn letter(index: Size) -> Text {
+  last = "{Char(u8(65 + index % 26))}"
+  if index < 26 { last } else { letter(index / 26 - 1) + last }
+}
+
+pub fn lay_out(parts: [Part]) -> Plan {
+  var facets = List<Facet>(), bounds = Bounds { left: 0.0, top: 0.0, right: 0.0, bottom: 0.0 }
+  for i, part in parts {
+    corner = if i == 0 { Point { x: 0.0, y: 0.0 } } else { place(part, parts[0], bounds) }
+    facets.append(part.facets(corner))
+    bounds = Bounds {
+      left: min(bounds.left, corner.x),
+      top: min(bounds.top, corner.y),
+      right: max(bounds.right, corner.x + F64(part.width)),
+      bottom: max(bounds.bottom, corner.y + F64(part.depth)),
+    }
+  }
+
+  Plan { facets, bounds }
+}
+
+// A part is centered on a wall of the main one, and goes outside all the others so as to hide none.
+fn place(part: Part, main: Part, taken: Bounds) -> Point {
+  x = F64(main.width - part.width) / 2.0
+  y = F64(main.depth - part.depth) / 2.0
+  match part.side {
+    :front => Point { x, y: taken.bottom }
+    :back => Point { x, y: taken.top - F64(part.depth) }
+    :left => Point { x: taken.left - F64(part.width), y }
+    :right => Point { x: taken.right, y }
+  }
+}
+
+// A piece of one part, drawn as if its ridge ran along the street. `strip` counts from 1.
+data Piece { faces: Side, strip: Int? = none, outline: List<Point> }
+
+fn Part.facets(self, corner: Point) -> List<Facet> {
+  slope = F64(144 + @pitch * @pitch).sqrt() / 12.0
+  @pieces().map(piece => {
+    faces = if @is_turned { piece.faces.turned() } else { piece.faces }
+    outline = piece.outline.map(point => {
+      (x, y) = if @is_turned { (point.y, point.x) } else { (point.x, point.y) }
+      Point { x: corner.x + x, y: corner.y + y }
+    })
+
+    area = (signed_area(outline).abs() * slope).round().to_int() else panic("the feet are limited")
+    Facet { name: @name_of(piece, faces), faces, outline, area: max(area, 1) }
+  })
+}
+
+fn Part.name_of(self, piece: Piece, faces: Side) -> Text {
+  slope = if @shape == :shed { "{@name}" } else { "{@name} {faces.name}" }
+  if piece.strip is some(strip) and @strips > 1 { "{slope} {strip}" } else { slope }
+}
+
+fn Side.turned(self) -> Side {
+  match self {
+    :front => :right
+    :back => :left
+    :left => :back
+    :right => :front
+  }
+}
+
+fn Part.pieces(self) -> List<Piece> {
+  length = F64(if @is_turned { @depth } else { @width })
+  span = F64(if @is_turned { @width } else { @depth })
+  if @shape == :shed {
+    return @cut(Slope { faces: :front, length, eave: span, ridge: 0.0 })
+  }
+
+  ridge = span / 2.0
+  hip = if @shape == :hip { min(length, span) / 2.0 } else { 0.0 }
+  var pieces = @cut(Slope { faces: :front, length, eave: span, ridge, hip })
+  pieces.append(@cut(Slope { faces: :back, length, eave: 0.0, ridge, hip }))
+  if @shape == :hip {
+    for (faces, eave, peak) in [(Side.left, 0.0, hip), (Side.right, length, length - hip)] {
+      outline = [Point { x: eave, y: 0.0 }, Point { x: peak, y: ridge }, Point { x: eave, y: span }]
+      pieces.push(Piece { faces, outline })
+    }
+  }
+
+  pieces
+}
+
+// `eave` and `ridge` are the y of its two long edges, and `hip` is how far each end leans in.
+data Slope { faces: Side, length: F64, eave: F64, ridge: F64, hip: F64 = 0.0 }
+
+fn Slope.top_at(self, x: F64) -> Point {
+  from_end = min(x, @length - x)
+  climbed = if from_end >= @hip { 1.0 } else { from_end / @hip }
+  Point { x, y: @eave + (@ridge - @eave) * climbed }
+}
+
+// Cuts a slope into strips that run from its eave to its ridge.
+fn Part.cut(self, slope: Slope) -> List<Piece> {
+  List.filled_by(@strips, i => {
+    start = slope.length * F64(i) / F64(@strips)
+    end = slope.length * F64(i + 1) / F64(@strips)
+    var outline: List<Point> = [Point { x: start, y: slope.eave }, slope.top_at(start)]
+    for bend in [slope.hip, slope.length - slope.hip] {
+      if start < bend < end { outline.push(slope.top_at(bend)) }
+    }
+
+    outline.extend([slope.top_at(end), Point { x: end, y: slope.eave }])
+    Piece { faces: slope.faces, strip: i + 1, outline }
+  })
+}
+
+fn signed_area(outline: [Point]) -> F64 {
+  var twice = 0.0
+  for i, a in outline {
+    b = outline[(i + 1) % outline.size]
+    twice += a.x * b.y - b.x * a.y
+  }
+
+  twice / 2.0
+}
+
+// The center of gravity, which is where a label fits best.
+pub fn Facet.center(self) -> Point {
+  var x = 0.0, y = 0.0
+  for i, a in @outline {
+    b = @outline[(i + 1) % @outline.size]
+    weight = a.x * b.y - b.x * a.y
+    x += (a.x + b.x) * weight
+    y += (a.y + b.y) * weight
+  }
+
+  scale = 6.0 * signed_area(@outline)
+  Point { x: x / scale, y: y / scale }
+}

@@ -1,0 +1,32 @@
+fn listed(parts: [Part]) -> List<Text> {
+  lay_out(parts).facets.map(facet => "{facet.name} {facet.area}")
+}
+
+test "a slope's area allows for its pitch" {
+  // A rise of 9 in 12 makes a slope a quarter longer than the ground under it.
+  expect listed([Part { name: "Barn", width: 40, depth: 24, pitch: 9, strips: 2 }])
+    == ["Barn front 1 300", "Barn front 2 300", "Barn back 1 300", "Barn back 2 300"]
+}
+
+test "a turned hip roof has its triangles at the front and back" {
+  expect listed([
+    Part { name: "Hut", shape: :hip, width: 20, depth: 30, pitch: 0, is_turned: true },
+  ]) == ["Hut right 200", "Hut left 200", "Hut back 100", "Hut front 100"]
+}
+
+test "each part stands on its own side of the house" {
+  house = Part { name: "House", shape: :shed, width: 40, depth: 20 }
+  wings = Side.all.map(side => Part { name: "Wing", shape: :shed, width: 10, depth: 6, side })
+  plan = lay_out([house] + wings)
+  expect plan.facets.map(facet => (facet.center().x, facet.center().y))
+    == [(20.0, 10.0), (20.0, 23.0), (20.0, -3.0), (-5.0, 10.0), (45.0, 10.0)]
+  expect plan.bounds == Bounds { left: -10.0, top: -6.0, right: 50.0, bottom: 26.0 }
+}
+
+test "the sections of any part add up to its footprint" (part: Part) {
+  facets = lay_out([part]).facets
+  covered = facets.sum(facet => signed_area(facet.outline).abs())
+  expect (covered - F64(part.width * part.depth)).abs() < 0.001
+}
+
+expect [0, 25, 26, 27, 702].map(index => letter(index)) == ["A", "Z", "AA", "AB", "AAA"]
