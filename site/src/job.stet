@@ -1,0 +1,56 @@
+// All that's known about one job. The taps are kept as they were made, and the rest follows from
+// them, so taking one back also takes back what it taught and what it billed.
+import json { Json }
+import ./bill { Prices }
+import ./day { Stamp }
+import ./deadline { Limits }
+import ./pace { Paces }
+import ./roof { Part }
+import ./tally { Tally, Tap }
+
+pub data Entry { at: Stamp, tap: Tap }
+
+pub data Job {
+  title: Text,
+  parts: List<Part>,
+  usual: Paces = Paces {},
+  prices: Prices = Prices {},
+  limits: Limits = Limits {},
+  diary: List<Entry> = [],
+}
+
+Entry is Json
+Job is Json
+
+pub fn Job.tally_at(self, now: Stamp) -> Tally {
+  areas = roof.lay_out(@parts).facets.map(facet => facet.area)
+  var tally = Tally(areas, @usual, @diary.first()?.at else now)
+  for entry in @diary {
+    tally.run_until(entry.at)
+
+    // Only a diary that was edited by hand can have a tap that's refused, and the rest still count.
+    tally.apply(entry.tap) catch _ {}
+  }
+
+  tally.run_until(now)
+  tally
+}
+
+// Fails if the tap makes no sense now, as when it has already been made.
+pub fn Job.record(edit self, entry: Entry) {
+  claim if fails { identical(self, old self) } else { @diary == old @diary + [entry] }
+
+  var tally = @tally_at(entry.at)
+  tally.apply(entry.tap)
+  @diary.push(entry)
+}
+
+// The entry is named, so that a tap made since in another tab isn't the one to go.
+pub fn Job.take_back(edit self, entry: Entry) -> Bool {
+  claim result == (old @diary.last() == entry)
+  claim if result { @diary + [entry] == old @diary } else { identical(self, old self) }
+
+  if @diary.last() != entry { return false }
+  _ = @diary.pop()
+  true
+}
