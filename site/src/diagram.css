@@ -1,0 +1,97 @@
+.diagram {
+  margin: 0;
+  padding: clamp(.4rem, 2vw, 1.25rem);
+  border-radius: var(--panel-radius);
+  background: radial-gradient(light-dark(#0001, #fff1) 1px, transparent 1.5px) 0 0 / 18px 18px,
+    light-dark(#e4ead9, #1c261f);
+}
+
+.drawing {
+  position: relative;
+  width: min(100%, var(--drawing-height, 27rem) * var(--ratio));
+  margin-inline: auto;
+}
+
+.drawing > svg {
+  display: block;
+  width: 100%;
+  overflow: visible;
+  filter: drop-shadow(0 5px 5px #0004);
+}
+
+polygon { vector-effect: non-scaling-stroke; stroke-linejoin: round }
+
+.surface { cursor: pointer }
+.material { fill: var(--along) }
+:is([data-faces=left], [data-faces=right]) .material { fill: var(--across) }
+
+[data-stage=old_roof] { --along: url(#along-old_roof); --across: url(#across-old_roof) }
+[data-stage=tearing_off] { --along: url(#along-tearing_off); --across: url(#across-tearing_off) }
+[data-stage=stripped] { --along: url(#along-stripped); --across: url(#across-stripped) }
+[data-stage=repaired] { --along: url(#along-repaired); --across: url(#across-repaired) }
+[data-stage=waterproofed] { --along: url(#along-waterproofed); --across: url(#across-waterproofed) }
+[data-stage=shingled] { --along: url(#along-shingled); --across: url(#across-shingled) }
+
+/* The sun is at the front left. */
+.shade { fill: #ffffff14; stroke: #26221e; stroke-width: 1.5px }
+[data-faces=left] .shade { fill: #ffffff08 }
+[data-faces=back] .shade { fill: #0000001c }
+[data-faces=right] .shade { fill: #0000002c }
+
+.edge { fill: none; pointer-events: none }
+.edge.open { stroke: var(--open); stroke-width: 7px }
+.edge.selected { stroke: white; stroke-width: 3px }
+
+.pin { position: absolute; translate: -50% -50% }
+
+.tag {
+  display: grid;
+  position: relative;
+  place-items: center;
+  gap: 0;
+  min-width: 2.25rem;
+  min-height: 2.25rem;
+  padding: .25rem .5rem;
+  border-radius: .6rem;
+  background: #fffffff0;
+  color: #1d1b19;
+  box-shadow: 0 1px 4px #0006;
+  line-height: 1.1;
+  white-space: nowrap;
+}
+
+.tag b { font-size: 1.15rem; font-weight: 800 }
+.tag small { color: inherit; font-size: .72rem; font-weight: 600 }
+.tag.open { background: var(--open); color: white }
+.tag[aria-pressed=true] { box-shadow: 0 0 0 3px white, 0 0 0 5px #1d1b19 }
+
+.rot {
+  position: absolute;
+  top: -.8rem;
+  left: calc(100% - .9rem);
+  padding: .15rem .4rem;
+  border: 1.5px solid white;
+  border-radius: 1rem;
+  background: var(--rot);
+  color: white;
+  font-size: .72rem;
+  font-weight: 700;
+}
+
+.legend {
+  display: flex;
+  flex-wrap: wrap;
+  justify-content: center;
+  gap: .3rem 1rem;
+  margin-block: .75rem .25rem;
+  color: var(--foreground);
+  font-size: .8rem;
+}
+
+.legend span { display: flex; align-items: center; gap: .35rem }
+.swatch { flex: none; width: 1.3em; height: 1.3em; border-radius: .3em }
+
+@media (width < 40rem) {
+  .tag { min-width: 2rem; min-height: 2rem; padding: .1rem }
+  .tag small { display: none }
+}

@@ -1,0 +1,115 @@
+// The roof from above. Each stage has the look of its material, so it reads at a glance.
+import ./roof { Bounds, Facet, Plan, Point, letter }
+import ./section { Section }
+import ./stage { Stage }
+import ./state
+
+// The feet of lawn that show around the roof.
+const verge = 1.0
+
+pub view Diagram(selected: Size?, on.select: Size) {
+  <figure class="diagram">
+    <Drawing plan={state.plan}>
+      view shapes() {
+        for i, facet in state.plan.facets key i {
+          <Surface facet={facet} stage={state.tally.sections[i].stage} on.click={on.select(i)}/>
+        }
+        for i, facet in state.plan.facets key i {
+          if state.tally.sections[i].stage.is_open() {
+            <polygon class="edge open" points={points(facet)}/>
+          }
+        }
+        if selected is some(index) and state.plan.facets.get(index) is some(facet) {
+          <polygon class="edge selected" points={points(facet)}/>
+        }
+      }
+      for i, facet in state.plan.facets key i {
+        <Pin point={facet.center()} bounds={state.plan.bounds}>
+          <Tag
+            index={i}
+            name={facet.name}
+            section={state.tally.sections[i]}
+            aria-pressed={selected == i}
+            on.click={on.select(i)}
+          />
+        </Pin>
+      }
+    </Drawing>
+    <Legend/>
+  </figure>
+}
+
+// The labels are HTML over the SVG, so that they keep their size on a phone.
+pub view Drawing(plan: Plan, shapes: view(), children: view()) {
+  live frame = framed(plan.bounds)
+
+  <div class="drawing" style.--ratio="{@frame.width / @frame.height}">
+    <svg viewBox="{@frame.x} {@frame.y} {@frame.width} {@frame.height}" aria-hidden="true">
+      shapes()
+    </svg>
+    children()
+  </div>
+}
+
+pub view Surface(facet: Facet, stage: Stage, ...g) {
+  <g class="surface" data-stage={stage} data-faces={facet.faces} ...>
+    <polygon class="material" points={points(facet)}/>
+    <polygon class="shade" points={points(facet)}/>
+  </g>
+}
+
+pub view Pin(point: Point, bounds: Bounds, children: view()) {
+  frame = framed(bounds)
+
+  <div
+    class="pin"
+    style.left="{(point.x - frame.x) / frame.width * 100.0}%"
+    style.top="{(point.y - frame.y) / frame.height * 100.0}%"
+  >
+    children()
+  </div>
+}
+
+view Tag(index: Size, name: Str, section: Section, ...button) {
+  rotten = section.rotten_count()
+  <button
+    class="plain tag"
+    class.open={section.stage.is_open()}
+    aria-label="Section {letter(index)}"
+    aria-description="{name}, {section.stage.label}, {rotten} rotten"
+    ...
+  >
+    <b>{letter(index)}</b>
+    if section.stage != :old_roof { <small>{section.stage.label}</small> }
+    if rotten > 0 { <span class="rot">"{rotten} rot"</span> }
+  </button>
+}
+
+view Legend() {
+  <figcaption class="legend">
+    for stage in Stage.all {
+      <span><Swatch stage={stage}/>{stage.label}</span>
+    }
+  </figcaption>
+}
+
+pub view Swatch(stage: Stage) {
+  <svg class="swatch" viewBox="0 0 4 4" aria-hidden="true" data-stage={stage}>
+    <rect class="material" width="4" height="4"/>
+  </svg>
+}
+
+data Frame { x: F64, y: F64, width: F64, height: F64 }
+
+fn framed(bounds: Bounds) -> Frame {
+  Frame {
+    x: bounds.left - verge,
+    y: bounds.top - verge,
+    width: bounds.right - bounds.left + 2.0 * verge,
+    height: bounds.bottom - bounds.top + 2.0 * verge,
+  }
+}
+
+fn points(facet: Facet) -> Text {
+  facet.outline.map(point => "{point.x.to_fixed(1)},{point.y.to_fixed(1)}").join(" ")
+}
