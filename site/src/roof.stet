@@ -52,32 +52,47 @@ pub fn letter(index: Size) -> Text {
   if index < 26 { last } else { letter(index / 26 - 1) + last }
 }
 
+// The first part is the main one, and its back left corner is the origin.
 pub fn lay_out(parts: [Part]) -> Plan {
-  var facets = List<Facet>(), bounds = Bounds { left: 0.0, top: 0.0, right: 0.0, bottom: 0.0 }
-  for i, part in parts {
-    corner = if i == 0 { Point { x: 0.0, y: 0.0 } } else { place(part, parts[0], bounds) }
-    facets.append(part.facets(corner))
-    bounds = Bounds {
-      left: min(bounds.left, corner.x),
-      top: min(bounds.top, corner.y),
-      right: max(bounds.right, corner.x + F64(part.width)),
-      bottom: max(bounds.bottom, corner.y + F64(part.depth)),
-    }
+  var facets = List<Facet>(), taken = List<Bounds>()
+  for part in parts {
+    plot = place(part, parts[0], taken)
+    facets.append(part.facets(Point { x: plot.left, y: plot.top }))
+    taken.push(plot)
   }
 
-  Plan { facets, bounds }
+  Plan { facets, bounds: around(taken) }
 }
 
-// A part is centered on a wall of the main one, and goes outside all the others so as to hide none.
-fn place(part: Part, main: Part, taken: Bounds) -> Point {
-  x = F64(main.width - part.width) / 2.0
-  y = F64(main.depth - part.depth) / 2.0
-  match part.side {
-    :front => Point { x, y: taken.bottom }
-    :back => Point { x, y: taken.top - F64(part.depth) }
-    :left => Point { x: taken.left - F64(part.width), y }
-    :right => Point { x: taken.right, y }
+// A part is centered on a wall of the main one, and moves out past any others that are in its way.
+fn place(part: Part, main: Part, taken: [Bounds]) -> Bounds {
+  (width, depth) = (F64(part.width), F64(part.depth))
+  if taken.is_empty() {
+    return Bounds { left: 0.0, top: 0.0, right: width, bottom: depth }
   }
+
+  (x, y) = ((F64(main.width) - width) / 2.0, (F64(main.depth) - depth) / 2.0)
+  column = around(taken.filter(other => other.left < x + width and x < other.right))
+  row = around(taken.filter(other => other.top < y + depth and y < other.bottom))
+  (left, top) = match part.side {
+    :front => (x, column.bottom)
+    :back => (x, column.top - depth)
+    :left => (row.left - width, y)
+    :right => (row.right, y)
+  }
+
+  Bounds { left, top, right: left + width, bottom: top + depth }
+}
+
+// The smallest box that holds these and the origin.
+fn around(plots: [Bounds]) -> Bounds {
+  var box = Bounds { left: 0.0, top: 0.0, right: 0.0, bottom: 0.0 }
+  for plot in plots {
+    (box.left, box.top) = (min(box.left, plot.left), min(box.top, plot.top))
+    (box.right, box.bottom) = (max(box.right, plot.right), max(box.bottom, plot.bottom))
+  }
+
+  box
 }
 
 // A piece of one part, drawn as if its ridge ran along the street. `strip` counts from 1.

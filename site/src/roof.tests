@@ -23,6 +23,12 @@ test "each part stands on its own side of the house" {
   expect plan.bounds == Bounds { left: -10.0, top: -6.0, right: 50.0, bottom: 26.0 }
 }
 
+test "a porch stands against the house, though the garage is deeper" {
+  house = Part { name: "House", shape: :shed, width: 40, depth: 20 }
+  plan = lay_out([house, Part { ..house, depth: 30 }, Part { ..house, depth: 6, side: :front }])
+  expect plan.facets[2].center() == Point { x: 20.0, y: 23.0 }
+}
+
 test "the sections of any part add up to its footprint" (part: Part) {
   facets = lay_out([part]).facets
   covered = facets.sum(facet => signed_area(facet.outline).abs())
