@@ -9,6 +9,7 @@
   --open: #d9400b;
   --rot: #5b2a12;
   --go: #13803f;
+  --go-text: light-dark(#0f6b34, #6fdc9a);
 }
 
 .app {
@@ -18,4 +19,35 @@
   max-width: 78rem;
   margin-inline: auto;
   padding: 1rem clamp(.6rem, 2vw, 1.5rem) 3rem;
+}
+
+.box {
+  display: grid;
+  grid-template-columns: minmax(0, 1fr);
+  align-content: start;
+  gap: .7rem;
+  padding: 1rem;
+  border: 1px solid var(--border);
+  border-radius: var(--panel-radius);
+  background: var(--card);
+}
+
+.roof-screen {
+  display: grid;
+  grid-template-columns: minmax(0, 1fr) 23rem;
+  align-items: start;
+  gap: 1rem;
+}
+
+.last-tap {
+  display: flex;
+  align-items: center;
+  justify-content: space-between;
+  gap: 1rem;
+  min-height: 3.25rem;
+  padding: .4rem .25rem 0 .5rem;
+}
+
+@media (width < 56rem) {
+  .roof-screen { grid-template-columns: minmax(0, 1fr); gap: .6rem }
 }

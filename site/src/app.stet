@@ -1,13 +1,15 @@
-import ./diagram { Diagram }
+import widgets/dialog
+import widgets/toasts
 import ./materials { Materials }
+import ./roof_screen { RoofScreen }
 import ./state
 
 view Page() {
-  var selected: Size? = none
-
   <main class="app">
     <h1>{state.job.title}</h1>
-    <Diagram selected={@selected} on.select={@selected = value}/>
+    <RoofScreen/>
     <Materials/>
+    <dialog.ConfirmDialog/>
+    <toasts.ToastList/>
   </main>
 }

@@ -7,7 +7,7 @@ import ./state
 // The feet of lawn that show around the roof.
 const verge = 1.0
 
-pub view Diagram(selected: Size?, on.select: Size) {
+pub view Diagram(selected: Size, on.select: Size) {
   <figure class="diagram">
     <Drawing plan={state.plan}>
       view shapes() {
@@ -19,7 +19,7 @@ pub view Diagram(selected: Size?, on.select: Size) {
             <polygon class="edge open" points={points(facet)}/>
           }
         }
-        if selected is some(index) and state.plan.facets.get(index) is some(facet) {
+        if state.plan.facets.get(selected) is some(facet) {
           <polygon class="edge selected" points={points(facet)}/>
         }
       }

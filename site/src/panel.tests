@@ -1,0 +1,44 @@
+import test_tabs { css, open_tab }
+
+with test_tabs
+
+test "a section is tapped through its stages, one at a time" {
+  tab = open_tab("/")
+  expect tab.texts(css(".panel header")) == ["A House front 1 266 sq ft"]
+  expect tab.is_disabled("Waterproofed") and tab.is_visible("bills 2 more boards")
+  for stage in ["Repaired", "Waterproofed", "Shingled"] {
+    tab.click(stage)
+    expect tab.texts(css(".tag[aria-pressed=true]")) == ["A {stage}"]
+  }
+
+  expect tab.texts(css(".outlook")) == ["Finished."]
+  expect tab.count(css(".edge.open")) == 0
+}
+
+test "a double tap moves a section only one stage, and Undo moves it back" {
+  tab = open_tab("/")
+  tab.double_click("Repaired")
+  expect tab.texts(css(".last-tap p")) == ["2:10 PM A repaired"]
+  tab.click("Undo")
+  expect tab.texts(css(".tag.open")) == ["A Stripped 2 rot"]
+}
+
+test "a section that fits is opened without a question" {
+  tab = open_tab("/")
+  tab.click("Section B")
+  expect tab.texts(css(".outlook")) == ["It fits. Opened now, all is covered again at 4:06 PM."]
+  tab.click("Start tear-off")
+  expect tab.texts(css(".tag.open b")) == ["A", "B"]
+}
+
+test "a section that doesn't fit is opened only if the foreman insists" {
+  tab = open_tab("/")
+  tab.click("Section G")
+  tab.click("Start tear-off")
+  expect tab.has_text(css("dialog"), "covered again at 4:33 PM, inside your margin.")
+  tab.click("Cancel")
+  expect tab.texts(css(".tag.open b")) == ["A"]
+  tab.click("Start tear-off")
+  tab.click("Open it anyway")
+  expect tab.texts(css(".tag.open b")) == ["A", "G"]
+}

@@ -1,0 +1,25 @@
+// The screen that stays open all day.
+import ./diagram { Diagram }
+import ./last_tap { LastTap }
+import ./panel { Panel }
+import ./state
+
+pub view RoofScreen() {
+  var tapped: Size = state.tally.sections.find_where(section => section.stage.is_open()) else 0
+
+  // The roof can lose sections when it's measured again.
+  live selected = if @tapped < state.tally.sections.size { @tapped } else { 0 }
+
+  fn select(index: Size) {
+    @tapped = index
+    if Window.matches_media("(width < 56rem)") { Window.scroll_into_view("panel") }
+  }
+
+  <div class="roof-screen">
+    <div class="plan">
+      <Diagram selected={@selected} on.select={select(value)}/>
+      <LastTap/>
+    </div>
+    <Panel index={@selected} key={@selected}/>
+  </div>
+}

@@ -1,0 +1,46 @@
+// How times, lengths of time and taps are put on the page.
+import locale
+import time
+import unicode
+import ./day { hour, minute }
+import ./roof { letter }
+import ./tally { Change, Tap }
+
+// A time that has come is rounded down, as a watch shows it.
+pub fn clock(second: Int) -> Text {
+  if second >= 24 * hour { return "after midnight" }
+  locale.time(time.TimeOfDay.from_ms_since_midnight(max(second, 0) * 1000))
+}
+
+// An estimate is rounded up, so that the page never promises a minute that it hasn't got.
+pub fn estimated_clock(second: Int) -> Text { clock(second.ceil_div(minute) * minute) }
+
+pub fn length(minutes: Int) -> Text {
+  (hours, rest) = (minutes / 60, minutes % 60)
+  if hours == 0 { "{rest} min" } else if rest == 0 { "{hours} h" } else { "{hours} h {rest} min" }
+}
+
+pub fn estimated_length(seconds: Int) -> Text { length(seconds.ceil_div(minute)) }
+
+// The crew can chalk this on the board.
+pub fn board_mark(section: Size, board: Size) -> Text { "{letter(section)}{board + 1}" }
+
+pub fn describe(tap: Tap) -> Text {
+  match tap {
+    :crew(0) => "Everyone off the roof"
+    :crew(workers) => "{workers} on the roof"
+    :section(index, change) => describe_change(index, change)
+  }
+}
+
+fn describe_change(index: Size, change: Change) -> Text {
+  section = letter(index)
+  match change {
+    :move_to(:tearing_off) => "Tear-off started on {section}"
+    :move_to(stage) => "{section} {stage.name}"
+    :mark_rot(lumber) => "Rotten {unicode.lower(lumber.label)} in {section}"
+    :replace_board(board) => "Board {board_mark(index, board)} replaced"
+    :add_replaced_board(lumber) => "{lumber.label} billed to {section}"
+    :strike_board(board) => "Board {board_mark(index, board)} struck out"
+  }
+}
