@@ -1,6 +1,7 @@
 // What the foreman can do to the section that he has tapped.
 import icons { Icon }
 import widgets/dialog
+import ./boards { Boards }
 import ./diagram { Swatch }
 import ./roof { letter }
 import ./section { Section }
@@ -22,6 +23,7 @@ pub view Panel(index: Size) {
         if stage != :old_roof { <Step index={index} section={@section} stage={stage}/> }
       }
     </div>
+    <Boards index={index} section={@section}/>
   </section>
 }
 
