@@ -35,8 +35,13 @@
 .roof-screen {
   display: grid;
   grid-template-columns: minmax(0, 1fr) 23rem;
-  align-items: start;
-  gap: 1rem;
+  gap: var(--screen-gap);
+  --screen-gap: 1rem;
+}
+
+@media (width >= 56rem) {
+  .roof-screen > .conditions { grid-area: 1 / 2 }
+  .roof-screen > .panel { align-self: start }
 }
 
 .last-tap {
@@ -49,5 +54,5 @@
 }
 
 @media (width < 56rem) {
-  .roof-screen { grid-template-columns: minmax(0, 1fr); gap: .6rem }
+  .roof-screen { grid-template-columns: minmax(0, 1fr); --screen-gap: .6rem }
 }

@@ -16,7 +16,7 @@ pub data Limits {
 Limits is Json
 
 pub table Cause | label: Str {
-  rain          | "rain"
+  rain          | "the rain"
   quitting      | "quitting time"
 }
 

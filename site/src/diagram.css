@@ -40,6 +40,7 @@ polygon { vector-effect: non-scaling-stroke; stroke-linejoin: round }
 
 .edge { fill: none; pointer-events: none }
 .edge.open { stroke: var(--open); stroke-width: 7px }
+.edge.advised { stroke: #19b45a; stroke-width: 6px; stroke-dasharray: 12 8 }
 .edge.selected { stroke: white; stroke-width: 3px }
 
 .pin { position: absolute; translate: -50% -50% }
@@ -63,6 +64,8 @@ polygon { vector-effect: non-scaling-stroke; stroke-linejoin: round }
 .tag b { font-size: 1.15rem; font-weight: 800 }
 .tag small { color: inherit; font-size: .72rem; font-weight: 600 }
 .tag.open { background: var(--open); color: white }
+.tag.fits { background: #d6f5e0; color: #0c5429 }
+.tag.advised { background: var(--go); color: white }
 .tag[aria-pressed=true] { box-shadow: 0 0 0 3px white, 0 0 0 5px #1d1b19 }
 
 .rot {

@@ -19,6 +19,9 @@ pub view Diagram(selected: Size, on.select: Size) {
             <polygon class="edge open" points={points(facet)}/>
           }
         }
+        if state.verdict is :open(advised) {
+          <polygon class="edge advised" points={points(state.plan.facets[advised])}/>
+        }
         if state.plan.facets.get(selected) is some(facet) {
           <polygon class="edge selected" points={points(facet)}/>
         }
@@ -72,15 +75,25 @@ pub view Pin(point: Point, bounds: Bounds, children: view()) {
 
 view Tag(index: Size, name: Str, section: Section, ...button) {
   rotten = section.rotten_count()
+  fits = state.outlook.sections[index].fits
+  is_advised = state.verdict == :open(index)
   <button
     class="plain tag"
     class.open={section.stage.is_open()}
+    class.fits={fits}
+    class.advised={is_advised}
     aria-label="Section {letter(index)}"
     aria-description="{name}, {section.stage.label}, {rotten} rotten"
     ...
   >
     <b>{letter(index)}</b>
-    if section.stage != :old_roof { <small>{section.stage.label}</small> }
+    if section.stage != :old_roof {
+      <small>{section.stage.label}</small>
+    } else if fits {
+      <small>
+        if is_advised { "Open next" } else { "Also fits" }
+      </small>
+    }
     if rotten > 0 { <span class="rot">"{rotten} rot"</span> }
   </button>
 }

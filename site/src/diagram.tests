@@ -4,8 +4,10 @@ with test_tabs
 
 test "the diagram shows each section of the sample at its stage" {
   tab = open_tab("/")
-  expect tab.texts(css(".tag"))
-    == ["A Stripped 2 rot", "B", "C Shingled", "D Shingled", "E Waterproofed", "F", "G", "H", "I"]
+  expect tab.texts(css(".tag")) == [
+    "A Stripped 2 rot", "B Open next", "C Shingled", "D Shingled", "E Waterproofed", "F Also fits",
+    "G", "H", "I Also fits",
+  ]
   expect tab.count(css(".surface[data-stage=old_roof]")) == 5
 
   // A is the left half of the front slope of a hip roof that's 48 feet by 28.

@@ -92,10 +92,10 @@ fn opening_prospect(index: Size) -> Text {
   deadline = outlook.deadline else return "There's no deadline to check it against."
   finish =
     outlook.finish(outlook.exposed_with(index)) else return "Nobody is on the roof to cover it."
-  covered = "Opened now, all is covered again at {words.estimated_clock(finish)}"
+  covered = "Opened now, all is covered again {words.by(finish)}"
   if outlook.sections[index].fits { return "It fits. {covered}." }
   problem = if finish > deadline.second {
-    "after the {deadline.cause.label}"
+    "after {deadline.cause.label}"
   } else {
     "inside your margin"
   }

@@ -1,4 +1,6 @@
 // The screen that stays open all day.
+import ./banner { Banner }
+import ./conditions { Conditions }
 import ./diagram { Diagram }
 import ./last_tap { LastTap }
 import ./panel { Panel }
@@ -16,10 +18,12 @@ pub view RoofScreen() {
   }
 
   <div class="roof-screen">
+    <Banner></Banner>
     <div class="plan">
       <Diagram selected={@selected} on.select={select(value)}/>
       <LastTap/>
     </div>
     <Panel index={@selected} key={@selected}/>
+    <Conditions/>
   </div>
 }

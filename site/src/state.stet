@@ -22,6 +22,8 @@ pub live tally = @job.tally_at(@now)
 pub live outlook = forecast(@tally, @tally.paces(), @job.limits)
 pub live verdict = @outlook.verdict()
 
+pub fn change(make_change: pure fn(edit Job)) { make_change(edit @practice) }
+
 pub fn record(tap: Tap) {
   entry = Entry { at: @now, tap }
   @practice.record(entry) catch _ {

@@ -8,12 +8,14 @@ import ./tally { Change, Tap }
 
 // A time that has come is rounded down, as a watch shows it.
 pub fn clock(second: Int) -> Text {
-  if second >= 24 * hour { return "after midnight" }
-  locale.time(time.TimeOfDay.from_ms_since_midnight(max(second, 0) * 1000))
+  locale.time(time.TimeOfDay.from_ms_since_midnight(second * 1000))
 }
 
 // An estimate is rounded up, so that the page never promises a minute that it hasn't got.
-pub fn estimated_clock(second: Int) -> Text { clock(second.ceil_div(minute) * minute) }
+pub fn by(second: Int) -> Text {
+  rounded = second.ceil_div(minute) * minute
+  if rounded >= 24 * hour { "after midnight" } else { "at {clock(rounded)}" }
+}
 
 pub fn length(minutes: Int) -> Text {
   (hours, rest) = (minutes / 60, minutes % 60)

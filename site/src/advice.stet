@@ -1,0 +1,125 @@
+// Puts the verdict into a foreman's words.
+import locale
+import ./day { minute }
+import ./deadline { Deadline }
+import ./forecast { Forecast }
+import ./roof { letter }
+import ./stage { Stage }
+import ./words
+
+pub type Tone = go | hold | warn | danger | dry | idle
+
+pub data Advice { tone: Tone, headline: Text, detail: Text }
+
+pub fn advise(outlook: Forecast) -> Advice {
+  (tone, headline, detail) = match outlook.verdict() {
+    :watertight => (Tone.dry, "The whole roof is watertight", shingling_left(outlook))
+    :no_deadline => (
+      unsure(outlook),
+      "Set a deadline",
+      "{open_now(outlook)} Enter quitting time, or when the rain is due.",
+    )
+    :no_crew => (
+      unsure(outlook),
+      "Nobody is on the roof",
+      "{open_now(outlook)} Count the crew in when it goes up.",
+    )
+    :late => (Tone.danger, "Get the tarps out", "{covered(outlook)} {reinforcements(outlook)}")
+    :tight => (
+      Tone.warn,
+      "Cutting it close",
+      "{covered(outlook)} That's inside your margin, so open nothing more.",
+    )
+    :hold => (Tone.hold, "Don't open any more", "{covered(outlook)} {why_hold(outlook)}")
+    :open(index) => (Tone.go, "Open {letter(index)} next", opening(outlook, index))
+  }
+
+  Advice { tone, headline, detail }
+}
+
+// An open roof that can't be judged is itself a warning.
+fn unsure(outlook: Forecast) -> Tone {
+  if outlook.exposed > 0 { :warn } else { :idle }
+}
+
+fn open_now(outlook: Forecast) -> Text {
+  open = letters(outlook, stage => stage.is_open())
+  if open.is_empty() { return "Nothing is open." }
+  "{locale.list(open)} {if open.size == 1 { "is" } else { "are" }} open."
+}
+
+fn covered(outlook: Forecast) -> Text {
+  open = letters(outlook, stage => stage.is_open())
+  if open.is_empty() { return "Nothing is open." }
+  "{locale.list(open)} should be covered {when_done(outlook, outlook.exposed)}."
+}
+
+fn opening(outlook: Forecast, index: Size) -> Text {
+  sections = locale.list(letters(outlook, stage => stage.is_open()) + [letter(index)])
+  work = outlook.exposed_with(index)
+  room = match outlook.spare_boards(work) {
+    0 => "One more rotten board would cut into your margin."
+    boards => "There's time for {boards.with_noun("more rotten board", "more rotten boards")}."
+  }
+
+  "{sections} would be covered {when_done(outlook, work)}. {room}"
+}
+
+fn when_done(outlook: Forecast, work: Int) -> Text {
+  finish = outlook.finish(work) else panic("this verdict needs a crew")
+  deadline = deadline_of(outlook)
+  spare = deadline.second / minute - finish.ceil_div(minute)
+  gap = if spare == 0 {
+    "right at"
+  } else {
+    "{words.length(spare.abs())} {if spare > 0 { "before" } else { "after" }}"
+  }
+
+  "{words.by(finish)}, {gap} {deadline.cause.label}"
+}
+
+fn reinforcements(outlook: Forecast) -> Text {
+  crew = outlook.crew_needed() else return "It's too late for more hands to help."
+  "It would take a crew of {crew} to make it."
+}
+
+fn why_hold(outlook: Forecast) -> Text {
+  deadline = deadline_of(outlook)
+  if outlook.now >= deadline.second {
+    return match deadline.cause {
+      :rain =>
+        "The rain was due at {words.clock(deadline.second)}. If it's holding off, change the time."
+      :quitting => "It's quitting time."
+    }
+  }
+
+  if letters(outlook, stage => stage == :old_roof).is_empty() {
+    return "That's the last of the tear-off."
+  }
+
+  bare = letters(outlook, stage => stage == :waterproofed)
+  if outlook.exposed > 0 or bare.is_empty() { return "No other section fits." }
+  "No other section fits, so shingle {locale.list(bare)}."
+}
+
+fn shingling_left(outlook: Forecast) -> Text {
+  bare = letters(outlook, stage => stage == :waterproofed)
+  if bare.is_empty() {
+    return "Every section is shingled. All that's left is the bill."
+  }
+
+  "Let it rain. All that's left is to shingle {locale.list(bare)}."
+}
+
+fn deadline_of(outlook: Forecast) -> Deadline {
+  outlook.deadline else panic("this verdict needs a deadline")
+}
+
+fn letters(outlook: Forecast, is_wanted: fn(Stage) -> Bool) -> List<Text> {
+  var found = List<Text>()
+  for i, prospect in outlook.sections {
+    if is_wanted(prospect.need.stage) { found.push(letter(i)) }
+  }
+
+  found
+}

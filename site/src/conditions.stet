@@ -1,0 +1,96 @@
+// Who is on the roof, and how long they have.
+import icons { Icon }
+import time
+import ./day { Second, Stamp }
+import ./deadline { MarginMinutes }
+import ./state
+import ./tally { max_crew }
+import ./words
+
+const margins: List<MarginMinutes> = [0, 15, 30, 45, 60, 90, 120]
+
+pub view Conditions() {
+  live limits = state.job.limits
+
+  <section class="box conditions" aria-label="Crew and deadline">
+    <Crew/>
+    <div class="times">
+      <TimeField
+        label="Rain due"
+        second={@limits.rain_on(state.now.date)}
+        on.set={set_rain(value)}
+      />
+      <TimeField label="Quit or dusk" second={@limits.quitting} on.set={set_quitting(value)}/>
+    </div>
+    <label class="margin">
+      "Safety margin"
+      <select value={@limits.margin_minutes} on.change={set_margin(value)}>
+        for minutes in margins {
+          <option value="{minutes}">
+            if minutes == 0 { "None" } else { {words.length(minutes)} }
+          </option>
+        }
+      </select>
+    </label>
+  </section>
+}
+
+view Crew() {
+  (crew, resting) = (state.tally.crew, state.tally.resting)
+
+  <div class="crew">
+    <button class="icon" aria-label="A worker leaves" disabled={crew == 0} on.click={count_in(-1)}>
+      <Icon name={icons.minus}/>
+    </button>
+    <p><b>"{crew}"</b><small>" on the roof"</small></p>
+    <button
+      class="icon"
+      aria-label="A worker joins"
+      disabled={crew == max_crew}
+      on.click={count_in(1)}
+    >
+      <Icon name={icons.plus}/>
+    </button>
+    if crew > 0 {
+      <button class="break" on.click={state.record(:crew(0))}>
+        <Icon name={icons.coffee}/>"Break"
+      </button>
+    } else if resting > 0 {
+      <button class="break primary" on.click={state.record(:crew(resting))}>
+        "{resting} back up"
+      </button>
+    }
+  </div>
+}
+
+fn count_in(workers: Int) {
+  state.record(:crew((state.tally.crew + workers).clamp(0, max_crew)))
+}
+
+view TimeField(label: Str, second: Second?, on.set: Second?) {
+  live shown = second.map(it => time.TimeOfDay.from_ms_since_midnight(it * 1000))
+
+  <div class="time">
+    <label>
+      {label}
+      <input
+        type="time"
+        value={@shown}
+        on.change={on.set(value.map(it => it.ms_since_midnight() / 1000))}
+      />
+    </label>
+    if second is not none {
+      <button class="link" aria-label="Clear {label}" on.click={on.set(none)}>"Clear"</button>
+    }
+  </div>
+}
+
+fn set_rain(due: Second?) {
+  date = state.now.date
+  rain = due.map(second => Stamp { date, second })
+  state.change(job => job.limits.rain = rain)
+}
+
+fn set_quitting(second: Second?) { state.change(job => job.limits.quitting = second) }
+
+fn set_margin(minutes: MarginMinutes) { state.change(job => job.limits.margin_minutes = minutes) }
