@@ -12,6 +12,8 @@
   --go-text: light-dark(#0f6b34, #6fdc9a);
 }
 
+h1, h2, h3, p { margin: 0 }
+
 .app {
   display: grid;
   grid-template-columns: minmax(0, 1fr);

@@ -12,4 +12,5 @@
 .time input { width: 100%; min-width: 0 }
 .time .link { position: absolute; top: 0; right: 0; color: var(--muted-foreground); font-size: .8rem }
 
-.margin { grid-template-columns: repeat(2, minmax(0, 1fr)); align-items: center; gap: .75rem }
+.margin { display: grid; grid-template-columns: repeat(2, minmax(0, 1fr)); align-items: center; gap: .75rem }
+.margin > * { grid-area: auto }

@@ -23,7 +23,7 @@ pub view Conditions() {
       <TimeField label="Quit or dusk" second={@limits.quitting} on.set={set_quitting(value)}/>
     </div>
     <label class="margin">
-      "Safety margin"
+      <span>"Safety margin"</span>
       <select value={@limits.margin_minutes} on.change={set_margin(value)}>
         for minutes in margins {
           <option value="{minutes}">

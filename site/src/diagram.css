@@ -39,9 +39,9 @@ polygon { vector-effect: non-scaling-stroke; stroke-linejoin: round }
 [data-faces=right] .shade { fill: #0000002c }
 
 .edge { fill: none; pointer-events: none }
-.edge.open { stroke: var(--open); stroke-width: 7px }
+.edge.open { stroke: var(--open); stroke-width: 8px }
 .edge.advised { stroke: #19b45a; stroke-width: 6px; stroke-dasharray: 12 8 }
-.edge.selected { stroke: white; stroke-width: 3px }
+.edge.selected { stroke: white; stroke-width: 2px }
 
 .pin { position: absolute; translate: -50% -50% }
 

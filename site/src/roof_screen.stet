@@ -5,6 +5,7 @@ import ./diagram { Diagram }
 import ./last_tap { LastTap }
 import ./panel { Panel }
 import ./state
+import ./timeline { Timeline }
 
 pub view RoofScreen() {
   var tapped: Size = state.tally.sections.find_where(section => section.stage.is_open()) else 0
@@ -18,7 +19,7 @@ pub view RoofScreen() {
   }
 
   <div class="roof-screen">
-    <Banner></Banner>
+    <Banner><Timeline outlook={state.outlook} selected={@selected}/></Banner>
     <div class="plan">
       <Diagram selected={@selected} on.select={select(value)}/>
       <LastTap/>

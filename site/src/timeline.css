@@ -1,0 +1,40 @@
+.timeline { padding-top: .5rem }
+.track { position: relative; height: 2.9rem; border-radius: .5rem; background: #0000003d }
+
+.track > div {
+  display: grid;
+  position: absolute;
+  inset-block: 0;
+  place-items: center;
+  overflow: hidden;
+  font-size: .85rem;
+  font-weight: 700;
+  white-space: nowrap;
+  transition: left .35s, width .35s;
+}
+
+/* A label is left out when its stretch is too narrow for it. */
+.margin, .stretch { container-type: inline-size }
+@container (width < 3.2rem) { .margin span { display: none } }
+@container (width < 1.4rem) { [data-kind=rot] span { display: none } }
+@container (width < 5.6rem) { :is([data-kind=fits], [data-kind=overruns]) span { width: 1ch; overflow: hidden; font-family: monospace } }
+
+.track > .margin { background: repeating-linear-gradient(135deg, #fff3 0 5px, #fff1 5px 10px); font-weight: 500 }
+.beyond { right: 0; border-radius: 0 .5rem .5rem 0; background: repeating-linear-gradient(105deg, #0007 0 5px, #9cd0ff66 5px 6.5px) }
+.track > .line { inset-block: -.25rem; width: 3px; border-radius: 2px; background: white; translate: -1px }
+
+.track > .stretch { inset-block: .35rem; border-radius: .3rem; box-shadow: inset -1.5px 0 #0005 }
+[data-kind=open] { background: #ffb057; color: #3a1c00 }
+[data-kind=rot] { background: var(--rot); outline: 1.5px solid #ffb057; outline-offset: -1.5px }
+[data-kind=fits] { background: #c4f2d4; color: #0c4423 }
+[data-kind=overruns] { background: #ffd6d2e6; color: #7d1015; outline: 2px dashed #c3222a; outline-offset: -2px }
+
+.ends { display: flex; justify-content: space-between; gap: 1rem; min-width: max-content; margin-top: .4rem; font-size: .88rem }
+.ends b { display: flex; align-items: center; gap: .3rem }
+
+@media (width < 56rem) {
+  .timeline { padding-top: 0 }
+  .track { height: 2.3rem }
+}
+
+@media (prefers-reduced-motion) { .track > div { transition: none } }
