@@ -6,6 +6,8 @@
   --radius: .6rem;
   --panel-radius: 1rem;
   --font-size: 16px;
+  --lawn: light-dark(#e4ead9, #1c261f);
+  --note: light-dark(#fdf0cf, #332a14);
   --open: #d9400b;
   --rot: #5b2a12;
   --go: #13803f;
@@ -17,10 +19,10 @@ h1, h2, h3, p { margin: 0 }
 .app {
   display: grid;
   grid-template-columns: minmax(0, 1fr);
-  gap: 1rem;
+  gap: .7rem;
   max-width: 78rem;
   margin-inline: auto;
-  padding: 1rem clamp(.6rem, 2vw, 1.5rem) 3rem;
+  padding: .7rem clamp(.6rem, 2vw, 1.5rem) 3rem;
 }
 
 .box {

@@ -3,11 +3,12 @@ import widgets/toasts
 import ./materials { Materials }
 import ./roof_screen { RoofScreen }
 import ./state
+import ./top_bar { TopBar }
 
 view Page() {
   <main class="app">
-    <h1>{state.job.title}</h1>
-    <RoofScreen/>
+    <TopBar></TopBar>
+    <RoofScreen key={state.is_sample}/>
     <Materials/>
     <dialog.ConfirmDialog/>
     <toasts.ToastList/>

@@ -1,34 +1,29 @@
-import test_tabs { BrowserTab, css, open_tab }
+import test_tabs { css, open_tab }
+import ./page_helpers { advice, enter }
 
 with test_tabs
 
 // The sample is at 2:10 PM. By hand, its crew of three needs 44.9 minutes to cover A, and on top of
 // that 70.5 for B, 58.0 for F, 97.8 for G or H, or 49.3 for I. A board takes them 9.1.
-fn advice(tab: BrowserTab) -> Text { tab.texts(css(".banner h2, .reasons > p")).join(": ") }
-
-fn set_rain(tab: BrowserTab, time: Str) {
-  tab.type("Rain due", time)
-  tab.press("enter")
-}
 
 test "the advice tightens as the rain comes closer" {
   tab = open_tab("/")
   expect advice(tab)
     == "Open B next: A and B would be covered at 4:06 PM, 39 min before the rain. There's time for 1 more rotten board."
-  set_rain(tab, "16:15")
+  enter(tab, "Rain due", "16:15")
   expect advice(tab)
     == "Open I next: A and I would be covered at 3:45 PM, 30 min before the rain. One more rotten board would cut into your margin."
-  set_rain(tab, "16:14")
+  enter(tab, "Rain due", "16:14")
   expect advice(tab)
     == "Don't open any more: A should be covered at 2:55 PM, 1 h 19 min before the rain. No other section fits."
   expect tab.count(css(".fits, .advised")) == 0
-  set_rain(tab, "14:55")
+  enter(tab, "Rain due", "14:55")
   expect advice(tab)
     == "Cutting it close: A should be covered at 2:55 PM, right at the rain. That's inside your margin, so open nothing more."
-  set_rain(tab, "14:40")
+  enter(tab, "Rain due", "14:40")
   expect advice(tab)
     == "Get the tarps out: A should be covered at 2:55 PM, 15 min after the rain. It would take a crew of 5 to make it."
-  set_rain(tab, "14:00")
+  enter(tab, "Rain due", "14:00")
   expect advice(tab).ends_with("55 min after the rain. It's too late for more hands to help.")
 }
 
@@ -66,9 +61,9 @@ test "workers who come, go or take a break change the advice" {
 test "with nothing open and no time to open more, the crew is sent to shingle" {
   tab = open_tab("/")
   for stage in ["Repaired", "Waterproofed"] { tab.click(stage) }
-  set_rain(tab, "15:00")
+  enter(tab, "Rain due", "15:00")
   expect advice(tab)
     == "Don't open any more: Nothing is open. No other section fits, so shingle A and E."
-  set_rain(tab, "14:00")
+  enter(tab, "Rain due", "14:00")
   expect advice(tab).ends_with("The rain was due at 2:00 PM. If it's holding off, change the time.")
 }

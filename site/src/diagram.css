@@ -2,8 +2,8 @@
   margin: 0;
   padding: clamp(.4rem, 2vw, 1.25rem);
   border-radius: var(--panel-radius);
-  background: radial-gradient(light-dark(#0001, #fff1) 1px, transparent 1.5px) 0 0 / 18px 18px,
-    light-dark(#e4ead9, #1c261f);
+  background: radial-gradient(#80808030 1px, transparent 1.5px) 0 0 / 18px 18px,
+    var(--lawn);
 }
 
 .drawing {

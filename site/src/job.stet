@@ -17,10 +17,15 @@ pub data Job {
   prices: Prices = Prices {},
   limits: Limits = Limits {},
   diary: List<Entry> = [],
-}
+} where not parts.is_empty()
 
 Entry is Json
 Job is Json
+
+// What belongs to the crew, and not to the house, goes on to its next job.
+pub fn Job.followed_by(self, next: Job) -> Job {
+  Job { ..next, usual: @usual, prices: @prices, limits: @limits }
+}
 
 pub fn Job.tally_at(self, now: Stamp) -> Tally {
   areas = roof.lay_out(@parts).facets.map(facet => facet.area)

@@ -1,34 +1,87 @@
-// The job that's on the screen, and all that follows from it.
+// The job that's on the screen, and all that follows from it. That's the foreman's own, which is
+// saved in the browser, or else the sample, which isn't saved and has a clock of its own.
+import json { Json }
 import locale
+import storage
+import time
 import widgets/toasts
-import ./day { Stamp }
+import ./day { Stamp, hour }
 import ./forecast { forecast }
 import ./job { Entry, Job }
 import ./roof
 import ./sample { sample_job }
 import ./tally { Tap }
 
-var practice_now = Stamp {
-  date: locale.local_date(Clock.now()) else panic("the clock has a date"),
-  second: sample.starts_at,
-}
+data Saved { job: Job? = none }
+Saved is Json
 
-var practice = sample_job(@practice_now.date)
+// Billing rests on this, so it goes in the area that outlasts a crash.
+live saved = storage.slot("job", Saved {}, area: :unsent)
+var real_now = read_clock()
 
-pub live job = @practice
-pub live now = @practice_now
+var wants_sample = false
+var practice_now = Stamp { date: @real_now.date, second: sample.starts_at }
+var practice = sample_job(@real_now.date)
+
+pub live own_job = @saved.value.job
+pub live is_unreadable = @saved.is_unreadable
+pub live is_sample = @wants_sample or @own_job is none
+pub live job = if @is_sample { @practice } else { @own_job else @practice }
+pub live now = if @is_sample { @practice_now } else { @real_now }
 pub live plan = roof.lay_out(@job.parts)
 pub live tally = @job.tally_at(@now)
 pub live outlook = forecast(@tally, @tally.paces(), @job.limits)
 pub live verdict = @outlook.verdict()
 
-pub fn change(make_change: pure fn(edit Job)) { make_change(edit @practice) }
+task keep_time {
+  loop {
+    await sleep(10s)
+    @real_now = read_clock()
+  }
+}
+
+// A phone's timers stop in a pocket, and old advice is worse than none.
+task catch_up {
+  loop {
+    await Window.wait_for(["visibilitychange", "focus"])
+    @real_now = read_clock()
+  }
+}
+
+fn read_clock() -> Stamp {
+  moment = Clock.now()
+  local = moment + (locale.utc_offset(moment) else panic("the device has a time zone"))
+  Stamp { date: time.date(local), second: time.time_of_day(local).ms_since_midnight() / 1000 }
+}
+
+pub fn change<E>(make_change: pure fn(edit Job) fails E) fails E {
+  if @is_sample { return make_change(edit @practice) }
+  @saved.change(it => if edit it.job is some(own) { make_change(edit own) })
+}
 
 pub fn record(tap: Tap) {
+  @real_now = read_clock()
   entry = Entry { at: @now, tap }
-  @practice.record(entry) catch _ {
+  change(it => it.record(entry)) catch _ {
     toasts.show("That no longer applies, so nothing was recorded.")
   }
 }
 
-pub fn take_back(entry: Entry) { _ = @practice.take_back(entry) }
+pub fn take_back(entry: Entry) { change(it => _ = it.take_back(entry)) }
+
+// This replaces the foreman's own job, if he has one.
+pub fn start(fresh: Job) {
+  @saved.set(Saved { job: fresh })
+  @wants_sample = false
+}
+
+pub fn show_sample(is_wanted: Bool) { @wants_sample = is_wanted }
+
+pub fn skip_ahead(seconds: Size) {
+  @practice_now.second = min(@practice_now.second + seconds, 24 * hour - 1)
+}
+
+pub fn restart_sample() {
+  @practice_now.second = sample.starts_at
+  @practice = sample_job(@practice_now.date)
+}

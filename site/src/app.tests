@@ -1,0 +1,112 @@
+import test_tabs { css, open_tab, wait }
+import ./page_helpers { advice, enter, open_after, open_at_eight, part_field, start_barn }
+
+with test_tabs
+
+test "a foreman's own job runs on the real clock, and is still there after a reload" {
+  tab = open_at_eight()
+  start_barn(tab)
+  expect advice(tab).starts_with("Open A next: A would be covered at 9:15 AM")
+  tab.click("Start tear-off")
+  wait(60m)
+
+  // Three workers took an hour over three squares, so B now needs 90 minutes, and A another 30.
+  tab.click("Stripped")
+  tab.reload()
+  expect tab.texts(css("h1")) == ["The barn"]
+  expect advice(tab).starts_with("Open B next: A and B would be covered at 11:00 AM")
+}
+
+test "the advice is withdrawn as time passes, with no tap at all" {
+  tab = open_at_eight()
+  start_barn(tab)
+  enter(tab, "Rain due", "10:00")
+  wait(15m)
+  expect advice(tab).starts_with("Open A next")
+  wait(10s)
+  expect advice(tab) == "Don't open any more: Nothing is open. No other section fits."
+}
+
+test "the next morning the roof is as it was left, but the crew and the rain are gone" {
+  tab = open_at_eight()
+  start_barn(tab)
+  enter(tab, "Rain due", "11:00")
+  tab.click("Start tear-off")
+  tab.close()
+  morning = open_after(23h)
+  expect advice(morning).starts_with("Nobody is on the roof: A is open.")
+  expect (morning.value("Rain due"), morning.value("Quit or dusk")) == ("", "12:00")
+  morning.click("3 back up")
+  expect advice(morning).starts_with("Open B next: A and B would be covered at 9:30 AM")
+}
+
+test "times are those of the device's own zone" {
+  tab = open_after(23h, zone: "Asia/Kolkata")
+  start_barn(tab)
+  expect tab.texts(css(".last-tap p")) == ["1:30 PM 3 on the roof"]
+}
+
+test "two tabs work on one job, and an answer that comes too late records nothing" {
+  first = open_at_eight()
+  start_barn(first)
+  enter(first, "Rain due", "08:30")
+  second = open_after(0s)
+  for tab in [first, second] { tab.click("Start tear-off") }
+  for tab in [first, second] { tab.click("Open it anyway") }
+  expect second.is_visible("That no longer applies, so nothing was recorded.")
+  second.click("Add plank")
+  first.click("Add plywood")
+  for tab in [first, second] {
+    expect tab.texts(css(".tag.open")) == ["A Tearing off 2 rot"]
+  }
+}
+
+test "practice on the sample leaves the foreman's own job alone" {
+  tab = open_at_eight()
+  start_barn(tab)
+  tab.click("Job")
+  tab.click("Practice on the sample")
+  tab.click("Repaired")
+  tab.click("Skip 15 minutes")
+  expect tab.texts(css(".ends span")) == ["Now 2:25 PM"]
+  tab.click("Start over")
+  expect advice(tab).starts_with("Open B next: A and B would be covered at 4:06 PM")
+  tab.click("Back to my job")
+  expect tab.texts(css(".last-tap p")) == ["8:00 AM 3 on the roof"]
+}
+
+test "a new job replaces the old one only after a question" {
+  tab = open_at_eight()
+  start_barn(tab)
+  tab.click("Job")
+  tab.click("Start a new job")
+  tab.click("Start the job")
+  tab.click(css("dialog.confirm button", text: "Cancel"))
+  expect tab.texts(css("h1")) == ["The barn"]
+  tab.click("Start the job")
+  tab.click("Replace it")
+  expect tab.texts(css("h1")) == ["Today's roof"]
+  expect advice(tab).starts_with("Nobody is on the roof: Nothing is open.")
+}
+
+test "the form adds up the roof, and won't start a job with a bad measurement" {
+  tab = open_tab("/")
+  tab.click("Set up my roof")
+  tab.click("Add a garage, porch or wing")
+  expect tab.texts(css(".preview figcaption")) == ["6 sections, 1,744 sq ft, or 17.4 squares"]
+  for width in ["", "0", "wide"] {
+    tab.type(part_field(2, "width"), width)
+    tab.click("Start the job")
+    expect tab.is_visible("Start the job")
+  }
+
+  tab.click("Remove part 2")
+  tab.click("Start the job")
+  expect tab.count(css(".tag")) == 4
+}
+
+test "a saved job that can't be read is reported" {
+  tab = open_tab("/")
+  tab.store(:unsent, "job", `{"job":{"title":"No roof","parts":[]}}`)
+  expect tab.is_visible("The job that was saved here can't be read, so this is the sample.")
+}

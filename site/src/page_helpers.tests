@@ -1,0 +1,34 @@
+import test_tabs { BrowserTab, css, open_blank_tab, wait }
+
+// Opens the page once this long has passed. A test begins at 9:00 AM in UTC.
+pub fn open_after(delay: Duration, zone: Str = "UTC") -> BrowserTab {
+  tab = open_blank_tab()
+  tab.set_time_zone(zone)
+  wait(delay)
+  tab.visit("/")
+  tab
+}
+
+pub fn open_at_eight() -> BrowserTab { open_after(23h) }
+
+pub fn part_field(part: Int, name: Str) -> Text {
+  css("fieldset[aria-label='Part {part}'] [name={name}]")
+}
+
+pub fn enter(tab: BrowserTab, field: Str, text: Str) {
+  tab.type(field, text)
+  tab.press("enter")
+}
+
+// Sets up a roof of four sections, each 300 square feet, for a crew of three that quits at noon.
+pub fn start_barn(tab: BrowserTab) {
+  tab.click("Set up my roof")
+  tab.type("Address or job name", "The barn")
+  tab.type(part_field(1, "depth"), "24")
+  tab.type(part_field(1, "pitch"), "9")
+  tab.click("Start the job")
+  for _ in 0..3 { tab.click("A worker joins") }
+  enter(tab, "Quit or dusk", "12:00")
+}
+
+pub fn advice(tab: BrowserTab) -> Text { tab.texts(css(".banner h2, .reasons > p")).join(": ") }

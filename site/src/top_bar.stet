@@ -1,0 +1,77 @@
+// The job's name, and the ways to another job.
+import icons { Icon }
+import widgets/dialog
+import widgets/menus
+import ./day { minute }
+import ./job { Job }
+import ./measure { MeasureDialog, Measurements, typical_house }
+import ./state
+
+var is_starting = false
+
+pub view TopBar(children: view()) {
+  <header class="top-bar">
+    <hgroup>
+      <p><Icon name={icons.house}/>"Open Roof Tally"</p>
+      <h1>{state.job.title}</h1>
+    </hgroup>
+    children()
+    <menus.Menu class="ghost" aria-label="Job">
+      view label() { "Job" <Icon name={icons.chevron_down}/> }
+      <menus.MenuItem on.click={@is_starting = true}>"Start a new job"</menus.MenuItem>
+      if not state.is_sample {
+        <menus.MenuItem on.click={state.show_sample(true)}>"Practice on the sample"</menus.MenuItem>
+      }
+    </menus.Menu>
+  </header>
+  if state.is_unreadable {
+    <p class="alert danger" role="alert">
+      "The job that was saved here can't be read, so this is the sample."
+    </p>
+  }
+  if state.is_sample { <SampleBar/> }
+  if @is_starting {
+    <MeasureDialog
+      heading="A new roof"
+      verb="Start the job"
+      first={typical_house}
+      on.save={start_job(value)}
+      on.close={@is_starting = false}
+    />
+  }
+}
+
+view SampleBar() {
+  <aside class="sample-bar">
+    <p><b>"This is a sample."</b>" Tap a section, find some rot, or move its clock on."</p>
+    <button class="small" aria-label="Skip 15 minutes" on.click={state.skip_ahead(15 * minute)}>
+      <Icon name={icons.fast_forward}/>"15 min"
+    </button>
+    <button class="small" on.click={state.restart_sample()}>"Start over"</button>
+    if state.own_job is none {
+      <button class="small primary" on.click={@is_starting = true}>"Set up my roof"</button>
+    } else {
+      <button class="small primary" on.click={state.show_sample(false)}>"Back to my job"</button>
+    }
+  </aside>
+}
+
+action start_job(measured: Measurements) {
+  skip if running
+
+  var fresh = Job { title: measured.title, parts: measured.parts }
+  if state.own_job is some(previous) {
+    fresh = previous.followed_by(fresh)
+    detail = "Its diary and its bill will be erased. Your prices and usual paces are kept."
+    is_sure = await dialog.confirm(
+      "Replace {previous.title}?",
+      detail: detail,
+      accept: "Replace it",
+      is_destructive: true,
+    )
+    if not is_sure { return }
+  }
+
+  state.start(fresh)
+  @is_starting = false
+}
