@@ -110,3 +110,27 @@ test "a saved job that can't be read is reported" {
   tab.store(:unsent, "job", `{"job":{"title":"No roof","parts":[]}}`)
   expect tab.is_visible("The job that was saved here can't be read, so this is the sample.")
 }
+
+test "measurements can be corrected during the job, and the estimate follows" {
+  tab = open_at_eight()
+  start_barn(tab)
+  tab.click("Start tear-off")
+  tab.click("Job")
+  tab.click("Change the measurements")
+  expect tab.is_disabled(part_field(1, "strips"))
+  tab.type(part_field(1, "width"), "48")
+  tab.click("Add a garage, porch or wing")
+  tab.click("Save")
+  expect tab.count(css(".tag")) == 6
+  expect tab.texts(css(".outlook")) == ["Open to the sky. About 1 h 30 min to cover."]
+}
+
+test "removing the part whose section is selected selects another" {
+  tab = open_tab("/")
+  tab.click("Section I")
+  tab.click("Job")
+  tab.click("Change the measurements")
+  tab.click("Remove part 3")
+  tab.click("Save")
+  expect tab.texts(css(".panel h2")) == ["A House front 1"]
+}

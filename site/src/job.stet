@@ -59,3 +59,34 @@ pub fn Job.take_back(edit self, entry: Entry) -> Bool {
   _ = @diary.pop()
   true
 }
+
+// How many parts, from the first, it takes to hold every section that has been tapped.
+pub fn Job.parts_in_use(self) -> Size {
+  var count = 0, first_section = 0
+  for part in @parts {
+    if @diary.any(entry => entry.tap is :section(index, _) and index >= first_section) {
+      count += 1
+    }
+
+    first_section += part.section_count()
+  }
+
+  count
+}
+
+pub data CutAnew {}
+
+// A tap knows its section by position, so cutting a part anew would move boards to other sections.
+pub fn Job.remeasure(edit self, parts: List<Part>) {
+  require not parts.is_empty()
+  claim if fails { identical(self, old self) } else { identical(self, Job { ..old self, parts }) }
+  claim if succeeds {
+    every i in 0..old @parts_in_use() { i < parts.size and parts[i].is_cut_like(old @parts[i]) }
+  }
+
+  for i in 0..@parts_in_use() {
+    if i >= parts.size or not parts[i].is_cut_like(@parts[i]) { fail CutAnew {} }
+  }
+
+  @parts = parts
+}

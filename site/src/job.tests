@@ -34,3 +34,17 @@ test "a tap for a section that doesn't exist is passed over" {
   job = Job { ..shed(), diary: [stray, entry(8, :move_to(:tearing_off))] }
   expect job.tally_at(at(9, 0)).sections.map(it => it.stage) == [:tearing_off, :old_roof]
 }
+
+test "a part that has been tapped can be resized, but not cut anew" {
+  part = shed().parts[0]
+  var job = Job { ..shed(), parts: [part, part, part] }
+  expect job.parts_in_use() == 0
+  job.record(Entry { at: at(8, 0), tap: :section(2, :mark_rot(:plank)) })
+  expect job.parts_in_use() == 2
+  expect job.remeasure([part]) fails CutAnew {}
+  expect job.remeasure([Part { ..part, strips: 2 }, part]) fails CutAnew {}
+
+  job.remeasure([part, Part { ..part, width: 30 }])
+  expect job.tally_at(at(9, 0)).sections.map(it => (it.area, it.rotten_count()))
+    == [(200, 0), (200, 0), (300, 1), (300, 0)]
+}

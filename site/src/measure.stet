@@ -18,6 +18,7 @@ pub view MeasureDialog(
   heading: Str,
   verb: Str,
   first: Measurements,
+  parts_in_use: Size = 0,
   on.save: Measurements,
   on.close,
 ) {
@@ -42,7 +43,12 @@ pub view MeasureDialog(
       <div class="fields">
         <label>"Address or job name" <input value={edit @title} placeholder="Today's roof"/></label>
         for i in 0..@parts.size {
-          <PartFields part={edit @parts[i]} position={i} on.remove={_ = @parts.remove(i)}/>
+          <PartFields
+            part={edit @parts[i]}
+            position={i}
+            is_in_use={i < parts_in_use}
+            on.remove={_ = @parts.remove(i)}
+          />
         }
         <button type="button" on.click={add_part()}>
           <Icon name={icons.plus}/>"Add a garage, porch or wing"
@@ -81,18 +87,18 @@ view Preview(parts: List<Part>) {
   </figure>
 }
 
-view PartFields(edit part: Part, position: Size, on.remove) {
+view PartFields(edit part: Part, position: Size, is_in_use: Bool, on.remove) {
   <fieldset aria-label="Part {position + 1}">
     <label>"Name" <input name="name" value={edit @part.name}/></label>
     <label>
       "Roof"
-      <select name="shape" value={edit @part.shape}>
+      <select name="shape" disabled={is_in_use} value={edit @part.shape}>
         for shape in Shape.all { <option value={shape.name}>{shape.label}</option> }
       </select>
     </label>
     <label>
       "Cut slopes in"
-      <select name="strips" value={edit @part.strips}>
+      <select name="strips" disabled={is_in_use} value={edit @part.strips}>
         for count in 1..=max_strips { <option value="{count}">"{count}"</option> }
       </select>
     </label>
@@ -106,7 +112,7 @@ view PartFields(edit part: Part, position: Size, on.remove) {
       "Pitch, in 12" <input name="pitch" inputmode="numeric" required value={edit @part.pitch}/>
     </label>
     <label class="whole">
-      <input type="checkbox" name="turned" checked={edit @part.is_turned}/>
+      <input type="checkbox" name="turned" disabled={is_in_use} checked={edit @part.is_turned}/>
       "The ridge runs from front to back"
     </label>
     if position > 0 {
@@ -118,11 +124,15 @@ view PartFields(edit part: Part, position: Size, on.remove) {
       <button
         type="button"
         class="ghost"
+        disabled={is_in_use}
         aria-label="Remove part {position + 1}"
         on.click={on.remove()}
       >
         "Remove"
       </button>
+    }
+    if is_in_use {
+      <small class="whole">"Work has begun, so this part keeps its sections."</small>
     }
   </fieldset>
 }

@@ -98,6 +98,13 @@ fn around(plots: [Bounds]) -> Bounds {
 // A piece of one part, drawn as if its ridge ran along the street. `strip` counts from 1.
 data Piece { faces: Side, strip: Int? = none, outline: List<Point> }
 
+pub fn Part.section_count(self) -> Size { @pieces().size }
+
+// Parts that are cut alike have the same sections in the same order, whatever their size.
+pub fn Part.is_cut_like(self, other: Part) -> Bool {
+  (@shape, @strips, @is_turned) == (other.shape, other.strips, other.is_turned)
+}
+
 fn Part.facets(self, corner: Point) -> List<Facet> {
   slope = F64(144 + @pitch * @pitch).sqrt() / 12.0
   @pieces().map(piece => {

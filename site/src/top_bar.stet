@@ -2,12 +2,14 @@
 import icons { Icon }
 import widgets/dialog
 import widgets/menus
+import widgets/toasts
 import ./day { minute }
 import ./job { Job }
 import ./measure { MeasureDialog, Measurements, typical_house }
 import ./state
 
 var is_starting = false
+var is_remeasuring = false
 
 pub view TopBar(children: view()) {
   <header class="top-bar">
@@ -18,6 +20,7 @@ pub view TopBar(children: view()) {
     children()
     <menus.Menu class="ghost" aria-label="Job">
       view label() { "Job" <Icon name={icons.chevron_down}/> }
+      <menus.MenuItem on.click={@is_remeasuring = true}>"Change the measurements"</menus.MenuItem>
       <menus.MenuItem on.click={@is_starting = true}>"Start a new job"</menus.MenuItem>
       if not state.is_sample {
         <menus.MenuItem on.click={state.show_sample(true)}>"Practice on the sample"</menus.MenuItem>
@@ -37,6 +40,16 @@ pub view TopBar(children: view()) {
       first={typical_house}
       on.save={start_job(value)}
       on.close={@is_starting = false}
+    />
+  }
+  if @is_remeasuring {
+    <MeasureDialog
+      heading="Measurements"
+      verb="Save"
+      first={Measurements { title: state.job.title, parts: state.job.parts }}
+      parts_in_use={state.job.parts_in_use()}
+      on.save={remeasure(value)}
+      on.close={@is_remeasuring = false}
     />
   }
 }
@@ -74,4 +87,14 @@ action start_job(measured: Measurements) {
 
   state.start(fresh)
   @is_starting = false
+}
+
+fn remeasure(measured: Measurements) {
+  @is_remeasuring = false
+  state.change(job => {
+    job.remeasure(measured.parts)
+    job.title = measured.title
+  }) catch _ {
+    toasts.show("Work began on a part that you recut, so nothing was changed.", kind: :error)
+  }
 }
