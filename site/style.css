@@ -34,6 +34,7 @@ h1, h2, h3, p { margin: 0 }
   border: 1px solid var(--border);
   border-radius: var(--panel-radius);
   background: var(--card);
+  --background: var(--card);
 }
 
 .roof-screen {
@@ -48,6 +49,11 @@ h1, h2, h3, p { margin: 0 }
   .roof-screen > .panel { align-self: start }
 }
 
+.two-panes { display: grid; grid-template-columns: minmax(0, 1fr) 23rem; align-items: start; gap: 1rem }
+
+.app [role=tablist] { border: 0 }
+.app [role=tabpanel] { padding: 0 }
+
 .last-tap {
   display: flex;
   align-items: center;
@@ -59,4 +65,8 @@ h1, h2, h3, p { margin: 0 }
 
 @media (width < 56rem) {
   .roof-screen { grid-template-columns: minmax(0, 1fr); --screen-gap: .6rem }
+}
+
+@media print, (width < 56rem) {
+  .two-panes { grid-template-columns: minmax(0, 1fr) }
 }

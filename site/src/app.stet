@@ -1,16 +1,49 @@
 import widgets/dialog
+import widgets/tabs
 import widgets/toasts
+import ./bill
+import ./bill_screen { BillScreen }
 import ./materials { Materials }
 import ./roof_screen { RoofScreen }
 import ./state
 import ./top_bar { TopBar }
+import ./words
+
+type Screen = roof | repairs
 
 view Page() {
+  var screen = Screen.roof
+
   <main class="app">
-    <TopBar></TopBar>
-    <RoofScreen key={state.is_sample}/>
+    <TopBar>
+      <tabs.Tabs
+        id="screens"
+        aria-label="Screens"
+        items={Screen.all}
+        selected={@screen}
+        on.select={@screen = value}
+      >
+        view label(tab) { <ScreenLabel screen={tab}/> }
+      </tabs.Tabs>
+    </TopBar>
+    <tabs.Panel id="screens" key={state.is_sample}>
+      match @screen {
+        :roof => <RoofScreen/>
+        :repairs => <BillScreen/>
+      }
+    </tabs.Panel>
     <Materials/>
     <dialog.ConfirmDialog/>
     <toasts.ToastList/>
   </main>
+}
+
+view ScreenLabel(screen: Screen) {
+  match screen {
+    :roof => "Roof"
+    :repairs => {
+      "Repairs "
+      <span class="badge">{words.money(bill.total(bill_screen.charges))}</span>
+    }
+  }
 }

@@ -27,5 +27,9 @@ h1 { font-size: 1.45rem; line-height: 1.15; overflow-wrap: anywhere }
 
 .sample-bar p { flex: 1 1 20rem }
 
-@media (width < 56rem) { .top-bar { flex-wrap: wrap } }
+@media (width < 56rem) {
+  .top-bar { flex-wrap: wrap; row-gap: 0 }
+  .top-bar :global([role=tablist]) { order: 1; justify-content: space-between; width: 100% }
+}
+
 @media print { .top-bar, .sample-bar { display: none } }

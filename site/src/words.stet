@@ -2,6 +2,7 @@
 import locale
 import time
 import unicode
+import ./bill { Usd }
 import ./day { hour, minute }
 import ./roof { letter }
 import ./tally { Change, Tap }
@@ -23,6 +24,8 @@ pub fn length(minutes: Int) -> Text {
 }
 
 pub fn estimated_length(seconds: Int) -> Text { length(seconds.ceil_div(minute)) }
+
+pub fn money(amount: Usd) -> Text { locale.money(amount, "USD") }
 
 // The crew can chalk this on the board.
 pub fn board_mark(section: Size, board: Size) -> Text { "{letter(section)}{board + 1}" }

@@ -1,0 +1,69 @@
+import test_tabs { BrowserTab, css, open_tab }
+import ./page_helpers { enter, start_barn }
+
+with test_tabs
+
+fn show_bill(tab: BrowserTab) { tab.click(css("[role=tab]", showing: "Repairs")) }
+
+fn total_shown(tab: BrowserTab) -> Text { tab.texts(css(".total")).join("") }
+
+test "the bill lists each replaced board under its section" {
+  tab = open_tab("/")
+  show_bill(tab)
+  expect tab.texts(css("tbody tr:has(td, th)")) == [
+    "A: House front 1 1 $38.50",
+    "A1 Deck plank Mar 1, 2:06 PM $38.50",
+    "D: House back 2 2 $190.00",
+    "D1 Plywood sheet Mar 1, 9:36 AM $95.00",
+    "D2 Plywood sheet Mar 1, 9:36 AM $95.00",
+    "E: House left 1 $64.00",
+    "E1 Fascia board Mar 1, 10:33 AM $64.00",
+  ]
+  expect total_shown(tab) == "Total for 4 boards $292.50"
+  expect tab.texts(css(".to-come"))
+    == ["Not billed yet: 2 rotten boards still to replace, for $133.50."]
+  expect tab.texts(css(".map b")) == ["A ×1", "D ×2", "E ×1"]
+}
+
+test "a board is billed once, however it's tapped, undone and tapped again" {
+  tab = open_tab("/")
+  tab.double_click("Replace A2")
+  expect tab.texts(css(".badge")) == ["$331.00"]
+  for target in ["Repaired", "Undo", "Repaired", "Waterproofed"] { tab.click(target) }
+  expect tab.texts(css(".badge")) == ["$426.00"]
+  tab.click("Strike out A1")
+  show_bill(tab)
+  expect total_shown(tab) == "Total for 5 boards $387.50"
+  expect tab.count(css(".to-come")) == 0
+}
+
+test "a new price changes the bill, and a senseless one doesn't" {
+  tab = open_tab("/")
+  show_bill(tab)
+  for price in ["100.25", "-5", "", "lots"] {
+    enter(tab, "Plywood sheet, $", price)
+    expect total_shown(tab) == "Total for 4 boards $303.00"
+  }
+}
+
+test "the bill can be copied into a message" {
+  tab = open_tab("/")
+  show_bill(tab)
+  tab.click("Copy as a message")
+  expect tab.copied() == """
+    Extra repairs at 14 Alder Lane
+    A1 Deck plank (A: House front 1): $38.50
+    D1 Plywood sheet (D: House back 2): $95.00
+    D2 Plywood sheet (D: House back 2): $95.00
+    E1 Fascia board (E: House left): $64.00
+    Total: $292.50
+    """
+}
+
+test "a new job has nothing to bill" {
+  tab = open_tab("/")
+  start_barn(tab)
+  show_bill(tab)
+  expect tab.is_visible("No boards have been replaced.")
+  expect total_shown(tab) == "Total for 0 boards $0.00"
+}
