@@ -34,8 +34,9 @@ h1, h2, h3, p { margin: 0 }
   border: 1px solid var(--border);
   border-radius: var(--panel-radius);
   background: var(--card);
-  --background: var(--card);
 }
+
+.box :is(tr, th) { --row-background: var(--card) }
 
 .roof-screen {
   display: grid;

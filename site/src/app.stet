@@ -4,12 +4,13 @@ import widgets/toasts
 import ./bill
 import ./bill_screen { BillScreen }
 import ./materials { Materials }
+import ./pace_screen { PaceScreen }
 import ./roof_screen { RoofScreen }
 import ./state
 import ./top_bar { TopBar }
 import ./words
 
-type Screen = roof | repairs
+type Screen = roof | pace | repairs
 
 view Page() {
   var screen = Screen.roof
@@ -29,6 +30,7 @@ view Page() {
     <tabs.Panel id="screens" key={state.is_sample}>
       match @screen {
         :roof => <RoofScreen/>
+        :pace => <PaceScreen/>
         :repairs => <BillScreen/>
       }
     </tabs.Panel>
@@ -41,6 +43,7 @@ view Page() {
 view ScreenLabel(screen: Screen) {
   match screen {
     :roof => "Roof"
+    :pace => "Pace and diary"
     :repairs => {
       "Repairs "
       <span class="badge">{words.money(bill.total(bill_screen.charges))}</span>

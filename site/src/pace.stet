@@ -5,13 +5,13 @@ import ./day { minute }
 // Roofers count area in squares of 100 square feet.
 pub const square = 100
 
-// A pace is the work that one unit takes, and `unit_size` is the square feet or boards in a unit.
-pub table Chore | label: Str          | unit: Str | unit_size: Int {
-  strip         | "Stripping"         | "square"  | square
-  deck          | "Checking the deck" | "square"  | square
-  board         | "Replacing boards"  | "board"   | 1
-  waterproof    | "Waterproofing"     | "square"  | square
-  shingle       | "Shingling"         | "square"  | square
+// A pace is the work that one square or one board takes. `unit_size` is the amount in that unit.
+pub table Chore | label: Str          | unit_size: Int {
+  strip         | "Stripping"         | square
+  deck          | "Checking the deck" | square
+  board         | "Replacing boards"  | 1
+  waterproof    | "Waterproofing"     | square
+  shingle       | "Shingling"         | square
 }
 
 pub type Pace = Int where it >= minute

@@ -1,0 +1,52 @@
+import test_tabs { css, open_tab }
+import ./page_helpers { advice, enter, start_barn }
+
+with test_tabs
+
+test "the sample's paces are those worked out by hand from its diary" {
+  tab = open_tab("/")
+  tab.click("Pace and diary")
+
+  // Stripping took 502 worker-minutes for 10.17 squares, and so on. Waterproofing took 132 for
+  // 7.51, which is fast, so two squares at the usual 20 are counted with it.
+  expect tab.texts(css("tbody tr")) == [
+    "Stripping 49.4 min 10% longer 10.2 squares",
+    "Checking the deck 12.0 min 20% longer 2.7 squares",
+    "Replacing boards 27.2 min 13% longer 3 boards",
+    "Waterproofing 18.1 min 10% less 7.5 squares",
+    "Shingling 95.5 min 19% longer 5.3 squares",
+  ]
+  expect tab.texts(css(".diary li"))[..4] == [
+    "Mar 1, 2027",
+    "2:06 PM Board A1 replaced",
+    "1:58 PM Rotten plywood sheet in A",
+    "1:57 PM Rotten deck plank in A",
+  ]
+}
+
+test "the usual pace sets the first estimate of the day" {
+  tab = open_tab("/")
+  start_barn(tab)
+  tab.click("Pace and diary")
+  for minutes in ["60", "0", ""] { enter(tab, "Usual minutes for Stripping", minutes) }
+  expect tab.texts(css("tbody tr"))[0] == "Stripping 60.0 min Not yet"
+  tab.click("Roof")
+  expect tab.texts(css(".stretch")) == ["A, if opened"]
+  expect advice(tab).ends_with("There's time for 7 more rotten boards.")
+}
+
+test "catching up on taps finishes the roof, and teaches nothing" {
+  tab = open_tab("/")
+  start_barn(tab)
+  for section in ["A", "B", "C", "D"] {
+    tab.click("Section {section}")
+    for stage in ["Start tear-off", "Stripped", "Repaired", "Waterproofed"] { tab.click(stage) }
+  }
+
+  tab.click("Shingled")
+  expect advice(tab)
+    == "The whole roof is watertight: Let it rain. All that's left is to shingle A, B, and C."
+  tab.click("Pace and diary")
+  expect tab.has_text(css(".alert"), "Left out: 13 steps")
+  expect tab.count(css("tbody tr"), showing: "Not yet") == 5
+}
