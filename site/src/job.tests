@@ -20,10 +20,10 @@ test "a tap that's made twice is recorded once" {
 
 test "taking a tap back forgets what it taught" {
   var job = shed()
-  job.record(Entry { at: at(8, 0), tap: :crew(2) })
+  job.record(Entry { at: at(8, 0), tap: :crew(1) })
   job.record(entry(8, :move_to(:tearing_off)))
   job.record(entry(9, :move_to(:stripped)))
-  expect job.tally_at(at(9, 0)).paces().strip == 3600
+  expect job.tally_at(at(9, 0)).paces().strip == 2250
   expect not job.take_back(entry(8, :move_to(:tearing_off)))
   expect job.take_back(entry(9, :move_to(:stripped)))
   expect job.tally_at(at(9, 0)).paces() == Paces {}

@@ -48,7 +48,7 @@ view PaceTable() {
     chore,
     today: state.outlook.paces.of(chore),
     usual: state.job.usual.of(chore),
-    timed: total_timing(state.tally.timings, chore, state.job.usual).amount,
+    timed: total_timing(state.tally.evidence(), chore, state.job.usual).amount,
   })
 
   live columns = [

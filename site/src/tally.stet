@@ -38,6 +38,9 @@ pub type Tally {
   // The size of the crew before it last came down, for a break or for the night.
   pub readonly resting: Crew = 0,
   spent_shingling: Size = 0,
+  // These sections were opened again for a board. A patch says nothing about a whole section's
+  // pace.
+  patched: Set<Size> = Set(),
 }
   claim @stopwatches.size == @sections.size
 
@@ -46,7 +49,23 @@ pub fn Tally.new(areas: [SquareFeet], usual: Paces, now: Stamp) -> Tally {
   Tally { now, usual, sections, stopwatches: List.filled(areas.size, Stopwatch {}) }
 }
 
-pub fn Tally.paces(self) -> Paces { pace.learn_paces(@timings, @usual) }
+pub fn Tally.paces(self) -> Paces { pace.learn_paces(@evidence(), @usual) }
+
+pub fn Tally.evidence(self) -> List<Timing> { @timings + @overdue_tear_offs() }
+
+// A tear-off that has run over its time is bad news already, so it counts before it's tapped.
+fn Tally.overdue_tear_offs(self) -> List<Timing> {
+  expected = pace.learn_paces(@timings, @usual)
+  var overdue = List<Timing>()
+  for i, section in @sections {
+    work = @stopwatches[i].spent else continue
+    if section.stage == :tearing_off and work > expected.work_for(:strip, section.area) {
+      overdue.push(Timing { chore: :strip, amount: section.area, work })
+    }
+  }
+
+  overdue
+}
 
 // Lets time pass. If the clock is set back within a day, the tally waits for it to catch up.
 pub fn Tally.run_until(edit self, now: Stamp) {
@@ -116,7 +135,7 @@ fn Tally.change_section(edit self, index: Size, change: Change) {
       @stopwatches[index] = Stopwatch { spent: 0 }
     }
     :mark_rot(lumber) => {
-      if section.stage.has_reached(:repaired) { @stopwatches[index] = Stopwatch {} }
+      if section.stage.has_reached(:repaired) { @patched.add(index) }
       section.mark_rot(lumber)
     }
     :replace_board(board) => section.replace_board(board, @now)
@@ -133,6 +152,7 @@ fn Tally.finish_step(edit self, index: Size) {
 
 // What the step that a section has just finished says about the crew's pace.
 fn Tally.timing_of(self, index: Size) -> Timing? {
+  if @patched.has(index) { return none }
   section = @sections[index]
   (area, spent) = (section.area, @stopwatches[index].spent)
   match section.stage {

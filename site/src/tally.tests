@@ -59,12 +59,22 @@ test "a new day keeps the roof, and forgets the crew and its pace" {
   expect tally.timings == []
 }
 
-test "going back for one board doesn't time the whole deck" {
+test "going back for one board doesn't time the whole section" {
   var tally = morning([300], 3)
   move(edit tally, 0, :waterproofed, at(8, 0))
   tally.apply(:section(0, :mark_rot(:plywood)))
   move(edit tally, 0, :repaired, at(9, 0))
+  move(edit tally, 0, :waterproofed, at(9, 10))
   expect tally.paces() == Paces {}
+}
+
+test "a tear-off that runs over slows the pace before it's tapped" {
+  var tally = morning([300], 3)
+  move(edit tally, 0, :tearing_off, at(8, 0))
+  tally.run_until(at(8, 44))
+  expect tally.paces() == Paces {}
+  tally.run_until(at(9, 30))
+  expect tally.paces() == Paces { strip: 90 * minute }
 }
 
 test "a clock that's set back doesn't count the same time twice" {
