@@ -91,6 +91,16 @@ pub fn Forecast.verdict(self) -> Verdict {
     @deadline is some(end) and @exposed <= (end.second - @margin - @now) * @crew
   }
 
+  // Nor is he alarmed, or left without advice, for no reason.
+  claim match result {
+    :no_deadline => @deadline is none
+    :no_crew => @crew == 0
+    :late => @deadline is some(end) and @exposed > max(0, (end.second - @now) * @crew)
+    :tight => @deadline is some(end)
+      and max(0, (end.second - @margin - @now) * @crew) < @exposed <= (end.second - @now) * @crew
+    else => true
+  }
+
   claim (result == :watertight)
     == every prospect in @sections { prospect.need.stage is :waterproofed | :shingled }
 

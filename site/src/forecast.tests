@@ -1,5 +1,4 @@
 import ./helpers { at, morning, move }
-import ./stage { Stage }
 import ./tally { Change }
 
 // At the standard paces a square takes 75 worker-minutes to cover, which is 25 minutes for three.
@@ -63,23 +62,36 @@ test "a late crew is told how many hands would make it, and an early one how man
 type Small = Int where 0 <= it <= 3
 type Minutes = Int where 0 <= it <= 40
 
-test "after any morning, taking the advice leaves the crew on time" (
-  taps: List<(Minutes, Small, Small)>,
-) {
+// Each step is a wait, a section, and either some rot or its next stage.
+fn any_morning(steps: [(Minutes, Small, Small)]) -> Tally {
   var tally = morning([150, 400, 275, 90], 3), elapsed = 0
-  for (minutes, index, kind) in taps {
+  for (minutes, index, kind) in steps {
     elapsed = min(elapsed + minutes, 8 * 60)
     tally.run_until(at(8, elapsed))
-    next = tally.sections[index].stage.next() else Stage.shingled
+    next = tally.sections[index].stage.next() else continue
     change = if kind == 0 { Change.mark_rot(:plank) } else { Change.move_to(next) }
-    if tally.sections[index].stage != :shingled { tally.apply(:section(index, change)) }
+    tally.apply(:section(index, change))
+  }
 
+  tally
+}
+
+test "taking the advice leaves the crew on time" (steps: List<(Minutes, Small, Small)>) {
+  for taken in 0..=steps.size {
+    var tally = any_morning(steps[..taken])
     before = outlook(tally, 14, 0)
     :open(advised) = before.verdict() else continue
-    var opened = copy tally
-    opened.apply(:section(advised, :move_to(:tearing_off)))
-    after = outlook(opened, 14, 0)
+    tally.apply(:section(advised, :move_to(:tearing_off)))
+    after = outlook(tally, 14, 0)
     expect after.verdict() is :hold | :open(_)
     expect after.exposed == before.exposed_with(advised)
   }
+}
+
+test "rot always puts the finish later" (steps: List<(Minutes, Small, Small)>, index: Small) {
+  var tally = any_morning(steps)
+  before = outlook(tally, 14, 0)
+  tally.apply(:section(index, :mark_rot(:plywood)))
+  after = outlook(tally, 14, 0)
+  expect after.exposed_with(index) >= before.exposed_with(index) + before.paces.board
 }

@@ -70,6 +70,12 @@ pub fn total_timing(timings: [Timing], chore: Chore, usual: Paces) -> Timing {
 }
 
 pub fn learn_paces(timings: [Timing], usual: Paces) -> Paces {
+  // The crew is never taken to be faster than it was timed.
+  claim every chore: Chore {
+    timed = total_timing(timings, chore, usual)
+    timed.amount == 0 or result.of(chore) * timed.amount >= timed.work * chore.unit_size
+  }
+
   var paces = usual
   for chore in Chore.all {
     paces.set(chore, learn_pace(total_timing(timings, chore, usual), usual.of(chore)))
@@ -87,10 +93,9 @@ fn learn_pace(timed: Timing, usual: Pace) -> Pace {
   spec unit = timed.chore.unit_size
   claim if timed.amount == 0 { result == usual }
 
-  // The crew is never taken to be faster than it was timed.
+  // The pace is never faster than the timing, nor slower than both that and the usual one.
   claim if timed.amount > 0 { result * timed.amount >= timed.work * unit }
 
-  // Nor is it taken to be slower than both its timing and its usual pace.
   claim result <= usual or (result - 1) * timed.amount < timed.work * unit
 
   if timed.amount == 0 { return usual }

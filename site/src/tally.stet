@@ -119,6 +119,15 @@ pub fn Tally.apply(edit self, tap: Tap) {
     (tap is :section(index, _) and index == i) or @sections[i] == before
   }
 
+  // A board that's on the bill stays there, just as it was, unless it's struck out.
+  claim every i, before in old @sections {
+    every b, board in before.boards {
+      not board.is_replaced()
+        or tap == :section(i, :strike_board(b))
+        or @sections[i].boards.get(b) == board
+    }
+  }
+
   match tap {
     :crew(workers) => @set_crew(workers)
     :section(index, change) => @change_section(index, change)
