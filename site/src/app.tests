@@ -36,6 +36,7 @@ test "the next morning the roof is as it was left, but the crew and the rain are
   morning = open_after(23h)
   expect advice(morning).starts_with("Nobody is on the roof: A is open.")
   expect (morning.value("Rain due"), morning.value("Quit or dusk")) == ("", "12:00")
+  expect morning.texts(css(".last-tap p")) == ["Mar 2, 8:00 AM Tear-off started on A"]
   morning.click("3 back up")
   expect advice(morning).starts_with("Open B next: A and B would be covered at 9:30 AM")
 }

@@ -1,7 +1,6 @@
 // The homeowner's bill, to show, print or send.
 import fields
 import icons { Icon }
-import locale
 import extra/data_table
 import widgets/toasts
 import ./bill { Charge, Price, Usd }
@@ -19,12 +18,11 @@ pub Line is fields.Fields
 
 fn line_for(charge: Charge) -> Line {
   mark = words.board_mark(charge.section, charge.board)
-  at = charge.replaced_at
   Line {
     section: "{letter(charge.section)}: {state.plan.facets[charge.section].name}",
     mark,
     board: "{mark} {charge.lumber.label}",
-    replaced: "{locale.date(at.date, :month_and_day)}, {words.clock(at.second)}",
+    replaced: words.dated(charge.replaced_at),
     price: charge.price,
   }
 }

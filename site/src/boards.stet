@@ -68,7 +68,7 @@ view BoardRow(mark: Str, board: Board, is_bare: Bool, on.replace, on.strike) {
       } else {
         <small>"rotten"</small>
       }
-      :replaced(at) => <small class="success">"new at {words.clock(at.second)}"</small>
+      :replaced(at) => <small class="success">"replaced {words.when(at, state.now.date)}"</small>
       :struck_out => <small>"struck out"</small>
     }
     <button

@@ -8,8 +8,8 @@ test "boards are found, replaced and struck out in the selected section" {
   tab.click("Replace A2")
   tab.double_click("Strike out A3")
   expect tab.texts(css(".boards li")) == [
-    "A1 Deck plank new at 2:06 PM",
-    "A2 Deck plank new at 2:10 PM",
+    "A1 Deck plank replaced 2:06 PM",
+    "A2 Deck plank replaced 2:10 PM",
     "A3 Plywood sheet struck out",
     "A4 Fascia board Replace",
   ]
@@ -35,7 +35,7 @@ test "a board that was missed is either billed or reopens its section" {
     tab.click(answer)
   }
 
-  expect tab.texts(css(".boards li")) == ["C1 Deck plank new at 2:10 PM"]
+  expect tab.texts(css(".boards li")) == ["C1 Deck plank replaced 2:10 PM"]
   expect tab.texts(css(".tag.open b")) == ["A"]
   tab.click("Add plywood")
   tab.click("No, reopen the section")

@@ -6,7 +6,10 @@ import ./words
 pub view LastTap() {
   <div class="last-tap">
     if state.job.diary.last() is some(entry) {
-      <p><span class="muted">"{words.clock(entry.at.second)} "</span>{words.describe(entry.tap)}</p>
+      <p>
+        <span class="muted">"{words.when(entry.at, state.now.date)} "</span>
+        {words.describe(entry.tap)}
+      </p>
       <button on.click={state.take_back(entry)}><Icon name={icons.undo_2}/>"Undo"</button>
     } else {
       <p class="muted">"Tap a section to work on it."</p>

@@ -42,3 +42,20 @@ test "a section that doesn't fit is opened only if the foreman insists" {
   tab.click("Open it anyway")
   expect tab.texts(css(".tag.open b")) == ["A", "G"]
 }
+
+test "a tap that was taken back can be put back, at the time that it was made" {
+  tab = open_tab("/")
+  tab.click("Undo")
+  expect tab.is_visible("Took back: Board A1 replaced")
+  expect tab.texts(css(".badge")) == ["$254.00"]
+  tab.click("Put it back")
+  expect tab.texts(css(".last-tap p")) == ["2:06 PM Board A1 replaced"]
+  expect tab.texts(css(".badge")) == ["$292.50"]
+}
+
+test "a tap isn't put back on top of later ones" {
+  tab = open_tab("/")
+  for target in ["Undo", "Replace A1", "Put it back"] { tab.click(target) }
+  expect tab.is_visible("The diary has changed since, so tap it again.")
+  expect tab.texts(css(".badge")) == ["$292.50"]
+}

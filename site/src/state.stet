@@ -11,6 +11,7 @@ import ./job { Entry, Job }
 import ./roof
 import ./sample { sample_job }
 import ./tally { Tap }
+import ./words
 
 data Saved { job: Job? = none }
 Saved is Json
@@ -61,13 +62,31 @@ pub fn change<E>(make_change: pure fn(edit Job) fails E) fails E {
 
 pub fn record(tap: Tap) {
   @real_now = read_clock()
-  entry = Entry { at: @now, tap }
+  write_down(Entry { at: @now, tap })
+}
+
+fn write_down(entry: Entry) {
   change(it => it.record(entry)) catch _ {
     toasts.show("That no longer applies, so nothing was recorded.")
   }
 }
 
-pub fn take_back(entry: Entry) { change(it => _ = it.take_back(entry)) }
+// A second Undo is easily pressed by accident, so each one says what went and offers it back.
+pub action take_back(entry: Entry) {
+  overlap if running
+
+  change(it => _ = it.take_back(entry))
+  left = copy @job.diary
+  if not await toasts.show_with_button("Took back: {words.describe(entry.tap)}", "Put it back") {
+    return
+  }
+
+  if @job.diary != left {
+    return toasts.show("The diary has changed since, so tap it again.")
+  }
+
+  write_down(entry)
+}
 
 // This replaces the foreman's own job, if he has one.
 pub fn start(fresh: Job) {

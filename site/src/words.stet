@@ -3,13 +3,19 @@ import locale
 import time
 import unicode
 import ./bill { Usd }
-import ./day { hour, minute }
+import ./day { Stamp, hour, minute }
 import ./roof { letter }
 import ./tally { Change, Tap }
 
 // A time that has come is rounded down, as a watch shows it.
 pub fn clock(second: Int) -> Text {
   locale.time(time.TimeOfDay.from_ms_since_midnight(second * 1000))
+}
+
+pub fn dated(at: Stamp) -> Text { "{locale.date(at.date, :month_and_day)}, {clock(at.second)}" }
+
+pub fn when(at: Stamp, today: time.Date) -> Text {
+  if at.date == today { clock(at.second) } else { dated(at) }
 }
 
 // An estimate is rounded up, so that the page never promises a minute that it hasn't got.
