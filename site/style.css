@@ -36,7 +36,8 @@ h1, h2, h3, p { margin: 0 }
   background: var(--card);
 }
 
-.box :is(tr, th) { --row-background: var(--card) }
+/* A row with a button heads a group, and keeps its shading. */
+.box tr:not(:has(button)) { --row-background: var(--card) }
 
 .roof-screen {
   display: grid;
@@ -66,6 +67,7 @@ h1, h2, h3, p { margin: 0 }
 
 @media (width < 56rem) {
   .roof-screen { grid-template-columns: minmax(0, 1fr); --screen-gap: .6rem }
+  .roof-screen > .box { scroll-margin-block: 3.5rem .5rem }
 }
 
 @media print, (width < 56rem) {

@@ -1,3 +1,4 @@
+import site
 import widgets/dialog
 import widgets/tabs
 import widgets/toasts
@@ -9,6 +10,9 @@ import ./roof_screen { RoofScreen }
 import ./state
 import ./top_bar { TopBar }
 import ./words
+
+// A roof is often out of reach of a signal.
+const config = site.Config { offline: site.Offline { files: ["icon.svg"] } }
 
 type Screen = roof | pace | repairs
 

@@ -135,3 +135,31 @@ test "removing the part whose section is selected selects another" {
   tab.click("Save")
   expect tab.texts(css(".panel h2")) == ["A House front 1"]
 }
+
+test "every screen fits a small phone" {
+  tab = open_tab("/")
+  tab.resize(340, 700)
+  for screen in ["Pace", "Repairs", "Roof"] {
+    tab.click(css("[role=tab]", showing: screen))
+    expect not tab.overflows_horizontally(css("html"))
+  }
+
+  tab.click("Set up my roof")
+  expect not tab.overflows_horizontally(css("dialog"))
+}
+
+test "on a phone the verdict stays in sight of the buttons that change it" {
+  tab = open_tab("/")
+  tab.resize(390, 700)
+  tab.click("Break")
+  expect tab.bounding_box(css(".banner h2")).y == 0.0
+  tab.click("Go to the crew and the deadline")
+  expect tab.bounding_box("3 back up").y < 700.0
+}
+
+test "no run of random taps breaks the page" {
+  set_time_limit(120s)
+  tab = open_tab("/")
+  if each(false, true) { start_barn(tab) }
+  tab.run_random_steps(120)
+}

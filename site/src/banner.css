@@ -32,9 +32,12 @@ h2 :global(svg) { flex: none; width: 1em; height: 1em }
   border-radius: 0 0 var(--panel-radius) var(--panel-radius);
 }
 
+.jump { display: none }
+
 /* On a phone the headline stays in sight while the foreman scrolls down to tap. */
 @media (width < 56rem) {
   .banner { display: contents }
+  .jump { display: flex; min-height: 2.75rem }
   h2 { position: sticky; top: 0; z-index: 2; padding-block: .65rem }
   h2, .reasons { padding-inline: .9rem }
   .reasons { margin-top: calc(-1px - var(--screen-gap)) }

@@ -10,6 +10,11 @@ pub view Banner(children: view()) {
     <h2 aria-live="polite"><ToneIcon tone={@advice.tone}/>{@advice.headline}</h2>
     <div class="reasons">
       <p>{@advice.detail}</p>
+      if state.verdict is :no_deadline | :no_crew {
+        <button class="jump" on.click={Window.scroll_into_view("conditions")}>
+          "Go to the crew and the deadline"
+        </button>
+      }
       children()
     </div>
   </section>

@@ -12,7 +12,7 @@ const margins: List<MarginMinutes> = [0, 15, 30, 45, 60, 90, 120]
 pub view Conditions() {
   live limits = state.job.limits
 
-  <section class="box conditions" aria-label="Crew and deadline">
+  <section class="box conditions" id="conditions" aria-label="Crew and deadline">
     <Crew/>
     <div class="times">
       <TimeField

@@ -1,6 +1,8 @@
 .diagram {
+  /* This leaves room below for Undo on a laptop. */
+  --drawing-height: clamp(18rem, 100dvh - 28rem, 34rem);
   margin: 0;
-  padding: clamp(.4rem, 2vw, 1.25rem);
+  padding: clamp(.4rem, 1.2vw, .8rem);
   border-radius: var(--panel-radius);
   background: radial-gradient(#80808030 1px, transparent 1.5px) 0 0 / 18px 18px,
     var(--lawn);
@@ -8,7 +10,7 @@
 
 .drawing {
   position: relative;
-  width: min(100%, var(--drawing-height, 27rem) * var(--ratio));
+  width: min(100%, var(--drawing-height) * var(--ratio));
   margin-inline: auto;
 }
 

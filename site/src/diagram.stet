@@ -54,8 +54,9 @@ pub view Drawing(plan: Plan, shapes: view(), children: view()) {
   </div>
 }
 
+// A keyboard or a screen reader reaches a section by its tag instead.
 pub view Surface(facet: Facet, stage: Stage, ...g) {
-  <g class="surface" data-stage={stage} data-faces={facet.faces} ...>
+  <g role="presentation" class="surface" data-stage={stage} data-faces={facet.faces} ...>
     <polygon class="material" points={points(facet)}/>
     <polygon class="shade" points={points(facet)}/>
   </g>

@@ -23,7 +23,7 @@ Entry is Json
 Job is Json
 
 // What belongs to the crew, and not to the house, goes on to its next job.
-pub fn Job.followed_by(self, next: Job) -> Job {
+pub fn Job.followed_by(self, take next: Job) -> Job {
   Job { ..next, usual: @usual, prices: @prices, limits: @limits }
 }
 
