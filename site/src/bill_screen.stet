@@ -109,7 +109,7 @@ view RepairMap() {
       for i, facet in state.plan.facets key i {
         count = @charges.count(charge => charge.section == i)
         if count > 0 {
-          <Pin point={facet.center()} bounds={state.plan.bounds}><b>"{letter(i)} ×{count}"</b></Pin>
+          <Pin facet={facet} bounds={state.plan.bounds}><b>"{letter(i)} ×{count}"</b></Pin>
         }
       }
     </Drawing>

@@ -45,11 +45,19 @@ polygon { vector-effect: non-scaling-stroke; stroke-linejoin: round }
 .edge.advised { stroke: #19b45a; stroke-width: 6px; stroke-dasharray: 12 8 }
 .edge.selected { stroke: white; stroke-width: 2px }
 
-.pin { position: absolute; translate: -50% -50% }
+.pin {
+  display: flex;
+  position: absolute;
+  justify-content: center;
+  container-type: inline-size;
+  translate: -50% -50%;
+  pointer-events: none;
+}
 
 .tag {
   display: grid;
   position: relative;
+  flex: none;
   place-items: center;
   gap: 0;
   min-width: 2.25rem;
@@ -61,6 +69,7 @@ polygon { vector-effect: non-scaling-stroke; stroke-linejoin: round }
   box-shadow: 0 1px 4px #0006;
   line-height: 1.1;
   white-space: nowrap;
+  pointer-events: auto;
 }
 
 .tag b { font-size: 1.15rem; font-weight: 800 }
@@ -99,4 +108,11 @@ polygon { vector-effect: non-scaling-stroke; stroke-linejoin: round }
 @media (width < 40rem) {
   .tag { min-width: 2rem; min-height: 2rem; padding: .1rem }
   .tag small { display: none }
+}
+
+@container (width < 5.75rem) { .tag small { display: none } }
+
+@container (width < 2.4rem) {
+  .tag { min-width: 85cqw; padding: 0; border-radius: .3rem }
+  .tag b { font-size: .9rem }
 }

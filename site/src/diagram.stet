@@ -27,7 +27,7 @@ pub view Diagram(selected: Size, on.select: Size) {
         }
       }
       for i, facet in state.plan.facets key i {
-        <Pin point={facet.center()} bounds={state.plan.bounds}>
+        <Pin facet={facet} bounds={state.plan.bounds}>
           <Tag
             index={i}
             name={facet.name}
@@ -62,11 +62,13 @@ pub view Surface(facet: Facet, stage: Stage, ...g) {
   </g>
 }
 
-pub view Pin(point: Point, bounds: Bounds, children: view()) {
-  frame = framed(bounds)
+// A pin is as wide as its section, so that the style sheet can shrink a label to fit.
+pub view Pin(facet: Facet, bounds: Bounds, children: view()) {
+  (point, frame) = (facet.center(), framed(bounds))
 
   <div
     class="pin"
+    style.width="{facet.width() / frame.width * 100.0}%"
     style.left="{(point.x - frame.x) / frame.width * 100.0}%"
     style.top="{(point.y - frame.y) / frame.height * 100.0}%"
   >

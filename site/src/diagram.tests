@@ -1,4 +1,5 @@
-import test_tabs { css, open_tab }
+import test_tabs { css, open_tab, wait }
+import ./page_helpers { enter }
 
 with test_tabs
 
@@ -20,4 +21,27 @@ test "a tap anywhere on a section selects it" {
   tab = open_tab("/")
   tab.click(css(".surface[data-stage=waterproofed]"))
   expect tab.texts(css(".tag[aria-pressed=true] b")) == ["E"]
+}
+
+test "the tags of narrow sections don't cover each other" {
+  tab = open_tab("/")
+  tab.resize(each(360, 1280), 800)
+  tab.click("Set up my roof")
+  tab.type(css("[name=strips]"), "6")
+  for _ in 0..2 { tab.click("Add a garage, porch or wing") }
+  tab.click("Start the job")
+  tab.click("A worker joins")
+  enter(tab, "Quit or dusk", "17:00")
+  boxes = tab.bounding_boxes(css(".tag"))
+  expect boxes.size == 16
+  for i, box in boxes { expect not boxes[..i].any(other => other.overlaps(box)) }
+}
+
+test "on a phone, a double tap on a section only selects it" {
+  tab = open_tab("/")
+  tab.resize(390, 800)
+  tab.double_click("Section B")
+  wait(1s)
+  expect tab.texts(css(".last-tap p")) == ["2:06 PM Board A1 replaced"]
+  expect tab.bounding_box("Add plank").y < 800.0
 }

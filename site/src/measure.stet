@@ -77,7 +77,7 @@ view Preview(parts: List<Part>) {
         for i, facet in @plan.facets key i { <Surface facet={facet} stage={:old_roof}/> }
       }
       for i, facet in @plan.facets key i {
-        <Pin point={facet.center()} bounds={@plan.bounds}><b>{letter(i)}</b></Pin>
+        <Pin facet={facet} bounds={@plan.bounds}><b>{letter(i)}</b></Pin>
       }
     </Drawing>
     <small>"The street is on this side."</small>

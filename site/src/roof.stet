@@ -188,6 +188,12 @@ fn signed_area(outline: [Point]) -> F64 {
   twice / 2.0
 }
 
+pub fn Facet.width(self) -> F64 {
+  var left = @outline[0].x, right = @outline[0].x
+  for point in @outline { (left, right) = (min(left, point.x), max(right, point.x)) }
+  right - left
+}
+
 // The center of gravity, which is where a label fits best.
 pub fn Facet.center(self) -> Point {
   var x = 0.0, y = 0.0

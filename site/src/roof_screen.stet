@@ -13,8 +13,13 @@ pub view RoofScreen() {
   // The roof can lose sections when it's measured again.
   live selected = if @tapped < state.tally.sections.size { @tapped } else { 0 }
 
-  fn select(index: Size) {
+  action select(index: Size) {
+    restart if running
+
     @tapped = index
+
+    // Scrolling at once would bring a stage's button under the second half of a double tap.
+    await sleep(400ms)
     if Window.matches_media("(width < 56rem)") { Window.scroll_into_view("panel") }
   }
 
