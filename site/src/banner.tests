@@ -40,7 +40,7 @@ test "without rain the deadline is quitting time, and without either there's no 
 test "the margin decides what fits" {
   tab = open_tab("/")
   tab.type("Safety margin", "45 min")
-  expect tab.texts(css(".tag.fits")) == ["F Open next", "I Also fits"]
+  expect tab.texts(css(".tag.fits")) == ["F Open next", "I Or this"]
   tab.type("Safety margin", "None")
   expect tab.texts(css(".tag.fits b")) == ["B", "F", "G", "H", "I"]
 }

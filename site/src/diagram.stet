@@ -94,7 +94,7 @@ view Tag(index: Size, name: Str, section: Section, ...button) {
       <small>{section.stage.label}</small>
     } else if fits {
       <small>
-        if is_advised { "Open next" } else { "Also fits" }
+        if is_advised { "Open next" } else { "Or this" }
       </small>
     }
     if rotten > 0 { <span class="rot">"{rotten} rot"</span> }

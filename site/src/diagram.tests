@@ -6,8 +6,8 @@ with test_tabs
 test "the diagram shows each section of the sample at its stage" {
   tab = open_tab("/")
   expect tab.texts(css(".tag")) == [
-    "A Stripped 2 rot", "B Open next", "C Shingled", "D Shingled", "E Waterproofed", "F Also fits",
-    "G", "H", "I Also fits",
+    "A Stripped 2 rot", "B Open next", "C Shingled", "D Shingled", "E Waterproofed", "F Or this",
+    "G", "H", "I Or this",
   ]
   expect tab.count(css(".surface[data-stage=old_roof]")) == 5
 
