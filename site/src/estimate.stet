@@ -48,8 +48,7 @@ fn credit(section: Section, current_step: Int, headway: Size) -> Int {
   min(headway, current_step * 3 / 4)
 }
 
-// The estimate as the claims see it. It's written apart from the code so that each checks the
-// other.
+// The estimate as the claims see it. It's kept apart from the code, so that each checks the other.
 pub spec fn work_left(section: Section, headway: Int, paces: Paces) -> Int {
   current_step = match section.stage {
     :tearing_off => work_at(paces.strip, section)
