@@ -27,6 +27,23 @@ test "the advice is withdrawn as time passes, with no tap at all" {
   expect advice(tab) == "Don't open any more: Nothing is open. No other section fits."
 }
 
+test "the clock is read afresh at a tap, and when the phone comes out of a pocket" {
+  tab = open_at_eight()
+  start_barn(tab)
+  enter(tab, "Rain due", "10:00")
+  tab.click("Section D")
+  wait(15m + 5s)
+  expect advice(tab).starts_with("Open A next")
+  if each(true, false) {
+    tab.click("Add plank")
+  } else {
+    tab.hide()
+    tab.show()
+  }
+
+  expect advice(tab).starts_with("Don't open any more")
+}
+
 test "the next morning the roof is as it was left, but the crew and the rain are gone" {
   tab = open_at_eight()
   start_barn(tab)
@@ -88,6 +105,22 @@ test "a new job replaces the old one only after a question" {
   tab.click("Replace it")
   expect tab.texts(css("h1")) == ["Today's roof"]
   expect advice(tab).starts_with("Nobody is on the roof: Nothing is open.")
+}
+
+test "the crew's prices and usual paces go on to its next job" {
+  tab = open_tab("/")
+  start_barn(tab)
+  settings = [("Pace", "Usual minutes for Shingling", "70"), ("Repairs", "Deck plank, $", "41.25")]
+  for (screen, field, text) in settings {
+    tab.click(css("[role=tab]", showing: screen))
+    enter(tab, field, text)
+  }
+
+  for target in ["Job", "Start a new job", "Start the job", "Replace it"] { tab.click(target) }
+  for (screen, field, text) in settings {
+    tab.click(css("[role=tab]", showing: screen))
+    expect tab.value(field) == text
+  }
 }
 
 test "the form adds up the roof, and won't start a job with a bad measurement" {

@@ -67,3 +67,11 @@ test "with nothing open and no time to open more, the crew is sent to shingle" {
   enter(tab, "Rain due", "14:00")
   expect advice(tab).ends_with("The rain was due at 2:00 PM. If it's holding off, change the time.")
 }
+
+test "the banner's color goes with its advice" {
+  tab = open_tab("/")
+  for (rain, tone) in [("16:45", "go"), ("16:00", "hold"), ("15:00", "warn"), ("14:30", "danger")] {
+    enter(tab, "Rain due", rain)
+    expect tab.attribute(css(".banner"), "data-tone") == tone
+  }
+}

@@ -15,12 +15,15 @@ test "the diagram shows each section of the sample at its stage" {
   outline = "0.0,28.0 0.0,28.0 14.0,14.0 24.0,14.0 24.0,28.0"
   expect tab.attribute(css(".edge.open"), "points") == outline
   expect tab.attribute(css("[data-stage=stripped] .shade"), "points") == outline
+  expect tab.attribute(css(".edge.advised"), "points")
+    == "24.0,28.0 24.0,14.0 34.0,14.0 48.0,28.0 48.0,28.0"
 }
 
 test "a tap anywhere on a section selects it" {
   tab = open_tab("/")
   tab.click(css(".surface[data-stage=waterproofed]"))
   expect tab.texts(css(".tag[aria-pressed=true] b")) == ["E"]
+  expect tab.texts(css(".outlook")) == ["Watertight. About 1 h 10 min to shingle."]
 }
 
 test "the tags of narrow sections don't cover each other" {
