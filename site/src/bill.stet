@@ -46,8 +46,6 @@ pub fn charges(sections: [Section], prices: Prices) -> List<Charge> {
 
   var found = List<Charge>()
   for s, section in sections {
-    invariant is_billed_up_to(found, sections, s, 0)
-
     for b, board in section.boards {
       invariant is_billed_up_to(found, sections, s, b)
 
