@@ -55,8 +55,9 @@ pub fn Paces.work_for(self, chore: Chore, amount: Int) -> Int {
   (@of(chore) * amount).ceil_div(chore.unit_size)
 }
 
-// A finished step, and the work that went into it.
-pub data Timing { chore: Chore, amount: Size, work: Size }
+// A finished step, and the work that went into it. It's shared if another section was open during
+// any of that work, and then the work is a guess, since the taps can't tell who worked where.
+pub data Timing { chore: Chore, amount: Size, work: Size, is_shared: Bool = false }
 
 // A step that seems three times as fast as usual was most likely tapped while catching up.
 pub fn Timing.is_believable(self, usual: Paces) -> Bool {

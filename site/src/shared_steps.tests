@@ -64,3 +64,17 @@ test "a fast crew is no faster after it strips a section while another waits" {
     expect pace_shown(tab, "Stripping") == "36.0"
   }
 }
+
+test "time with nobody on the roof doesn't make a step shared" {
+  tab = start_day()
+  strip(tab, "A", 45m)
+  wait(10m)
+  tab.click("Repaired")
+  wait(10m)
+  tab.click("Break")
+  tap(tab, "B", "Start tear-off")
+  tab.click("Open it anyway")
+  wait(5m)
+  tap(tab, "A", "Waterproofed")
+  expect pace_shown(tab, "Waterproofing") == "14.0"
+}

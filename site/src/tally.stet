@@ -26,6 +26,8 @@ pub data Stopwatch {
   spent: Size? = none,
   // This starts over when any section finishes a step, as the crew may have been working there.
   headway: Size = 0,
+  // Whether another section was open during any of the work.
+  is_shared: Bool = false,
 }
 
 pub type Tally {
@@ -58,9 +60,10 @@ fn Tally.overdue_tear_offs(self) -> List<Timing> {
   expected = pace.learn_paces(@timings, @usual)
   var overdue = List<Timing>()
   for i, section in @sections {
-    work = @stopwatches[i].spent else continue
+    watch = @stopwatches[i]
+    work = watch.spent else continue
     if section.stage == :tearing_off and work > expected.work_for(:strip, section.area) {
-      overdue.push(Timing { chore: :strip, amount: section.area, work })
+      overdue.push(Timing { chore: :strip, amount: section.area, work, is_shared: watch.is_shared })
     }
   }
 
@@ -104,6 +107,7 @@ fn Tally.share_out(edit self, work: Size) {
     edit watch = @stopwatches[i]
     watch.headway += share
     if edit watch.spent is some(spent) { spent += share }
+    if work > 0 and open_count > 1 { watch.is_shared = true }
   }
 }
 
@@ -163,12 +167,13 @@ fn Tally.finish_step(edit self, index: Size) {
 fn Tally.timing_of(self, index: Size) -> Timing? {
   if @patched.has(index) { return none }
   section = @sections[index]
-  (area, spent) = (section.area, @stopwatches[index].spent)
+  watch = @stopwatches[index]
+  (area, spent, is_shared) = (section.area, watch.spent, watch.is_shared)
   match section.stage {
     :old_roof | :tearing_off => none
-    :stripped => Timing { chore: :strip, amount: area, work: try spent }
-    :repaired => repair_timing(section, try spent, @paces())
-    :waterproofed => Timing { chore: :waterproof, amount: area, work: try spent }
+    :stripped => Timing { chore: :strip, amount: area, work: try spent, is_shared }
+    :repaired => Timing { ..repair_timing(section, try spent, @paces()), is_shared }
+    :waterproofed => Timing { chore: :waterproof, amount: area, work: try spent, is_shared }
     :shingled => Timing { chore: :shingle, amount: area, work: @spent_shingling }
   }
 }

@@ -20,7 +20,27 @@ test "two open sections share the crew" {
   move(edit tally, 1, :tearing_off, at(8, 0))
   move(edit tally, 0, :stripped, at(9, 0))
   expect tally.paces().strip == 60 * minute
-  expect tally.stopwatches[1] == Stopwatch { spent: 120 * minute, headway: 0 }
+  expect tally.stopwatches[1] == Stopwatch { spent: 120 * minute, headway: 0, is_shared: true }
+}
+
+test "a step is shared if another section was open for any of it, but shingling never is" {
+  var tally = morning([100, 100], 1)
+  move(edit tally, 0, :tearing_off, at(8, 0))
+  move(edit tally, 0, :stripped, at(8, 45))
+  move(edit tally, 1, :tearing_off, at(8, 54))
+  move(edit tally, 0, :repaired, at(8, 55))
+  move(edit tally, 0, :waterproofed, at(9, 15))
+  move(edit tally, 0, :shingled, at(9, 30))
+  move(edit tally, 1, :stripped, at(10, 0))
+  move(edit tally, 1, :repaired, at(10, 10))
+  expect tally.timings.map(it => (it.chore, it.is_shared)) == [
+    (:strip, false),
+    (:deck, true),
+    (:waterproof, true),
+    (:shingle, false),
+    (:strip, true),
+    (:deck, false),
+  ]
 }
 
 test "a sound deck times the check, and a rotten one times its boards" {
