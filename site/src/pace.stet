@@ -77,12 +77,28 @@ pub fn learn_paces(timings: [Timing], usual: Paces) -> Paces {
     timed.amount == 0 or result.of(chore) * timed.amount >= timed.work * chore.unit_size
   }
 
+  // Nor faster than it was timed with one section open, or than usual if it never was.
+  claim every chore: Chore {
+    alone = total_timing(timings.filter(timing => not timing.is_shared), chore, usual)
+    if alone.amount == 0 {
+      result.of(chore) >= usual.of(chore)
+    } else {
+      result.of(chore) * alone.amount >= alone.work * chore.unit_size
+    }
+  }
+
   var paces = usual
   for chore in Chore.all {
     paces.set(chore, learn_pace(total_timing(timings, chore, usual), usual.of(chore)))
   }
 
   paces
+}
+
+// Having several sections open never makes the crew look faster than its other steps show.
+pub proof fn sharing_never_speeds_the_pace(timings: [Timing], usual: Paces, chore: Chore) {
+  spec unshared = timings.filter(timing => not timing.is_shared)
+  claim learn_paces(timings, usual).of(chore) >= learn_paces(unshared, usual).of(chore)
 }
 
 // The usual pace counts for as much as this many timed units.

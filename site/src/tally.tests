@@ -1,5 +1,6 @@
 import ./day { minute }
 import ./helpers { at, morning, move }
+import ./pace { Chore }
 
 test "a step's work follows the workers as they come and go" {
   var tally = morning([300], 3)
@@ -102,4 +103,40 @@ test "a clock that's set back doesn't count the same time twice" {
   move(edit tally, 0, :tearing_off, at(8, 0))
   for now in [at(9, 0), at(8, 30), at(9, 0)] { tally.run_until(now) }
   expect tally.stopwatches[0].spent == 180 * minute
+}
+
+type Small = Int where 0 <= it <= 3
+
+// A section to work on, the crew that's short of four, and the rot that turns up if it's bare.
+data Turn { index: Small, absent: Small, rot: Small }
+
+// The whole crew does one section's next step at exactly the usual pace, and taps it on time.
+fn work_steadily(edit tally: Tally, turn: Turn) {
+  section = copy tally.sections[turn.index]
+  squares = section.area / 100
+  (goal, worker_minutes) = match section.stage {
+    :old_roof => (Stage.stripped, 45 * squares)
+    :stripped => (Stage.repaired, 10 * squares + 24 * turn.rot)
+    :repaired => (Stage.waterproofed, 20 * squares)
+    else => return
+  }
+
+  tally.apply(:crew(4 - turn.absent))
+  if goal == :stripped { move(edit tally, turn.index, :tearing_off, tally.now) }
+  if goal == :repaired {
+    for _ in 0..turn.rot { tally.apply(:section(turn.index, :mark_rot(:plank))) }
+  }
+
+  done = Stamp { ..tally.now, second: tally.now.second + worker_minutes * minute / tally.crew }
+  move(edit tally, turn.index, goal, done)
+}
+
+test "a crew at the usual pace is never taken for faster, in any order of work" (
+  turns: List<Turn>,
+) {
+  var tally = morning([100, 300, 200, 200], 4)
+  for turn in turns {
+    work_steadily(edit tally, turn)
+    expect Chore.all.all(chore => tally.paces().of(chore) >= tally.usual.of(chore))
+  }
 }
