@@ -71,34 +71,39 @@ pub fn total_timing(timings: [Timing], chore: Chore, usual: Paces) -> Timing {
 }
 
 pub fn learn_paces(timings: [Timing], usual: Paces) -> Paces {
-  // The crew is never taken to be faster than it was timed.
-  claim every chore: Chore {
-    timed = total_timing(timings, chore, usual)
-    timed.amount == 0 or result.of(chore) * timed.amount >= timed.work * chore.unit_size
-  }
-
-  // Nor faster than it was timed with one section open, or than usual if it never was.
-  claim every chore: Chore {
-    alone = total_timing(timings.filter(timing => not timing.is_shared), chore, usual)
-    if alone.amount == 0 {
-      result.of(chore) >= usual.of(chore)
-    } else {
-      result.of(chore) * alone.amount >= alone.work * chore.unit_size
-    }
-  }
+  claim every chore: Chore { result.of(chore) == todays_pace(timings, chore, usual) }
 
   var paces = usual
-  for chore in Chore.all {
-    paces.set(chore, learn_pace(total_timing(timings, chore, usual), usual.of(chore)))
-  }
-
+  for chore in Chore.all { paces.set(chore, todays_pace(timings, chore, usual)) }
   paces
 }
 
-// Having several sections open never makes the crew look faster than its other steps show.
-pub proof fn sharing_never_speeds_the_pace(timings: [Timing], usual: Paces, chore: Chore) {
-  spec unshared = timings.filter(timing => not timing.is_shared)
-  claim learn_paces(timings, usual).of(chore) >= learn_paces(unshared, usual).of(chore)
+// A section that only waits takes a share of the time, so shared steps may only slow the pace.
+fn todays_pace(timings: [Timing], chore: Chore, usual: Paces) -> Pace {
+  // The crew is never taken to be faster than it was timed.
+  spec timed = total_timing(timings, chore, usual)
+  claim timed.amount == 0 or result * timed.amount >= timed.work * chore.unit_size
+
+  // Nor faster than it was timed with one section open, or than usual if it never was.
+  spec alone = total_timing(timings.filter(timing => not timing.is_shared), chore, usual)
+  claim if alone.amount == 0 {
+    result >= usual.of(chore)
+  } else {
+    result * alone.amount >= alone.work * chore.unit_size
+  }
+
+  // Shared steps never make it look faster than it would without them.
+  claim result >= learn_pace(alone, usual.of(chore))
+
+  // It's taken to be slower than usual only as far as one of the two timings shows.
+  claim result <= usual.of(chore)
+    or (result - 1) * timed.amount < timed.work * chore.unit_size
+    or (result - 1) * alone.amount < alone.work * chore.unit_size
+
+  unshared = timings.filter(timing => not timing.is_shared)
+  from_all = learn_pace(total_timing(timings, chore, usual), usual.of(chore))
+  from_unshared = learn_pace(total_timing(unshared, chore, usual), usual.of(chore))
+  max(from_all, from_unshared)
 }
 
 // The usual pace counts for as much as this many timed units.

@@ -21,6 +21,14 @@ test "a tap made while catching up teaches nothing" {
   expect learn_paces([stripped(300, 45)], Paces {}).strip == 27 * minute
 }
 
+test "shared steps can slow the pace, but not speed it" {
+  (fast, slow) = (stripped(300, 90), stripped(300, 270))
+  shared = [fast, slow].map(timing => Timing { ..timing, is_shared: true })
+  expect learn_paces([shared[0]], Paces {}) == Paces {}
+  expect learn_paces([shared[0], slow], Paces {}).strip == 90 * minute
+  expect learn_paces([shared[1], fast], Paces {}).strip == 60 * minute
+}
+
 test "boards are timed one by one, and not by area" {
   timing = Timing { chore: :board, amount: 3, work: 90 * minute }
   expect learn_paces([timing], Paces {}).board == 30 * minute

@@ -98,6 +98,27 @@ test "a tear-off that runs over slows the pace before it's tapped" {
   expect tally.paces() == Paces { strip: 90 * minute }
 }
 
+test "an overdue tear-off counts by itself if it's alone, and among all steps if it's shared" {
+  is_shared = each(false, true)
+  var tally = morning([300, 300, 300], 3)
+  move(edit tally, 0, :tearing_off, at(8, 0))
+  move(edit tally, 0, :stripped, at(9, 0))
+  move(edit tally, 1, :tearing_off, at(9, 0))
+  move(edit tally, 1, :stripped, at(10, 0))
+  move(edit tally, 1, :waterproofed, at(10, 0))
+  if not is_shared { move(edit tally, 0, :waterproofed, at(10, 0)) }
+  move(edit tally, 2, :tearing_off, at(10, 0))
+
+  // C has had 150 worker-minutes, which isn't overdue at the 60 a square that A took.
+  tally.run_until(if is_shared { at(11, 40) } else { at(10, 50) })
+  expect tally.evidence() == tally.timings
+  expect tally.paces().strip == 60 * minute
+
+  // Now it has had 360. A took 180, and B's share was 90.
+  tally.run_until(if is_shared { at(14, 0) } else { at(12, 0) })
+  expect tally.paces().strip == if is_shared { 70 * minute } else { 90 * minute }
+}
+
 test "a clock that's set back doesn't count the same time twice" {
   var tally = morning([300], 3)
   move(edit tally, 0, :tearing_off, at(8, 0))
