@@ -78,3 +78,11 @@ test "time with nobody on the roof doesn't make a step shared" {
   tap(tab, "A", "Waterproofed")
   expect pace_shown(tab, "Waterproofing") == "14.0"
 }
+
+test "a shared step that's left out is no reason to lower the usual pace" {
+  tab = strip_three()
+  strip(tab, "D", 45m)
+  expect pace_shown(tab, "Stripping") == "45.0"
+  tab.click("Pace and diary")
+  expect tab.texts(css(".alert")) == []
+}
