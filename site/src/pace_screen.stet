@@ -13,7 +13,7 @@ data Line { chore: Chore, today: Int, usual: Int, timed: Size }
 pub Line is fields.Fields
 
 pub view PaceScreen() {
-  live passed_over = state.tally.timings.count(timing => not timing.is_believable(state.job.usual))
+  live passed_over = state.tally.too_fast_count()
 
   <div class="two-panes">
     <section class="box">

@@ -55,6 +55,11 @@ pub fn Tally.paces(self) -> Paces { pace.learn_paces(@evidence(), @usual) }
 
 pub fn Tally.evidence(self) -> List<Timing> { @timings + @overdue_tear_offs() }
 
+// The steps that were left out, and so suggest that the usual pace is too slow.
+pub fn Tally.too_fast_count(self) -> Size {
+  @timings.count(timing => not timing.is_believable(@usual))
+}
+
 // A tear-off that has run over its time is bad news already, so it counts before it's tapped.
 fn Tally.overdue_tear_offs(self) -> List<Timing> {
   expected = pace.learn_paces(@timings, @usual)

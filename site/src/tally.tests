@@ -159,5 +159,6 @@ test "a crew at the usual pace is never taken for faster, in any order of work" 
   for turn in turns {
     work_steadily(edit tally, turn)
     expect Chore.all.all(chore => tally.paces().of(chore) >= tally.usual.of(chore))
+    expect tally.too_fast_count() == 0
   }
 }
