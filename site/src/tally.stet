@@ -55,9 +55,10 @@ pub fn Tally.paces(self) -> Paces { pace.learn_paces(@evidence(), @usual) }
 
 pub fn Tally.evidence(self) -> List<Timing> { @timings + @overdue_tear_offs() }
 
-// The steps that were left out, and so suggest that the usual pace is too slow.
+// The steps that were left out and suggest that the usual pace is too slow. A shared one doesn't,
+// since it may have been timed at just a part of its work.
 pub fn Tally.too_fast_count(self) -> Size {
-  @timings.count(timing => not timing.is_believable(@usual))
+  @timings.count(timing => not timing.is_shared and not timing.is_believable(@usual))
 }
 
 // A tear-off that has run over its time is bad news already, so it counts before it's tapped.
