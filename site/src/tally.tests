@@ -56,6 +56,20 @@ test "a sound deck times the check, and a rotten one times its boards" {
   expect tally.paces() == Paces { deck: 15 * minute, board: 30 * minute }
 }
 
+test "a slow deck check that was shared doesn't speed boards that were replaced alone" {
+  var tally = morning([300, 300, 300], 4)
+  for index in [0, 1] { move(edit tally, index, :stripped, at(8, 0)) }
+  for index in [0, 1] { move(edit tally, index, :waterproofed, at(8, 30)) }
+  expect tally.paces().deck == 20 * minute
+
+  // One worker takes the usual 30 minutes for the deck, and the usual 24 for each board.
+  tally.apply(:crew(1))
+  move(edit tally, 2, :stripped, at(8, 30))
+  for _ in 0..2 { tally.apply(:section(2, :mark_rot(:plank))) }
+  move(edit tally, 2, :repaired, at(9, 48))
+  expect tally.paces().board == 24 * minute
+}
+
 test "shingling gets the time when nothing is open" {
   var tally = morning([100, 100], 2)
   move(edit tally, 0, :waterproofed, at(8, 30))
