@@ -176,3 +176,50 @@ test "a crew at the usual pace is never taken for faster, in any order of work" 
     expect tally.too_fast_count() == 0
   }
 }
+
+type Minutes = Int where 0 <= it <= 40
+type Action = count_in(Small) | advance(Small) | finish(Small) | find_rot(Small)
+
+// Each event is a wait and an action. That many waits still end before midnight.
+type Day = List<(Minutes, Action)> where it.size <= 23
+
+fn taps_for(action: Action, tally: Tally) -> List<Tap> {
+  match action {
+    :count_in(workers) => [:crew(workers)]
+    :find_rot(index) => [:section(index, :mark_rot(:plank))]
+    :advance(index) => [
+      :section(index, :move_to(tally.sections[index].stage.next() else return [])),
+    ]
+    :finish(index) => Stage.all
+      .filter(stage => stage != :shingled and not tally.sections[index].stage.has_reached(stage))
+      .map(stage => Tap.section(index, :move_to(stage)))
+  }
+}
+
+fn later(now: Stamp, minutes: Minutes) -> Stamp {
+  Stamp { ..now, second: now.second + minutes * minute }
+}
+
+fn forget_shared_steps(edit tally: Tally) {
+  tally.timings.retain(timing => not timing.is_shared)
+  for edit watch in tally.stopwatches {
+    if watch.is_shared { watch.spent = none }
+  }
+}
+
+test "no pace is faster than it would be had no shared step been timed" (day: Day) {
+  var tally = morning([100, 150, 90, 200], 3)
+  var forgetful = copy tally
+  for (minutes, action) in day {
+    now = later(tally.now, minutes)
+    tally.run_until(now)
+    forgetful.run_until(now)
+    forget_shared_steps(edit forgetful)
+    for tap in taps_for(action, tally) {
+      tally.apply(tap)
+      forgetful.apply(tap)
+    }
+
+    expect Chore.all.all(chore => tally.paces().of(chore) >= forgetful.paces().of(chore))
+  }
+}
