@@ -64,6 +64,10 @@ pub fn Timing.is_believable(self, usual: Paces) -> Bool {
   @work * 3 >= usual.work_for(@chore, @amount)
 }
 
+pub fn unshared(timings: [Timing]) -> List<Timing> {
+  timings.filter(timing => not timing.is_shared)
+}
+
 // The believable timings of one chore, added up.
 pub fn total_timing(timings: [Timing], chore: Chore, usual: Paces) -> Timing {
   counted = timings.filter(timing => timing.chore == chore and timing.is_believable(usual))
@@ -100,9 +104,8 @@ fn todays_pace(timings: [Timing], chore: Chore, usual: Paces) -> Pace {
     or (result - 1) * timed.amount < timed.work * chore.unit_size
     or (result - 1) * alone.amount < alone.work * chore.unit_size
 
-  unshared = timings.filter(timing => not timing.is_shared)
   from_all = learn_pace(total_timing(timings, chore, usual), usual.of(chore))
-  from_unshared = learn_pace(total_timing(unshared, chore, usual), usual.of(chore))
+  from_unshared = learn_pace(total_timing(unshared(timings), chore, usual), usual.of(chore))
   max(from_all, from_unshared)
 }
 

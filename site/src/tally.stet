@@ -58,7 +58,7 @@ pub fn Tally.evidence(self) -> List<Timing> { @timings + @overdue_tear_offs() }
 // The steps that were left out and suggest that the usual pace is too slow. A shared one doesn't,
 // since it may have been timed at just a part of its work.
 pub fn Tally.too_fast_count(self) -> Size {
-  @timings.count(timing => not timing.is_shared and not timing.is_believable(@usual))
+  pace.unshared(@timings).count(timing => not timing.is_believable(@usual))
 }
 
 // A tear-off that has run over its time is bad news already, so it counts before it's tapped.
@@ -178,22 +178,25 @@ fn Tally.timing_of(self, index: Size) -> Timing? {
   match section.stage {
     :old_roof | :tearing_off => none
     :stripped => Timing { chore: :strip, amount: area, work: try spent, is_shared }
-    :repaired => Timing { ..repair_timing(section, try spent, @paces()), is_shared }
+    :repaired => @repair_timing(section, try spent, is_shared)
     :waterproofed => Timing { chore: :waterproof, amount: area, work: try spent, is_shared }
     :shingled => Timing { chore: :shingle, amount: area, work: @spent_shingling }
   }
 }
 
 // A sound deck times the check. On any other, the boards took whatever the check doesn't explain.
-fn repair_timing(section: Section, spent: Size, paces: Paces) -> Timing {
+fn Tally.repair_timing(self, section: Section, spent: Size, is_shared: Bool) -> Timing {
   boards = section.replaced_count()
   if boards == 0 {
-    return Timing { chore: :deck, amount: section.area, work: spent }
+    return Timing { chore: :deck, amount: section.area, work: spent, is_shared }
   }
 
+  // If shared steps could slow an unshared step's check, they would make its boards look faster.
+  paces = if is_shared { @paces() } else { pace.learn_paces(pace.unshared(@timings), @usual) }
   Timing {
     chore: :board,
     amount: boards,
     work: max(0, spent - paces.work_for(:deck, section.area)),
+    is_shared,
   }
 }
