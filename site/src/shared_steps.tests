@@ -86,3 +86,41 @@ test "a shared step that's left out is no reason to lower the usual pace" {
   tab.click("Pace and diary")
   expect tab.texts(css(".alert")) == []
 }
+
+test "the time that a stripped section waited isn't taken for its deck check" {
+  tab = strip_three()
+  enter(tab, "Rain due", "12:30")
+  wait(10m)
+  tap(tab, "A", "Repaired")
+  if each(false, true) { tab.reload() }
+  expect pace_shown(tab, "Checking the deck") == "10.0"
+  expect advice(tab).starts_with("Don't open any more: A, B, and C should be covered at 11:45 AM")
+}
+
+test "nor is it taken for its boards, which are billed as ever" {
+  tab = strip_three()
+  for _ in 0..2 { tap(tab, "A", "Add plywood") }
+  wait(30m)
+  tab.click("Repaired")
+  expect pace_shown(tab, "Replacing boards") == "30.0"
+  expect advice(tab).starts_with("Open D next: A, B, C, and D would be covered at 1:20 PM")
+  tab.click(css("[role=tab]", showing: "Repairs"))
+  expect tab.texts(css("tbody tr:has(td, th)")) == [
+    "A: House front 1 2 $190.00",
+    "A1 Plywood sheet Mar 2, 10:45 AM $95.00",
+    "A2 Plywood sheet Mar 2, 10:45 AM $95.00",
+  ]
+  expect tab.texts(css(".total")) == ["Total for 2 boards $190.00"]
+}
+
+test "two sections that are worked together each keep their even share" {
+  tab = start_day()
+  tab.click("A worker joins")
+  for section in ["A", "B"] { tap(tab, section, "Start tear-off") }
+  wait(2h)
+  for section in ["A", "B"] { tap(tab, section, "Stripped") }
+  expect pace_shown(tab, "Stripping") == "80.0"
+  wait(30m)
+  tap(tab, "A", "Repaired")
+  expect pace_shown(tab, "Checking the deck") == "20.0"
+}
