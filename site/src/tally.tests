@@ -166,13 +166,11 @@ fn work_steadily(edit tally: Tally, turn: Turn) {
   move(edit tally, turn.index, goal, done)
 }
 
-test "a crew at the usual pace is never taken for faster, in any order of work" (
-  turns: List<Turn>,
-) {
+test "a crew at the usual pace is shown just that pace, in any order of work" (turns: List<Turn>) {
   var tally = morning([100, 300, 200, 200], 4)
   for turn in turns {
     work_steadily(edit tally, turn)
-    expect Chore.all.all(chore => tally.paces().of(chore) >= tally.usual.of(chore))
+    expect tally.paces() == tally.usual
     expect tally.too_fast_count() == 0
   }
 }
