@@ -40,6 +40,8 @@ pub type Tally {
   // The size of the crew before it last came down, for a break or for the night.
   pub readonly resting: Crew = 0,
   spent_shingling: Size = 0,
+  // The whole crew's work since any section last finished a step.
+  since_last_step: Size = 0,
   // These sections were opened again for a board. A patch says nothing about a whole section's
   // pace.
   patched: Set<Size> = Set(),
@@ -96,11 +98,13 @@ fn Tally.start_day(edit self, now: Stamp) {
   @set_crew(0)
   @timings = []
   @spent_shingling = 0
+  @since_last_step = 0
   @stopwatches = List.filled(@sections.size, Stopwatch {})
 }
 
 // The crew is taken to be spread evenly over the open sections, and to shingle when none is open.
 fn Tally.share_out(edit self, work: Size) {
+  @since_last_step += work
   open_count = @sections.count(section => section.stage.is_open())
   if open_count == 0 {
     if @sections.any(section => section.stage == :waterproofed) { @spent_shingling += work }
@@ -166,6 +170,7 @@ fn Tally.change_section(edit self, index: Size, change: Change) {
 fn Tally.finish_step(edit self, index: Size) {
   if @timing_of(index) is some(timing) { @timings.push(timing) }
   if @sections[index].stage == :shingled { @spent_shingling = 0 }
+  @since_last_step = 0
   for edit watch in @stopwatches { watch.headway = 0 }
 }
 
@@ -174,14 +179,25 @@ fn Tally.timing_of(self, index: Size) -> Timing? {
   if @patched.has(index) { return none }
   section = @sections[index]
   watch = @stopwatches[index]
-  (area, spent, is_shared) = (section.area, watch.spent, watch.is_shared)
+  (area, is_shared) = (section.area, watch.is_shared)
   match section.stage {
     :old_roof | :tearing_off => none
-    :stripped => Timing { chore: :strip, amount: area, work: try spent, is_shared }
-    :repaired => @repair_timing(section, try spent, is_shared)
-    :waterproofed => Timing { chore: :waterproof, amount: area, work: try spent, is_shared }
+    :stripped => Timing { chore: :strip, amount: area, work: try watch.spent, is_shared }
+    :repaired => @repair_timing(section, try @without_waiting(watch), is_shared)
+    :waterproofed => Timing {
+      chore: :waterproof,
+      amount: area,
+      work: try @without_waiting(watch),
+      is_shared,
+    }
     :shingled => Timing { chore: :shingle, amount: area, work: @spent_shingling }
   }
+}
+
+// A bare section collects its share even while it waits for the crew to finish elsewhere.
+fn Tally.without_waiting(self, watch: Stopwatch) -> Size? {
+  spent = try watch.spent
+  if watch.is_shared { min(spent, @since_last_step) } else { spent }
 }
 
 // A sound deck times the check. On any other, the boards took whatever the check doesn't explain.

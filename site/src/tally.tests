@@ -44,6 +44,25 @@ test "a step is shared if another section was open for any of it, but shingling 
   ]
 }
 
+test "a shared step is timed from the last one that was finished, unless it's a tear-off" {
+  var tally = morning([100, 100], 2)
+  for index in [0, 1] { move(edit tally, index, :tearing_off, at(8, 0)) }
+  move(edit tally, 0, :stripped, at(8, 50))
+  move(edit tally, 0, :repaired, at(8, 55))
+  move(edit tally, 1, :stripped, at(9, 20))
+  move(edit tally, 0, :waterproofed, at(9, 30))
+  expect tally.timings.map(it => it.work / minute) == [50, 5, 80, 20]
+}
+
+test "an unshared step keeps all its time when another section is tapped Shingled" {
+  var tally = morning([100, 100], 1)
+  move(edit tally, 0, :waterproofed, at(8, 0))
+  move(edit tally, 1, :repaired, at(8, 0))
+  move(edit tally, 0, :shingled, at(8, 25))
+  move(edit tally, 1, :waterproofed, at(8, 30))
+  expect tally.paces().waterproof == 30 * minute
+}
+
 test "a sound deck times the check, and a rotten one times its boards" {
   var tally = morning([200, 200], 2)
   move(edit tally, 0, :stripped, at(8, 0))
