@@ -85,6 +85,14 @@ pub fn Tally.run_until(edit self, now: Stamp) {
   claim @now.date == now.date and @now.second >= now.second
   claim if now.date != old @now.date { @crew == 0 and @timings.is_empty() }
 
+  // No step's stopwatch gains more than the whole crew could do in the time that passed.
+  spec possible = max(0, now.second - old @now.second) * old @crew
+  claim @since_last_step <= old @since_last_step + possible
+  claim every i, watch in @stopwatches {
+    watch.spent is not some(spent)
+      or (old @stopwatches[i].spent is some(before) and spent <= before + possible)
+  }
+
   if now.date != @now.date {
     @start_day(now)
   } else if now.second > @now.second {
@@ -142,10 +150,35 @@ pub fn Tally.apply(edit self, tap: Tap) {
     }
   }
 
+  // A step's stopwatch starts from nothing, and no tap adds to one.
+  claim every i, watch in @stopwatches {
+    if succeeds and tap is :section(index, :move_to(_)) and index == i {
+      watch.spent == 0
+    } else {
+      watch.spent == old @stopwatches[i].spent
+    }
+  }
+
+  // A tap times only the step that it finishes, and at no more than the crew could have put in.
+  claim @timings == old @timings
+    or (tap is :section(index, :move_to(_))
+      and @timings.last() is some(timing)
+      and @timings == old @timings + [timing]
+      and is_possible(timing, old @stopwatches[index], old @since_last_step))
+
   match tap {
     :crew(workers) => @set_crew(workers)
     :section(index, change) => @change_section(index, change)
   }
+}
+
+// Shingling has no stopwatch of its own, so this says nothing about it.
+spec fn is_possible(timing: Timing, watch: Stopwatch, since_last_step: Int) -> Bool {
+  if timing.chore == :shingle { return true }
+  spent = watch.spent else return false
+  timing.work <= spent
+    and timing.is_shared == watch.is_shared
+    and (timing.chore == :strip or not timing.is_shared or timing.work <= since_last_step)
 }
 
 fn Tally.change_section(edit self, index: Size, change: Change) {
