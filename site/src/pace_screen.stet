@@ -35,6 +35,9 @@ pub view PaceScreen() {
           "Everyone on the roof is taken to be spread evenly over the open sections, and to be shingling when none is open. Tap Break when they stop."
         </li>
         <li>
+          "The taps can't tell who worked where, so steps done while another section was open never make the pace faster than it would be without them, and a repair or waterproofing among them gets at most the crew's time since any section last finished a step."
+        </li>
+        <li>
           "A section is watertight once it's waterproofed, so shingling doesn't affect the advice."
         </li>
       </ul>

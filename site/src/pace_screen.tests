@@ -24,6 +24,12 @@ test "the sample's paces are those worked out by hand from its diary" {
   ]
 }
 
+test "the screen says how steps count when several sections are open" {
+  tab = open_tab("/")
+  tab.click("Pace and diary")
+  expect tab.screen().contains("while another section was open never make the pace faster")
+}
+
 test "the usual pace sets the first estimate of the day" {
   tab = open_tab("/")
   start_barn(tab)
