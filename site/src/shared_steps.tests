@@ -88,6 +88,7 @@ test "a shared step that's left out is no reason to lower the usual pace" {
 }
 
 test "the time that a stripped section waited isn't taken for its deck check" {
+  set_time_limit(120s)
   tab = strip_three()
   enter(tab, "Rain due", "12:30")
   wait(10m)
@@ -97,7 +98,8 @@ test "the time that a stripped section waited isn't taken for its deck check" {
   expect advice(tab).starts_with("Don't open any more: A, B, and C should be covered at 11:45 AM")
 }
 
-test "nor is it taken for its boards, which are billed as ever" {
+test "the time that a stripped section waited isn't taken for its boards, which are billed" {
+  set_time_limit(120s)
   tab = strip_three()
   for _ in 0..2 { tap(tab, "A", "Add plywood") }
   wait(30m)
