@@ -240,3 +240,48 @@ test "no pace is faster than it would be had no shared step been timed" (day: Da
     expect Chore.all.all(chore => tally.paces().of(chore) >= forgetful.paces().of(chore))
   }
 }
+
+// The crew's work between two events, and the sections that were open for it.
+data Stretch { work: Size, open: List<Size> }
+
+// A slow model of the README's rules, which keeps the whole day and times each step by looking
+// back.
+data Logbook {
+  stretches: List<Stretch> = [],
+  // These count the stretches that came before a section's step began, and before any step ended.
+  began: List<Size> = [0, 0, 0, 0],
+  last_finish: Size = 0,
+}
+
+fn Logbook.time_step(self, index: Size, ends_in: Stage) -> (Int, Bool) {
+  during = @stretches[@began[index]..]
+  is_shared = during.any(it => it.work > 0 and it.open.any(other => other != index))
+  even_share = during.sum(it => it.work / it.open.size)
+  if not is_shared or ends_in == :stripped { return (even_share, is_shared) }
+  (min(even_share, @stretches[@last_finish..].sum(it => it.work)), true)
+}
+
+test "each step is timed as a logbook of the whole day would time it" (day: Day) {
+  var tally = morning([100, 150, 90, 200], 3), log = Logbook {}
+  for (minutes, action) in day {
+    open = [Size(0), 1, 2, 3].filter(index => tally.sections[index].stage.is_open())
+    log.stretches.push(Stretch { work: minutes * minute * tally.crew, open })
+    tally.run_until(later(tally.now, minutes))
+    for tap in taps_for(action, tally) {
+      before = copy tally
+      tally.apply(tap)
+      :section(index, :move_to(stage)) = tap else continue
+      if stage is :stripped | :repaired | :waterproofed and not tally.patched.has(index) {
+        (work, is_shared) = log.time_step(index, stage)
+        timing = tally.timings[before.timings.size]
+        expect timing.is_shared == is_shared
+        counted = before.timings.filter(it => is_shared or not it.is_shared)
+        check = pace.learn_paces(counted, before.usual).work_for(:deck, tally.sections[index].area)
+        expect timing.work == if timing.chore == :board { max(0, work - check) } else { work }
+      }
+
+      log.began[index] = log.stretches.size
+      if stage != :tearing_off { log.last_finish = log.stretches.size }
+    }
+  }
+}
