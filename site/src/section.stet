@@ -18,9 +18,17 @@ pub type Condition = rotten | replaced(Stamp) | struck_out
 
 pub data Board { lumber: Lumber, condition: Condition }
 
-pub fn Board.is_rotten(self) -> Bool { @condition is :rotten }
+pub fn Board.is_rotten(self) -> Bool {
+  claim result == (@condition == :rotten)
 
-pub fn Board.is_replaced(self) -> Bool { @condition is :replaced(_) }
+  @condition is :rotten
+}
+
+pub fn Board.is_replaced(self) -> Bool {
+  claim result == (@condition is not :rotten | :struck_out)
+
+  @condition is :replaced(_)
+}
 
 pub type Refusal = out_of_order | not_stripped | no_such_section | no_such_board
 
@@ -30,11 +38,21 @@ pub type Section {
   pub readonly boards: List<Board> = [],
 }
   // Known rot is never covered over.
-  claim if @stage.has_reached(:repaired) {
-    every board in @boards { not board.is_rotten() }
+  claim if @stage is :repaired | :waterproofed | :shingled {
+    every board in @boards { board.condition != :rotten }
+  }
+  // No change resizes a section, drops a board or alters its lumber, which sets its price.
+  claim every method {
+    @area == old @area
+      and @boards.size >= old @boards.size
+      and every i, before in old @boards { @boards[i].lumber == before.lumber }
   }
 
-pub fn Section.new(area: SquareFeet) -> Section { Section { area } }
+pub fn Section.new(area: SquareFeet) -> Section {
+  claim result.area == area and result.stage == :old_roof and result.boards.is_empty()
+
+  Section { area }
+}
 
 pub fn Section.rotten_count(self) -> Size { @boards.count(board => board.is_rotten()) }
 
@@ -65,9 +83,9 @@ pub fn Section.move_to(edit self, stage: Stage, now: Stamp) {
 
 // Rot in a deck that had passed means taking off whatever was laid on it.
 pub fn Section.mark_rot(edit self, lumber: Lumber) {
-  claim @area == old @area
   claim @boards == old @boards + [Board { lumber, condition: :rotten }]
-  claim @stage == if old @stage.has_reached(:repaired) { :stripped } else { old @stage }
+  claim @stage
+    == if old @stage is :repaired | :waterproofed | :shingled { :stripped } else { old @stage }
 
   if @stage.has_reached(:repaired) { @stage = :stripped }
   @boards.push(Board { lumber, condition: :rotten })
@@ -79,6 +97,7 @@ pub fn Section.replace_board(edit self, index: Size, now: Stamp) {
   claim if fails { identical(self, old self) } else { @boards[index].condition == :replaced(now) }
   claim @boards.size == old @boards.size
   claim every i, before in old @boards { i == index or @boards[i] == before }
+  claim @stage == old @stage
 
   if not @stage.is_open() { fail Refusal.not_stripped }
   if index >= @boards.size or not @boards[index].is_rotten() { fail Refusal.no_such_board }
@@ -87,6 +106,8 @@ pub fn Section.replace_board(edit self, index: Size, now: Stamp) {
 
 // This is for a board that went in before anyone thought to record it.
 pub fn Section.add_replaced_board(edit self, lumber: Lumber, now: Stamp) {
+  claim succeeds == (old @stage != :old_roof)
+  claim @stage == old @stage
   claim if fails {
     identical(self, old self)
   } else {
@@ -98,9 +119,11 @@ pub fn Section.add_replaced_board(edit self, lumber: Lumber, now: Stamp) {
 }
 
 pub fn Section.strike_board(edit self, index: Size) {
+  claim succeeds == (index < old @boards.size and old @boards[index].condition != :struck_out)
   claim if fails { identical(self, old self) } else { @boards[index].condition == :struck_out }
   claim @boards.size == old @boards.size
   claim every i, before in old @boards { i == index or @boards[i] == before }
+  claim @stage == old @stage
 
   if index >= @boards.size or @boards[index].condition == :struck_out { fail Refusal.no_such_board }
   @boards[index].condition = :struck_out

@@ -14,6 +14,9 @@ pub table Stage | label: Str {
 Stage is Json
 
 pub fn Stage.next(self) -> Stage? {
+  // No stage can be skipped, so no section is covered without its deck having been checked.
+  claim if result is some(next) { Int(next) == Int(self) + 1 } else { self == :shingled }
+
   match self {
     :old_roof => :tearing_off
     :tearing_off => :stripped
