@@ -4,6 +4,7 @@ import ./day { Stamp }
 import ./pace { Paces, Timing }
 import ./section { Lumber, Refusal, Section, SquareFeet }
 import ./stage { Stage }
+import ./tap_rules { progress_of }
 
 pub const max_crew = 30
 pub type Crew = Int where 0 <= it <= max_crew
@@ -135,6 +136,28 @@ fn Tally.set_crew(edit self, workers: Crew) {
 }
 
 pub fn Tally.apply(edit self, tap: Tap) {
+  claim succeeds == match tap {
+    :crew(_) => true
+    :section(index, change) =>
+      index < old @sections.size and progress_of(old @sections[index]).allows(change)
+  }
+
+  claim if fails { identical(self, old self) }
+  claim @crew == if tap is :crew(workers) { workers } else { old @crew }
+  claim @now == old @now and @usual == old @usual
+
+  // A tap does just what it says to its own section's stage and boards.
+  claim if succeeds and tap is :section(index, change) {
+    progress_of(@sections[index]) == progress_of(old @sections[index]).after(change, @now)
+      and @sections[index].area == old @sections[index].area
+  }
+
+  // The homeowner gets one more board on the bill for each that the tap says went in.
+  claim if succeeds and tap is :section(index, change) {
+    billable_count(@sections[index])
+      == billable_count(old @sections[index]) + boards_billed_by(change, old @sections[index])
+  }
+
   // A tap reaches only the section that it names, so no board can land on another.
   claim @sections.size == old @sections.size
   claim every i, before in old @sections {
@@ -169,6 +192,19 @@ pub fn Tally.apply(edit self, tap: Tap) {
   match tap {
     :crew(workers) => @set_crew(workers)
     :section(index, change) => @change_section(index, change)
+  }
+}
+
+spec fn billable_count(section: Section) -> Int {
+  section.boards.count(board => board.condition is :replaced(_))
+}
+
+spec fn boards_billed_by(change: Change, section: Section) -> Int {
+  match change {
+    :replace_board(_) | :add_replaced_board(_) => 1
+    :move_to(:repaired) => section.boards.count(board => board.condition == :rotten)
+    :strike_board(b) if section.boards.get(b)?.condition is some(:replaced(_)) => -1
+    else => 0
   }
 }
 

@@ -1,0 +1,59 @@
+// What a tap means, as the claims see it. None of this is built, and it calls none of the code that
+// it checks.
+import ./day { Stamp }
+import ./section { Board, Section }
+import ./stage { Stage }
+import ./tally { Change }
+
+// All that the taps decide about a section. Its area comes from the measurements.
+pub spec data Progress { stage: Stage = :old_roof, boards: [Board] = [] }
+
+pub spec fn progress_of(section: Section) -> Progress {
+  Progress { stage: section.stage, boards: section.boards }
+}
+
+pub spec fn Progress.allows(self, change: Change) -> Bool {
+  match change {
+    :move_to(stage) => Int(stage) == Int(@stage) + 1
+    :mark_rot(_) => true
+    :replace_board(b) => @stage is :tearing_off | :stripped | :repaired
+      and b < @boards.size
+      and @boards[b].condition == :rotten
+    :add_replaced_board(_) => @stage != :old_roof
+    :strike_board(b) => b < @boards.size and @boards[b].condition != :struck_out
+  }
+}
+
+// A change that isn't allowed does nothing.
+pub spec fn Progress.after(self, change: Change, now: Stamp) -> Progress {
+  if not @allows(change) { return self }
+  match change {
+    :move_to(:repaired) => Progress {
+      stage: :repaired,
+      boards: @boards.map(board => {
+        if board.condition == :rotten {
+          Board { ..board, condition: :replaced(now) }
+        } else {
+          board
+        }
+      }),
+    }
+    :move_to(stage) => Progress { ..self, stage }
+    :mark_rot(lumber) => Progress {
+      stage: if @stage is :old_roof | :tearing_off { @stage } else { :stripped },
+      boards: @boards + [Board { lumber, condition: :rotten }],
+    }
+    :replace_board(b) => Progress {
+      ..self,
+      boards: @boards.with_item_at(b, Board { ..@boards[b], condition: :replaced(now) }),
+    }
+    :add_replaced_board(lumber) => Progress {
+      ..self,
+      boards: @boards + [Board { lumber, condition: :replaced(now) }],
+    }
+    :strike_board(b) => Progress {
+      ..self,
+      boards: @boards.with_item_at(b, Board { ..@boards[b], condition: :struck_out }),
+    }
+  }
+}
