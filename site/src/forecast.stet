@@ -47,6 +47,9 @@ pub fn forecast(tally: Tally, paces: Paces, limits: Limits) -> Forecast {
       and (limits.rain_on(tally.now.date) is not some(rain) or tally.now.second < rain)
   }
 
+  // All the credit for work under way is no more than the whole crew has put in.
+  claim result.exposed >= work_from_scratch(tally, paces) - tally.since_last_step
+
   var needs = List<Need>(), exposed = 0
   for i, section in tally.sections {
     need = estimate.need(section, tally.stopwatches[i].headway, paces)
@@ -74,6 +77,17 @@ spec fn open_work(tally: Tally, paces: Paces) -> Int {
   range_list(0, tally.sections.size).sum(i => {
     if tally.sections[i].stage is :tearing_off | :stripped | :repaired {
       work_left(tally.sections[i], tally.stopwatches[i].headway, paces)
+    } else {
+      0
+    }
+  })
+}
+
+// The open sections' work, if none of their current steps had been begun.
+spec fn work_from_scratch(tally: Tally, paces: Paces) -> Int {
+  tally.sections.sum(section => {
+    if section.stage is :tearing_off | :stripped | :repaired {
+      work_left(section, 0, paces)
     } else {
       0
     }

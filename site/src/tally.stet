@@ -42,12 +42,14 @@ pub type Tally {
   pub readonly resting: Crew = 0,
   spent_shingling: Size = 0,
   // The whole crew's work since any section last finished a step.
-  since_last_step: Size = 0,
+  pub readonly since_last_step: Size = 0,
   // These sections were opened again for a board. A patch says nothing about a whole section's
   // pace.
   patched: Set<Size> = Set(),
 }
   claim @stopwatches.size == @sections.size
+  // However many sections are open, no minute of the crew's is credited to two of them.
+  claim @stopwatches.sum(watch => watch.headway) <= @since_last_step
 
 pub fn Tally.new(areas: [SquareFeet], usual: Paces, now: Stamp) -> Tally {
   sections = areas.map(area => Section(area))
@@ -94,6 +96,38 @@ pub fn Tally.run_until(edit self, now: Stamp) {
       or (old @stopwatches[i].spent is some(before) and spent <= before + possible)
   }
 
+  // Time is counted once, for those who were on the roof, and none of it is carried overnight.
+  claim @usual == old @usual
+  claim if now.date == old @now.date {
+    @now.second == max(now.second, old @now.second)
+      and @crew == old @crew
+      and @timings == old @timings
+      and @since_last_step == old @since_last_step + possible
+  } else {
+    @now == now and @since_last_step == 0 and every watch in @stopwatches { watch == Stopwatch {} }
+  }
+
+  // Each open section gets an even share, and no other gets any.
+  claim if now.date == old @now.date {
+    every i, before in old @stopwatches {
+      share = share_of(possible, @sections, i)
+      @stopwatches[i].headway == before.headway + share
+        and if before.spent is some(spent) {
+          @stopwatches[i].spent is some(after) and after == spent + share
+        } else {
+          @stopwatches[i].spent is none
+        }
+    }
+  }
+
+  // A step becomes shared just when the crew works while its section and another are both open.
+  claim if now.date == old @now.date {
+    every i, before in old @stopwatches {
+      @stopwatches[i].is_shared
+        == (before.is_shared or (possible > 0 and is_open_beside_another(@sections, i)))
+    }
+  }
+
   if now.date != @now.date {
     @start_day(now)
   } else if now.second > @now.second {
@@ -101,6 +135,21 @@ pub fn Tally.run_until(edit self, now: Stamp) {
     @now = now
   }
 }
+
+spec fn share_of(work: Int, sections: [Section], index: Int) -> Int {
+  require 0 <= index < sections.size
+
+  if not is_bare(sections[index]) { return 0 }
+  work / sections.count(is_bare)
+}
+
+spec fn is_open_beside_another(sections: [Section], index: Int) -> Bool {
+  require 0 <= index < sections.size
+
+  is_bare(sections[index]) and any i, other in sections { i != index and is_bare(other) }
+}
+
+spec fn is_bare(section: Section) -> Bool { section.stage is :tearing_off | :stripped | :repaired }
 
 fn Tally.start_day(edit self, now: Stamp) {
   @now = now
@@ -122,6 +171,10 @@ fn Tally.share_out(edit self, work: Size) {
 
   share = work / open_count
   for i, section in @sections {
+    invariant @stopwatches.sum(watch => watch.headway)
+      == old @stopwatches.sum(watch => watch.headway)
+        + share * @sections[..i].count(it => it.stage.is_open())
+
     if not section.stage.is_open() { continue }
     edit watch = @stopwatches[i]
     watch.headway += share
@@ -173,13 +226,19 @@ pub fn Tally.apply(edit self, tap: Tap) {
     }
   }
 
-  // A step's stopwatch starts from nothing, and no tap adds to one.
-  claim every i, watch in @stopwatches {
-    if succeeds and tap is :section(index, :move_to(_)) and index == i {
-      watch.spent == 0
-    } else {
-      watch.spent == old @stopwatches[i].spent
-    }
+  // A step's stopwatch starts from nothing, and no tap adds to one or changes whether it's shared.
+  // Finishing a step starts every section's credit over.
+  spec is_finish = succeeds and tap is :section(_, :move_to(stage)) and stage != :tearing_off
+  claim @since_last_step == if is_finish { 0 } else { old @since_last_step }
+  claim every i, before in old @stopwatches {
+    @stopwatches[i]
+      == if succeeds and tap is :section(index, :move_to(_)) and index == i {
+        Stopwatch { spent: 0, headway: 0, is_shared: false }
+      } else if is_finish {
+        Stopwatch { ..before, headway: 0 }
+      } else {
+        before
+      }
   }
 
   // A tap times only the step that it finishes, and at no more than the crew could have put in.
