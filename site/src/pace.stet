@@ -1,6 +1,9 @@
 // How fast the crew works. Work is counted in worker-seconds, so a pace holds for any size of crew.
 import json { Json }
 import ./day { minute }
+import ./pace_rules {
+  Total, are_learned_from, counted, counts, done_alone, learned, pace_for, pace_shown_by, unit_of,
+}
 
 // Roofers count area in squares of 100 square feet.
 pub const square = 100
@@ -27,6 +30,8 @@ pub data Paces {
 Paces is Json
 
 pub fn Paces.of(self, chore: Chore) -> Pace {
+  claim result == pace_for(chore, self)
+
   match chore {
     :strip => @strip
     :deck => @deck
@@ -61,6 +66,8 @@ pub data Timing { chore: Chore, amount: Size, work: Size, is_shared: Bool = fals
 
 // A step that seems three times as fast as usual was most likely tapped while catching up.
 pub fn Timing.is_believable(self, usual: Paces) -> Bool {
+  claim result == counts(self, @chore, usual)
+
   @work * 3 >= usual.work_for(@chore, @amount)
 }
 
@@ -70,11 +77,20 @@ pub fn unshared(timings: [Timing]) -> List<Timing> {
 
 // The believable timings of one chore, added up.
 pub fn total_timing(timings: [Timing], chore: Chore, usual: Paces) -> Timing {
-  counted = timings.filter(timing => timing.chore == chore and timing.is_believable(usual))
-  Timing { chore, amount: counted.sum(it => it.amount), work: counted.sum(it => it.work) }
+  claim result.chore == chore
+  claim Total { amount: result.amount, work: result.work } == counted(timings, chore, usual)
+
+  steps = timings.filter(timing => timing.chore == chore and timing.is_believable(usual))
+  proof filter_same(
+    timings,
+    it => it.chore == chore and it.is_believable(usual),
+    it => counts(it, chore, usual),
+  )
+  Timing { chore, amount: steps.sum(it => it.amount), work: steps.sum(it => it.work) }
 }
 
 pub fn learn_paces(timings: [Timing], usual: Paces) -> Paces {
+  claim are_learned_from(result, timings, usual)
   claim every chore: Chore { result.of(chore) == todays_pace(timings, chore, usual) }
 
   var paces = usual
@@ -84,12 +100,14 @@ pub fn learn_paces(timings: [Timing], usual: Paces) -> Paces {
 
 // A section that only waits takes a share of the time, so shared steps may only slow the pace.
 fn todays_pace(timings: [Timing], chore: Chore, usual: Paces) -> Pace {
+  claim result == learned(timings, chore, usual)
+
   // The crew is never taken to be faster than it was timed.
-  spec timed = total_timing(timings, chore, usual)
+  spec timed = counted(timings, chore, usual)
   claim timed.amount == 0 or result * timed.amount >= timed.work * chore.unit_size
 
   // Nor faster than it was timed with one section open, or than usual if it never was.
-  spec alone = total_timing(timings.filter(timing => not timing.is_shared), chore, usual)
+  spec alone = counted(done_alone(timings), chore, usual)
   claim if alone.amount == 0 {
     result >= usual.of(chore)
   } else {
@@ -97,7 +115,7 @@ fn todays_pace(timings: [Timing], chore: Chore, usual: Paces) -> Pace {
   }
 
   // Shared steps never make it look faster than it would without them.
-  claim result >= learn_pace(alone, usual.of(chore))
+  claim result >= pace_shown_by(alone, unit_of(chore), usual.of(chore))
 
   // It's taken to be slower than usual only as far as one of the two timings shows.
   claim result <= usual.of(chore)
@@ -116,6 +134,8 @@ const usual_weight = 2
 // porch doesn't open the whole house.
 fn learn_pace(timed: Timing, usual: Pace) -> Pace {
   spec unit = timed.chore.unit_size
+  claim result
+    == pace_shown_by(Total { amount: timed.amount, work: timed.work }, unit_of(timed.chore), usual)
   claim if timed.amount == 0 { result == usual }
 
   // The pace is never faster than the timing, nor slower than both that and the usual one.

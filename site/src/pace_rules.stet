@@ -1,0 +1,60 @@
+// The README's rules for learning a pace, as the claims see them. None of this is built, and it
+// calls none of the code that it checks.
+import ./pace { Chore, Paces, Timing }
+
+// So many square feet or boards, and the worker-seconds that they took.
+pub spec data Total { amount: Int, work: Int }
+
+pub spec fn pace_for(chore: Chore, paces: Paces) -> Int {
+  match chore {
+    :strip => paces.strip
+    :deck => paces.deck
+    :board => paces.board
+    :waterproof => paces.waterproof
+    :shingle => paces.shingle
+  }
+}
+
+// A pace is for one board, or for 100 square feet.
+pub spec fn unit_of(chore: Chore) -> Int {
+  if chore == :board { 1 } else { 100 }
+}
+
+// A step counts toward its own chore, unless it took under a third of the usual time.
+pub spec fn counts(timing: Timing, chore: Chore, usual: Paces) -> Bool {
+  timing.chore == chore
+    and 3 * timing.work * unit_of(chore) >= pace_for(chore, usual) * timing.amount
+}
+
+pub spec fn counted(timings: [Timing], chore: Chore, usual: Paces) -> Total {
+  steps = timings.filter(timing => counts(timing, chore, usual))
+  Total { amount: steps.sum(step => step.amount), work: steps.sum(step => step.work) }
+}
+
+pub spec fn done_alone(timings: [Timing]) -> [Timing] {
+  timings.filter(timing => not timing.is_shared)
+}
+
+// A slow total is the pace. A fast one is averaged with two units at the usual pace.
+pub spec fn pace_shown_by(total: Total, unit: Int, usual: Int) -> Int {
+  require unit > 0
+
+  if total.amount <= 0 { return usual }
+  measured = (total.work * unit + total.amount - 1) / total.amount
+  if measured >= usual { return measured }
+  amount = total.amount + 2 * unit
+  max(60, ((total.work + 2 * usual) * unit + amount - 1) / amount)
+}
+
+// Rule 1: the slower of the pace from all counted steps, and the pace from the unshared ones.
+pub spec fn learned(timings: [Timing], chore: Chore, usual: Paces) -> Int {
+  (unit, usual_pace) = (unit_of(chore), pace_for(chore, usual))
+  max(
+    pace_shown_by(counted(timings, chore, usual), unit, usual_pace),
+    pace_shown_by(counted(done_alone(timings), chore, usual), unit, usual_pace),
+  )
+}
+
+pub spec fn are_learned_from(paces: Paces, timings: [Timing], usual: Paces) -> Bool {
+  every chore: Chore { pace_for(chore, paces) == learned(timings, chore, usual) }
+}
