@@ -3,6 +3,7 @@ import ./day { Second, minute }
 import ./deadline { Deadline, Limits }
 import ./estimate { Need, work_left }
 import ./pace { Paces }
+import ./pace_rules { are_learned_from }
 import ./tally { Crew, Tally }
 
 pub type Verdict =
@@ -28,16 +29,16 @@ pub data Forecast {
   sections: List<Prospect>,
 }
 
-// `paces` is a parameter so that the claims can name it. They hold for any.
-pub fn forecast(tally: Tally, paces: Paces, limits: Limits) -> Forecast {
+pub fn forecast(tally: Tally, limits: Limits) -> Forecast {
+  claim are_learned_from(result.paces, tally.all_steps(), tally.usual)
   claim (result.now, result.crew) == (tally.now.second, tally.crew)
   claim result.deadline == limits.deadline_on(tally.now.date)
   claim result.margin == limits.margin_minutes * 60
-  claim result.exposed == open_work(tally, paces)
+  claim result.exposed == open_work(tally, result.paces)
   claim result.sections.size == tally.sections.size
   claim every i, prospect in result.sections {
     prospect.need.stage == tally.sections[i].stage
-      and prospect.fits == can_open(tally, paces, limits, i)
+      and prospect.fits == can_open(tally, result.paces, limits, i)
   }
 
   // Whatever the paces, no roof is opened with nobody on it, or once the rain or the dark is due.
@@ -48,8 +49,9 @@ pub fn forecast(tally: Tally, paces: Paces, limits: Limits) -> Forecast {
   }
 
   // All the credit for work under way is no more than the whole crew has put in.
-  claim result.exposed >= work_from_scratch(tally, paces) - tally.since_last_step
+  claim result.exposed >= work_from_scratch(tally, result.paces) - tally.since_last_step
 
+  paces = tally.paces()
   var needs = List<Need>(), exposed = 0
   for i, section in tally.sections {
     need = estimate.need(section, tally.stopwatches[i].headway, paces)

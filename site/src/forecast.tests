@@ -3,7 +3,7 @@ import ./tally { Change }
 
 // At the standard paces a square takes 75 worker-minutes to cover, which is 25 minutes for three.
 fn outlook(tally: Tally, hours: Int, minutes: Int) -> Forecast {
-  forecast(tally, tally.paces(), Limits { quitting: at(hours, minutes).second })
+  forecast(tally, Limits { quitting: at(hours, minutes).second })
 }
 
 test "a section is suggested only while it fits along with the margin" {
@@ -39,7 +39,7 @@ test "one rotten board, in the new section or an open one, can withdraw a sugges
 test "the earlier of rain and quitting time counts, but not yesterday's rain" {
   tally = morning([400], 3)
   verdicts = [(at(9, 0), 17), (at(17, 0), 9), (at(9, 0, day: 6), 17)].map(((rain, quitting)) => {
-    forecast(tally, Paces {}, Limits { rain, quitting: at(quitting, 0).second }).verdict()
+    forecast(tally, Limits { rain, quitting: at(quitting, 0).second }).verdict()
   })
 
   expect verdicts == [:hold, :hold, :open(0)]
@@ -47,7 +47,7 @@ test "the earlier of rain and quitting time counts, but not yesterday's rain" {
 
 test "nothing is suggested without a crew or a deadline" {
   expect outlook(morning([100], 0), 17, 0).verdict() == :no_crew
-  expect forecast(morning([100], 3), Paces {}, Limits {}).verdict() == :no_deadline
+  expect forecast(morning([100], 3), Limits {}).verdict() == :no_deadline
 }
 
 test "a late crew is told how many hands would make it, and an early one how many boards" {

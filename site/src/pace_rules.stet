@@ -1,6 +1,8 @@
 // The README's rules for learning a pace, as the claims see them. None of this is built, and it
 // calls none of the code that it checks.
 import ./pace { Chore, Paces, Timing }
+import ./section { Section }
+import ./tally { Stopwatch }
 
 // So many square feet or boards, and the worker-seconds that they took.
 pub spec data Total { amount: Int, work: Int }
@@ -57,4 +59,24 @@ pub spec fn learned(timings: [Timing], chore: Chore, usual: Paces) -> Int {
 
 pub spec fn are_learned_from(paces: Paces, timings: [Timing], usual: Paces) -> Bool {
   every chore: Chore { pace_for(chore, paces) == learned(timings, chore, usual) }
+}
+
+// Among the first `count` sections, the tear-offs that were begun today and have had more work than
+// they'd need at this pace.
+pub spec fn overdue_among(
+  sections: [Section],
+  watches: [Stopwatch],
+  pace: Int,
+  count: Int,
+) -> [Timing] {
+  require 0 <= count <= sections.size == watches.size
+
+  range_list(0, count).flat_map(i => overdue(sections[i], watches[i], pace))
+}
+
+spec fn overdue(section: Section, watch: Stopwatch, pace: Int) -> [Timing] {
+  work = watch.spent else return []
+  amount = Size.of(section.area) else return []
+  if section.stage != :tearing_off or (work - 1) * 100 < pace * amount { return [] }
+  [Timing { chore: :strip, amount, work, is_shared: watch.is_shared }]
 }

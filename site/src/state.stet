@@ -31,7 +31,7 @@ pub live job = if @is_sample { @practice } else { @own_job else @practice }
 pub live now = if @is_sample { @practice_now } else { @real_now }
 pub live plan = roof.lay_out(@job.parts)
 pub live tally = @job.tally_at(@now)
-pub live outlook = forecast(@tally, @tally.paces(), @job.limits)
+pub live outlook = forecast(@tally, @job.limits)
 pub live verdict = @outlook.verdict()
 
 task keep_time {

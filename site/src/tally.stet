@@ -2,6 +2,7 @@
 import json { Json }
 import ./day { Stamp }
 import ./pace { Paces, Timing }
+import ./pace_rules { are_learned_from, done_alone, learned, overdue_among }
 import ./section { Lumber, Refusal, Section, SquareFeet }
 import ./stage { Stage }
 import ./tap_rules { progress_of }
@@ -56,9 +57,23 @@ pub fn Tally.new(areas: [SquareFeet], usual: Paces, now: Stamp) -> Tally {
   Tally { now, usual, sections, stopwatches: List.filled(areas.size, Stopwatch {}) }
 }
 
-pub fn Tally.paces(self) -> Paces { pace.learn_paces(@evidence(), @usual) }
+pub fn Tally.paces(self) -> Paces {
+  claim are_learned_from(result, @all_steps(), @usual)
 
-pub fn Tally.evidence(self) -> List<Timing> { @timings + @overdue_tear_offs() }
+  pace.learn_paces(@evidence(), @usual)
+}
+
+pub fn Tally.evidence(self) -> List<Timing> {
+  claim result == @all_steps()
+
+  @timings + @overdue_tear_offs()
+}
+
+// Today's finished steps, and then the tear-offs that have taken longer than those would suggest.
+pub spec fn Tally.all_steps(self) -> [Timing] {
+  @timings
+    + overdue_among(@sections, @stopwatches, learned(@timings, :strip, @usual), @sections.size)
+}
 
 // The steps that were left out and suggest that the usual pace is too slow. A shared one doesn't,
 // since it may have been timed at just a part of its work.
@@ -68,9 +83,14 @@ pub fn Tally.too_fast_count(self) -> Size {
 
 // A tear-off that has run over its time is bad news already, so it counts before it's tapped.
 fn Tally.overdue_tear_offs(self) -> List<Timing> {
+  claim result
+    == overdue_among(@sections, @stopwatches, learned(@timings, :strip, @usual), @sections.size)
+
   expected = pace.learn_paces(@timings, @usual)
   var overdue = List<Timing>()
   for i, section in @sections {
+    invariant overdue == overdue_among(@sections, @stopwatches, expected.strip, i)
+
     watch = @stopwatches[i]
     work = watch.spent else continue
     if section.stage == :tearing_off and work > expected.work_for(:strip, section.area) {
