@@ -80,3 +80,22 @@ spec fn overdue(section: Section, watch: Stopwatch, pace: Int) -> [Timing] {
   if section.stage != :tearing_off or (work - 1) * 100 < pace * amount { return [] }
   [Timing { chore: :strip, amount, work, is_shared: watch.is_shared }]
 }
+
+// Of the sections, only the tear-offs under way bear on the pace.
+pub proof fn same_tear_offs(
+  before: [Section],
+  after: [Section],
+  watches: [Stopwatch],
+  pace: Int,
+  count: Int,
+) {
+  require 0 <= count <= before.size and before.size == after.size == watches.size
+  require every i, section in before {
+    section.area == after[i].area
+      and (section.stage == :tearing_off) == (after[i].stage == :tearing_off)
+  }
+
+  claim overdue_among(after, watches, pace, count) == overdue_among(before, watches, pace, count)
+
+  if count > 0 { same_tear_offs(before, after, watches, pace, count - 1) }
+}

@@ -2,7 +2,7 @@
 import json { Json }
 import ./day { Stamp }
 import ./pace { Paces, Timing }
-import ./pace_rules { are_learned_from, done_alone, learned, overdue_among }
+import ./pace_rules { are_learned_from, done_alone, learned, overdue_among, same_tear_offs }
 import ./section { Lumber, Refusal, Section, SquareFeet }
 import ./stage { Stage }
 import ./tap_rules { progress_of }
@@ -117,7 +117,7 @@ pub fn Tally.run_until(edit self, now: Stamp) {
   }
 
   // Time is counted once, for those who were on the roof, and none of it is carried overnight.
-  claim @usual == old @usual
+  claim @usual == old @usual and identical(@patched, old @patched)
   claim if now.date == old @now.date {
     @now.second == max(now.second, old @now.second)
       and @crew == old @crew
@@ -268,6 +268,27 @@ pub fn Tally.apply(edit self, tap: Tap) {
       and @timings == old @timings + [timing]
       and is_possible(timing, old @stopwatches[index], old @since_last_step))
 
+  // Every step that was done whole today is timed by the README's rules, unless it's a patch.
+  claim if is_finish and tap is :section(index, :move_to(stage)) {
+    if old @patched.has(index) or (stage != :shingled and old @stopwatches[index].spent is none) {
+      @timings == old @timings
+    } else {
+      @timings.size == old @timings.size + 1
+        and is_timed_rightly(@timings[@timings.size - 1], old self, index, @sections[index])
+    }
+  } else {
+    @timings == old @timings
+  }
+
+  // Only rot in a deck that had passed makes a section a patch.
+  claim every i, before in old @sections {
+    @patched.has(i)
+      == (old @patched.has(i)
+        or (tap is :section(index, :mark_rot(_))
+          and index == i
+          and before.stage is :repaired | :waterproofed | :shingled))
+  }
+
   match tap {
     :crew(workers) => @set_crew(workers)
     :section(index, change) => @change_section(index, change)
@@ -296,12 +317,59 @@ spec fn is_possible(timing: Timing, watch: Stopwatch, since_last_step: Int) -> B
     and (timing.chore == :strip or not timing.is_shared or timing.work <= since_last_step)
 }
 
+// `before` is the tally before the tap, and `section` is as the tap left it.
+spec fn is_timed_rightly(timing: Timing, before: Tally, index: Int, section: Section) -> Bool {
+  require 0 <= index < before.stopwatches.size
+
+  watch = before.stopwatches[index]
+  share = watch.spent else 0
+  work = if watch.is_shared { min(share, before.since_last_step) } else { share }
+  found = (timing.chore, timing.amount, timing.work)
+  match section.stage {
+    :stripped => found == (:strip, section.area, share)
+    :repaired => {
+      steps = if watch.is_shared { before.all_steps() } else { done_alone(before.timings) }
+      is_repair_of(timing, section, work, steps, before.usual)
+    }
+    :waterproofed => found == (:waterproof, section.area, work)
+    else => timing.chore == :shingle and timing.amount == section.area and not timing.is_shared
+  }
+}
+
+// The deck check is taken at the pace that `steps` show.
+spec fn is_repair_of(
+  timing: Timing,
+  section: Section,
+  work: Int,
+  steps: [Timing],
+  usual: Paces,
+) -> Bool {
+  boards = billable_count(section)
+  check = (learned(steps, :deck, usual) * section.area + 99) / 100
+  (timing.chore, timing.amount, timing.work)
+    == if boards == 0 {
+      (:deck, section.area, work)
+    } else {
+      (:board, boards, max(0, work - check))
+    }
+}
+
 fn Tally.change_section(edit self, index: Size, change: Change) {
   if index >= @sections.size { fail Refusal.no_such_section }
   edit section = @sections[index]
   match change {
     :move_to(stage) => {
       section.move_to(stage, @now)
+      prove if stage == :repaired { @all_steps() == (old self).all_steps() } by {
+        same_tear_offs(
+          old @sections,
+          @sections,
+          @stopwatches,
+          learned(@timings, :strip, @usual),
+          @sections.size,
+        )
+      }
+
       if stage != :tearing_off { @finish_step(index) }
       @stopwatches[index] = Stopwatch { spent: 0 }
     }
@@ -350,6 +418,15 @@ fn Tally.without_waiting(self, watch: Stopwatch) -> Size? {
 
 // A sound deck times the check. On any other, the boards took whatever the check doesn't explain.
 fn Tally.repair_timing(self, section: Section, spent: Size, is_shared: Bool) -> Timing {
+  claim result.is_shared == is_shared
+  claim is_repair_of(
+    result,
+    section,
+    spent,
+    if is_shared { @all_steps() } else { done_alone(@timings) },
+    @usual,
+  )
+
   boards = section.replaced_count()
   if boards == 0 {
     return Timing { chore: :deck, amount: section.area, work: spent, is_shared }
