@@ -4,9 +4,11 @@ import json { Json }
 import ./bill { Prices }
 import ./day { Stamp }
 import ./deadline { Limits }
+import ./diary_rules { crew_on, progress_in, time_at, work_since_last_step }
 import ./pace { Paces }
 import ./roof { Part }
 import ./tally { Tally, Tap }
+import ./tap_rules { progress_of }
 
 pub data Entry { at: Stamp, tap: Tap }
 
@@ -28,9 +30,23 @@ pub fn Job.followed_by(self, take next: Job) -> Job {
 }
 
 pub fn Job.tally_at(self, now: Stamp) -> Tally {
+  claim is_replay_of(result, @diary, now)
+  claim result.usual == @usual
+  claim result.sections.map(it => it.area) == roof.lay_out(@parts).facets.map(it => it.area)
+
   areas = roof.lay_out(@parts).facets.map(facet => facet.area)
   var tally = Tally(areas, @usual, @diary.first()?.at else now)
-  for entry in @diary {
+  for i, entry in @diary {
+    invariant tally.sections.size == areas.size
+    invariant every s, section in tally.sections { section.area == areas[s] }
+    invariant if i == 0 {
+      tally.now == (@diary.first()?.at else now)
+    } else {
+      tally.now == time_at(@diary[..i - 1], @diary[i - 1].at)
+    }
+
+    invariant is_replay_of(tally, @diary[..i], tally.now)
+
     tally.run_until(entry.at)
 
     // Only a diary that was edited by hand can have a tap that's refused, and the rest still count.
@@ -41,9 +57,23 @@ pub fn Job.tally_at(self, now: Stamp) -> Tally {
   tally
 }
 
+spec fn is_replay_of(tally: Tally, diary: [Entry], now: Stamp) -> Bool {
+  tally.now == time_at(diary, now)
+    and tally.crew == crew_on(diary, now.date)
+    and tally.since_last_step == work_since_last_step(diary, tally.sections.size, now)
+    and every i, section in tally.sections { progress_of(section) == progress_in(diary, i) }
+}
+
 // Fails if the tap makes no sense now, as when it has already been made.
 pub fn Job.record(edit self, entry: Entry) {
+  claim succeeds == match entry.tap {
+    :crew(_) => true
+    :section(index, change) =>
+      index < roof.lay_out(@parts).facets.size and progress_in(old @diary, index).allows(change)
+  }
+
   claim if fails { identical(self, old self) } else { @diary == old @diary + [entry] }
+  claim identical(self, Job { ..old self, diary: @diary })
 
   var tally = @tally_at(entry.at)
   tally.apply(entry.tap)
@@ -54,6 +84,7 @@ pub fn Job.record(edit self, entry: Entry) {
 pub fn Job.take_back(edit self, entry: Entry) -> Bool {
   claim result == (old @diary.last() == entry)
   claim if result { @diary + [entry] == old @diary } else { identical(self, old self) }
+  claim identical(self, Job { ..old self, diary: @diary })
 
   if @diary.last() != entry { return false }
   _ = @diary.pop()

@@ -5,7 +5,7 @@ import ./pace { Paces, Timing }
 import ./pace_rules { are_learned_from, done_alone, learned, overdue_among, same_tear_offs }
 import ./section { Lumber, Refusal, Section, SquareFeet }
 import ./stage { Stage }
-import ./tap_rules { progress_of }
+import ./tap_rules { Progress, progress_of }
 
 pub const max_crew = 30
 pub type Crew = Int where 0 <= it <= max_crew
@@ -53,6 +53,13 @@ pub type Tally {
   claim @stopwatches.sum(watch => watch.headway) <= @since_last_step
 
 pub fn Tally.new(areas: [SquareFeet], usual: Paces, now: Stamp) -> Tally {
+  claim result.now == now and result.usual == usual
+  claim result.crew == 0 and result.since_last_step == 0 and result.timings.is_empty()
+  claim result.sections.size == areas.size
+  claim every i, section in result.sections {
+    section.area == areas[i] and progress_of(section) == Progress {}
+  }
+
   sections = areas.map(area => Section(area))
   Tally { now, usual, sections, stopwatches: List.filled(areas.size, Stopwatch {}) }
 }

@@ -1,0 +1,54 @@
+// What a diary says, as the claims see it. Each fact is read from the taps by itself, looking back
+// from the last one. None of this is built, and it calls none of the code that it checks.
+import time
+import ./day { Stamp }
+import ./job { Entry }
+import ./tap_rules { Progress }
+
+spec fn all_but_last(diary: [Entry]) -> [Entry] {
+  require not diary.is_empty()
+
+  diary[..diary.size - 1]
+}
+
+// The time that's taken for a clock that reads `now`. Within a day, it never goes back.
+pub spec fn time_at(diary: [Entry], now: Stamp) -> Stamp {
+  claim result.date == now.date
+
+  last = diary.last() else return now
+  before = time_at(all_but_last(diary), last.at)
+  if before.date == now.date and before.second > now.second { before } else { now }
+}
+
+// A section's stage and boards follow from the taps that name it, whatever the roof measures.
+pub spec fn progress_in(diary: [Entry], section: Int) -> Progress {
+  last = diary.last() else return Progress {}
+  earlier = all_but_last(diary)
+  if last.tap is :section(index, change) and index == section {
+    progress_in(earlier, section).after(change, time_at(earlier, last.at))
+  } else {
+    progress_in(earlier, section)
+  }
+}
+
+// The crew that was last counted in, if that was today.
+pub spec fn crew_on(diary: [Entry], today: time.Date) -> Int {
+  last = diary.last() else return 0
+  if last.at.date != today { return 0 }
+  if last.tap is :crew(workers) { workers } else { crew_on(all_but_last(diary), today) }
+}
+
+// The worker-seconds on the roof today, since one of its sections last finished a step.
+pub spec fn work_since_last_step(diary: [Entry], section_count: Int, now: Stamp) -> Int {
+  last = diary.last() else return 0
+  if last.at.date != now.date { return 0 }
+  earlier = all_but_last(diary)
+  seconds = time_at(diary, now).second - time_at(earlier, last.at).second
+  is_finish = last.tap is :section(index, :move_to(stage))
+    and stage != :tearing_off
+    and index < section_count
+    and progress_in(earlier, index).allows(:move_to(stage))
+
+  before = if is_finish { 0 } else { work_since_last_step(earlier, section_count, last.at) }
+  before + seconds * crew_on(diary, now.date)
+}
