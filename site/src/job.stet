@@ -7,6 +7,7 @@ import ./deadline { Limits }
 import ./diary_rules { crew_on, progress_in, time_at, work_since_last_step }
 import ./pace { Paces }
 import ./roof { Part }
+import ./roof_rules { first_section, sections_in, spot_in }
 import ./tally { Tally, Tap }
 import ./tap_rules { progress_of }
 
@@ -93,16 +94,29 @@ pub fn Job.take_back(edit self, entry: Entry) -> Bool {
 
 // How many parts, from the first, it takes to hold every section that has been tapped.
 pub fn Job.parts_in_use(self) -> Size {
-  var count = 0, first_section = 0
-  for part in @parts {
-    if @diary.any(entry => entry.tap is :section(index, _) and index >= first_section) {
-      count += 1
+  claim result <= @parts.size
+  claim every p in 0..@parts.size {
+    (p < result) == is_tapped_from(@diary, first_section(@parts, p))
+  }
+
+  var count = 0, first = 0
+  for at, part in @parts {
+    invariant first == first_section(@parts, at) and 0 <= count <= at
+    invariant count == at or not is_tapped_from(@diary, first)
+    invariant every p in 0..at {
+      (p < count) == is_tapped_from(@diary, first_section(@parts, p))
     }
 
-    first_section += part.section_count()
+    if @diary.any(entry => entry.tap is :section(index, _) and index >= first) { count += 1 }
+
+    first += part.section_count()
   }
 
   count
+}
+
+spec fn is_tapped_from(diary: [Entry], first: Int) -> Bool {
+  any entry in diary { entry.tap is :section(index, _) and index >= first }
 }
 
 pub data CutAnew {}
@@ -111,8 +125,18 @@ pub data CutAnew {}
 pub fn Job.remeasure(edit self, parts: List<Part>) {
   require not parts.is_empty()
   claim if fails { identical(self, old self) } else { identical(self, Job { ..old self, parts }) }
-  claim if succeeds {
-    every i in 0..old @parts_in_use() { i < parts.size and parts[i].is_cut_like(old @parts[i]) }
+  claim succeeds
+    == every i in 0..old @parts_in_use() { i < parts.size and parts[i].is_cut_like(old @parts[i]) }
+
+  // A section that has been tapped keeps its number, and is the same strip of the same slope.
+  claim every p, part in old @parts {
+    not is_tapped_from(@diary, first_section(old @parts, p))
+      or (p < @parts.size
+        and first_section(@parts, p) == first_section(old @parts, p)
+        and sections_in(@parts[p]) == sections_in(part)
+        and every number in 0..sections_in(part) {
+          spot_in(@parts[p], number) == spot_in(part, number)
+        })
   }
 
   for i in 0..@parts_in_use() {

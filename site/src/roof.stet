@@ -1,5 +1,6 @@
 // Turns the measurements of a house into sections, each with its outline from above and its area.
 import json { Json }
+import ./roof_rules { first_section, name_in, sections_in, spot_in }
 import ./section { SquareFeet }
 
 pub type Feet = Int where 1 <= it <= 500, "Give a whole number of feet, from 1 to 500."
@@ -54,6 +55,13 @@ pub fn letter(index: Size) -> Text {
 
 // The first part is the main one, and its back left corner is the origin.
 pub fn lay_out(parts: [Part]) -> Plan {
+  claim result.facets.size == first_section(parts, parts.size)
+  claim every p, part in parts {
+    every number in 0..sections_in(part) {
+      is_facet_of(result.facets[first_section(parts, p) + number], part, number)
+    }
+  }
+
   var facets = List<Facet>(), taken = List<Bounds>()
   for part in parts {
     plot = place(part, parts[0], taken)
@@ -62,6 +70,10 @@ pub fn lay_out(parts: [Part]) -> Plan {
   }
 
   Plan { facets, bounds: around(taken) }
+}
+
+spec fn is_facet_of(facet: Facet, part: Part, number: Int) -> Bool {
+  facet.faces == spot_in(part, number).faces and facet.name == name_in(part, number)
 }
 
 // A part is centered on a wall of the main one, and moves out past any others that are in its way.
@@ -98,7 +110,11 @@ fn around(plots: [Bounds]) -> Bounds {
 // A piece of one part, drawn as if its ridge ran along the street. `strip` counts from 1.
 data Piece { faces: Side, strip: Int? = none, outline: List<Point> }
 
-pub fn Part.section_count(self) -> Size { @pieces().size }
+pub fn Part.section_count(self) -> Size {
+  claim result == sections_in(self)
+
+  @pieces().size
+}
 
 // Parts that are cut alike have the same sections in the same order, whatever their size.
 pub fn Part.is_cut_like(self, other: Part) -> Bool {
@@ -106,6 +122,9 @@ pub fn Part.is_cut_like(self, other: Part) -> Bool {
 }
 
 fn Part.facets(self, corner: Point) -> List<Facet> {
+  claim result.size == sections_in(self)
+  claim every number, facet in result { is_facet_of(facet, self, number) }
+
   slope = F64(144 + @pitch * @pitch).sqrt() / 12.0
   @pieces().map(piece => {
     faces = if @is_turned { piece.faces.turned() } else { piece.faces }
