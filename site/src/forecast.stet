@@ -41,6 +41,10 @@ pub fn forecast(tally: Tally, limits: Limits) -> Forecast {
       and prospect.fits == can_open(tally, result.paces, limits, i)
   }
 
+  claim every i, prospect in result.sections {
+    prospect.need.work() == work_left(tally.sections[i], tally.stopwatches[i].headway, result.paces)
+  }
+
   // Whatever the paces, no roof is opened with nobody on it, or once the rain or the dark is due.
   claim if result.sections.any(prospect => prospect.fits) {
     tally.crew > 0
@@ -75,14 +79,15 @@ spec fn can_open(tally: Tally, paces: Paces, limits: Limits, index: Int) -> Bool
     and work_left(tally.sections[index], 0, paces) + open_work(tally, paces) <= seconds * tally.crew
 }
 
-spec fn open_work(tally: Tally, paces: Paces) -> Int {
-  range_list(0, tally.sections.size).sum(i => {
-    if tally.sections[i].stage is :tearing_off | :stripped | :repaired {
-      work_left(tally.sections[i], tally.stopwatches[i].headway, paces)
-    } else {
-      0
-    }
-  })
+pub spec fn open_work(tally: Tally, paces: Paces) -> Int {
+  range_list(0, tally.sections.size).sum(i => open_work_in(tally, paces, i))
+}
+
+pub spec fn open_work_in(tally: Tally, paces: Paces, index: Int) -> Int {
+  require 0 <= index < tally.sections.size
+
+  if tally.sections[index].stage is not :tearing_off | :stripped | :repaired { return 0 }
+  work_left(tally.sections[index], tally.stopwatches[index].headway, paces)
 }
 
 // The open sections' work, if none of their current steps had been begun.

@@ -2,7 +2,7 @@
 // calls none of the code that it checks.
 import ./pace { Chore, Paces, Timing }
 import ./section { Section }
-import ./tally { Stopwatch }
+import ./tally { Stopwatch, Tally }
 
 // So many square feet or boards, and the worker-seconds that they took.
 pub spec data Total { amount: Int, work: Int }
@@ -81,21 +81,25 @@ spec fn overdue(section: Section, watch: Stopwatch, pace: Int) -> [Timing] {
   [Timing { chore: :strip, amount, work, is_shared: watch.is_shared }]
 }
 
-// Of the sections, only the tear-offs under way bear on the pace.
-pub proof fn same_tear_offs(
-  before: [Section],
-  after: [Section],
-  watches: [Stopwatch],
-  pace: Int,
-  count: Int,
-) {
-  require 0 <= count <= before.size and before.size == after.size == watches.size
-  require every i, section in before {
-    section.area == after[i].area
-      and (section.stage == :tearing_off) == (after[i].stage == :tearing_off)
+// Of the sections, only the tear-offs that are overdue bear on the pace.
+pub proof fn same_steps(before: Tally, after: Tally) {
+  require after.timings == before.timings and after.usual == before.usual
+  require after.sections.size == before.sections.size
+
+  spec pace = learned(before.timings, :strip, before.usual)
+
+  require every i, section in before.sections {
+    overdue(after.sections[i], after.stopwatches[i], pace)
+      == overdue(section, before.stopwatches[i], pace)
   }
 
-  claim overdue_among(after, watches, pace, count) == overdue_among(before, watches, pace, count)
+  claim after.all_steps() == before.all_steps()
 
-  if count > 0 { same_tear_offs(before, after, watches, pace, count - 1) }
+  indexes = range_list(0, before.sections.size)
+  flat_map_same(
+    indexes,
+    i => overdue(after.sections[i], after.stopwatches[i], pace),
+    indexes,
+    i => overdue(before.sections[i], before.stopwatches[i], pace),
+  )
 }

@@ -2,7 +2,7 @@
 import json { Json }
 import ./day { Stamp }
 import ./pace { Paces, Timing }
-import ./pace_rules { are_learned_from, done_alone, learned, overdue_among, same_tear_offs }
+import ./pace_rules { are_learned_from, done_alone, learned, overdue_among, same_steps }
 import ./section { Lumber, Refusal, Section, SquareFeet }
 import ./stage { Stage }
 import ./tap_rules { Progress, progress_of }
@@ -367,16 +367,7 @@ fn Tally.change_section(edit self, index: Size, change: Change) {
   match change {
     :move_to(stage) => {
       section.move_to(stage, @now)
-      prove if stage == :repaired { @all_steps() == (old self).all_steps() } by {
-        same_tear_offs(
-          old @sections,
-          @sections,
-          @stopwatches,
-          learned(@timings, :strip, @usual),
-          @sections.size,
-        )
-      }
-
+      proof if stage == :repaired { same_steps(old self, self) }
       if stage != :tearing_off { @finish_step(index) }
       @stopwatches[index] = Stopwatch { spent: 0 }
     }
