@@ -6,6 +6,7 @@ import ./day { Stamp }
 import ./deadline { Limits }
 import ./diary_rules { crew_on, progress_in, time_at, work_since_last_step }
 import ./pace { Paces }
+import ./replay { after_taps, replayed }
 import ./roof { Part }
 import ./roof_rules { first_section, sections_in, spot_in }
 import ./tally { Tally, Tap }
@@ -35,8 +36,12 @@ pub fn Job.tally_at(self, now: Stamp) -> Tally {
   claim result.usual == @usual
   claim result.sections.map(it => it.area) == roof.lay_out(@parts).facets.map(it => it.area)
 
+  // The stopwatches and timings are what the tally's own claims say of each wait and tap in turn.
+  claim replayed(@parts, @usual, @diary, now) is some(whole) and identical(result, whole)
+
   areas = roof.lay_out(@parts).facets.map(facet => facet.area)
   var tally = Tally(areas, @usual, @diary.first()?.at else now)
+  spec first = tally
   for i, entry in @diary {
     invariant tally.sections.size == areas.size
     invariant every s, section in tally.sections { section.area == areas[s] }
@@ -47,6 +52,7 @@ pub fn Job.tally_at(self, now: Stamp) -> Tally {
     }
 
     invariant is_replay_of(tally, @diary[..i], tally.now)
+    invariant after_taps(first, @diary[..i]) is some(whole) and identical(tally, whole)
 
     tally.run_until(entry.at)
 

@@ -1,12 +1,29 @@
 // The brief's promises, followed from the foreman's tap to what he's shown. The page calls none of
 // this. Each function makes the calls that the page would, and claims that the promise was kept.
+import ./bill { Charge, charges }
+import ./day { Stamp }
 import ./deadline { Limits }
+import ./diary_rules { progress_in }
 import ./estimate { rot_always_adds }
 import ./forecast { forecast, open_work, open_work_in }
+import ./job { Entry, Job }
 import ./pace { Paces }
 import ./pace_rules { pace_for, same_steps }
+import ./roof { Part }
 import ./section { Lumber }
 import ./tally { Tally }
+
+// The page writes a tap in the diary and replays that. It gets what the tap would have made of the
+// tally, so whatever is claimed of a tap on a tally holds on the page.
+pub fn recording_is_applying(job: Job, entry: Entry) -> ProofOnly<Bool> {
+  claim if succeeds { result }
+
+  var tally = job.tally_at(entry.at), after = copy job
+  tally.apply(entry.tap)
+  after.record(entry)
+  shown = after.tally_at(entry.at)
+  proof_only(identical(shown, tally))
+}
 
 // Unrepaired rot always adds a board's work to the estimate, at whatever paces the page then
 // learns. So finding it never makes a section fit that didn't.
@@ -50,6 +67,78 @@ pub fn advice_is_safe_to_take(before: Tally, limits: Limits) -> Bool {
   prove now.exposed == was.exposed_with(index)
   prove now.sections[index].need.stage == :tearing_off
   now.verdict() is :hold | :open(_)
+}
+
+// The homeowner pays only for lumber that the foreman tapped into that very section, and for no
+// more boards than he tapped there. Each board that the diary says went in is charged once.
+pub fn bill_follows_diary(job: Job, now: Stamp) -> ProofOnly<Bool> {
+  claim result
+
+  sections = job.tally_at(now).sections
+  billed = charges(sections, job.prices)
+  prove every charge in billed {
+    was_tapped_in(job.diary, charge.section, charge.board, charge.lumber)
+  } by {
+    boards_come_from_taps(job.diary, charge.section, charge.board)
+  }
+
+  proof_only(
+    (every charge in billed {
+      was_tapped_in(job.diary, charge.section, charge.board, charge.lumber)
+    })
+      and every s in 0..sections.size {
+        every b, board in progress_in(job.diary, s).boards {
+          billed.count(charge => charge.section == s and charge.board == b)
+            == if board.condition is :replaced(_) { 1 } else { 0 }
+        }
+      }
+  )
+}
+
+spec fn was_tapped_in(diary: [Entry], section: Int, board: Int, lumber: Lumber) -> Bool {
+  board < diary.count(entry => lumber_added(entry, section) is not none)
+    and diary.any(entry => lumber_added(entry, section) == lumber)
+}
+
+spec fn lumber_added(entry: Entry, section: Int) -> Lumber? {
+  match entry.tap {
+    :section(index, :mark_rot(lumber) | :add_replaced_board(lumber)) if index == section => lumber
+    else => none
+  }
+}
+
+// New measurements lose no board, move none and bill none anew.
+pub fn remeasuring_keeps_boards(job: Job, parts: List<Part>, now: Stamp) -> Bool {
+  require not parts.is_empty()
+  claim if succeeds { result }
+
+  var measured = copy job
+  measured.remeasure(parts)
+  (before, after) = (job.tally_at(now).sections, measured.tally_at(now).sections)
+  prove every i, section in before { i < after.size or section.boards.is_empty() } by {
+    boards_come_from_taps(job.diary, i, 0)
+    prove i < after.size or not job.diary.any(entry => lumber_added(entry, i) is not none)
+  }
+
+  every i, section in before {
+    if i < after.size {
+      after[i].boards == section.boards and after[i].stage == section.stage
+    } else {
+      section.boards.is_empty()
+    }
+  }
+}
+
+proof fn boards_come_from_taps(diary: [Entry], section: Int, board: Int) {
+  claim progress_in(diary, section).boards.size
+    <= diary.count(entry => lumber_added(entry, section) is not none)
+  claim if progress_in(diary, section).boards.get(board) is some(found) {
+    was_tapped_in(diary, section, board, found.lumber)
+  }
+
+  if not diary.is_empty() {
+    boards_come_from_taps(diary[..diary.size - 1], section, board)
+  }
 }
 
 proof fn same_paces(a: Paces, b: Paces) {
