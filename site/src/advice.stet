@@ -12,6 +12,19 @@ pub type Tone = go | hold | warn | danger | dry | idle
 pub data Advice { tone: Tone, headline: Text, detail: Text }
 
 pub fn advise(outlook: Forecast) -> Advice {
+  // The banner is green only for a section that fits, and it names that section.
+  claim (result.tone == :go) == (outlook.verdict() is :open(_))
+  claim if outlook.verdict() is :open(index) { result.headline == "Open {letter(index)} next" }
+
+  // It warns whenever open work can't be covered with the margin, or can't be judged.
+  claim if outlook.exposed > 0 and result.tone is not :warn | :danger | :dry {
+    outlook.deadline is some(end)
+      and outlook.exposed <= (end.second - outlook.margin - outlook.now) * outlook.crew
+  }
+
+  claim (result.tone == :dry)
+    == every prospect in outlook.sections { prospect.need.stage is :waterproofed | :shingled }
+
   (tone, headline, detail) = match outlook.verdict() {
     :watertight => (Tone.dry, "The whole roof is watertight", shingling_left(outlook))
     :no_deadline => (

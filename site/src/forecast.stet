@@ -103,6 +103,14 @@ spec fn work_from_scratch(tally: Tally, paces: Paces) -> Int {
 
 pub fn Forecast.verdict(self) -> Verdict {
   claim if result is :open(i) { i < @sections.size and @sections[i].fits }
+  claim if result is :open(i) {
+    every j, other in @sections {
+      not other.fits
+        or other.need.work() < @sections[i].need.work()
+        or (other.need.work() == @sections[i].need.work() and i <= j)
+    }
+  }
+
   claim if result == :hold {
     every prospect in @sections { not prospect.fits }
   }
