@@ -1,5 +1,10 @@
+import json
 import test_tabs { BrowserTab, css, open_tab }
+import ./helpers { at }
+import ./job { Entry, Job }
 import ./page_helpers { enter, start_barn }
+import ./roof { Part }
+import ./tally { Tap }
 
 with test_tabs
 
@@ -66,4 +71,55 @@ test "a new job has nothing to bill" {
   show_bill(tab)
   expect tab.is_visible("No boards have been replaced.")
   expect total_shown(tab) == "Total for 0 boards $0.00"
+}
+
+test "the printed page is the bill, without the controls or a toast" {
+  tab = open_tab("/")
+  show_bill(tab)
+  tab.click("Copy as a message")
+  on_screen = tab.texts(css(".paper"))
+  extras = [css(".top-bar"), css(".sample-bar"), "Print the bill", "Plywood sheet, $", "Copied."]
+  expect extras.all(extra => tab.is_visible(extra))
+  tab.set_printing(true)
+  expect extras.filter(extra => tab.is_visible(extra)) == []
+  expect tab.texts(css(".paper")) == on_screen
+}
+
+// Opens a job that has had this many planks replaced in each of its two sections.
+fn open_long_bill(planks: Int) -> BrowserTab {
+  var taps = List<Tap>()
+  for index in [Size(0), 1] {
+    taps.push(:section(index, :move_to(:tearing_off)))
+    taps.extend(List.filled(planks, Tap.section(index, :add_replaced_board(:plank))))
+  }
+
+  diary = taps.map(tap => Entry { at: at(8, 0), tap })
+  job = Job { title: "The mill", parts: [Part { name: "Mill", width: 60, depth: 40 }], diary }
+  tab = open_tab("/")
+  tab.store(:unsent, "job", `{"job":` + json.encode(job) + "}")
+  show_bill(tab)
+  tab
+}
+
+test "a long bill is printed whole" {
+  tab = open_long_bill(75)
+  tab.set_printing(true)
+  expect total_shown(tab) == "Total for 150 boards $5,775.00"
+  marks = tab.texts(css("tbody tr:has(.when)")).map(row => Text(row.cut(' ').0))
+  expect marks == ["A", "B"].flat_map(section => List.filled_by(75, i => "{section}{i + 1}"))
+}
+
+test "a section that's folded is printed as its count and subtotal, so the bill still adds up" {
+  tab = open_tab("/")
+  show_bill(tab)
+  tab.click(css("tbody button", showing: "D: House back 2"))
+  tab.set_printing(true)
+  expect tab.texts(css("tbody tr:has(td, th)")) == [
+    "A: House front 1 1 $38.50",
+    "A1 Deck plank Mar 1, 2:06 PM $38.50",
+    "D: House back 2 2 $190.00",
+    "E: House left 1 $64.00",
+    "E1 Fascia board Mar 1, 10:33 AM $64.00",
+  ]
+  expect total_shown(tab) == "Total for 4 boards $292.50"
 }
