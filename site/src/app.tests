@@ -79,6 +79,25 @@ test "two tabs work on one job, and an answer that comes too late records nothin
   }
 }
 
+test "without a signal the page opens again, and goes on taking taps" {
+  tab = open_at_eight()
+  start_barn(tab)
+  tab.click("Start tear-off")
+  tab.set_network(:offline, optional: true)
+  tab.reload()
+  for target in ["Add plank", "Replace A1"] { tab.click(target) }
+  tab.reload()
+  expect tab.texts(css("h1, .badge")) == ["The barn", "$38.50"]
+}
+
+test "a tap that can't be saved says so" {
+  tab = open_at_eight()
+  start_barn(tab)
+  tab.set_storage_full(true)
+  tab.click("Add plank")
+  expect tab.is_visible("Your changes couldn't be saved on this device.")
+}
+
 test "practice on the sample leaves the foreman's own job alone" {
   tab = open_at_eight()
   start_barn(tab)
