@@ -178,6 +178,32 @@ test "measurements can be corrected during the job, and the estimate follows" {
   expect tab.texts(css(".outlook")) == ["Open to the sky. About 1 h 30 min to cover."]
 }
 
+test "a board that was taken back isn't put back on another section once the roof is recut" {
+  tab = open_at_eight()
+  start_barn(tab)
+  for target in ["Section C", "Add plank", "Undo"] { tab.click(target) }
+
+  // C was the back of the house, and is now the end of its front.
+  for target in ["Job", "Change the measurements"] { tab.click(target) }
+  tab.type(part_field(1, "strips"), "3")
+  tab.click("Save")
+  tab.click("Put it back")
+  expect tab.texts(css(".tag .rot")) == []
+  expect tab.is_visible("The roof has changed since, so tap it again.")
+}
+
+test "a board that was taken back isn't put back on the next job's roof" {
+  tab = open_tab("/")
+  for target in ["Set up my roof", "Start the job", "Add plank", "Undo", "Job", "Start a new job"] {
+    tab.click(target)
+  }
+
+  tab.type("Address or job name", "Next door")
+  for target in ["Start the job", "Replace it", "Put it back"] { tab.click(target) }
+  expect tab.texts(css(".tag .rot")) == []
+  expect tab.is_visible("The roof has changed since, so tap it again.")
+}
+
 test "removing the part whose section is selected selects another" {
   tab = open_tab("/")
   tab.click("Section I")

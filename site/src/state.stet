@@ -76,13 +76,18 @@ pub action take_back(entry: Entry) {
   overlap if running
 
   change(it => _ = it.take_back(entry))
-  left = copy @job.diary
+  left = copy @job
   if not await toasts.show_with_button("Took back: {words.describe(entry.tap)}", "Put it back") {
     return
   }
 
-  if @job.diary != left {
+  if @job.diary != left.diary {
     return toasts.show("The diary has changed since, so tap it again.")
+  }
+
+  // A tap knows its section by position, and one that's out of the diary doesn't keep it in place.
+  if @job.parts != left.parts or @job.title != left.title {
+    return toasts.show("The roof has changed since, so tap it again.")
   }
 
   write_down(entry)
