@@ -1,0 +1,53 @@
+// The promises are proved of calls that return. These tests see that the calls do, on diaries that
+// run over several days, go back in time, and have taps that make no sense.
+import ./helpers { at }
+import ./tally { Change, Tap }
+
+type Small = Int where 0 <= it <= 3
+type Minutes = Int where -20 <= it <= 60
+type Action = count_in(Small) | advance(Small) | any_change(Small, Change) | next_day | day_before
+
+// That many waits stay within a day.
+type Events = List<(Minutes, Action)> where it.size <= 15
+
+// The shed has three sections, so some taps name one that isn't there.
+fn job_after(events: [(Minutes, Action)]) -> (Job, Stamp) {
+  var job = Job {
+    title: "",
+    parts: [Part { name: "Shed", shape: :shed, width: 30, depth: 15, strips: 3 }],
+    limits: Limits { quitting: at(17, 0).second },
+    diary: [Entry { at: at(8, 0), tap: :crew(3) }],
+  }
+
+  var elapsed = 0, day = 16
+  for (minutes, action) in events {
+    elapsed += minutes
+    if action == :next_day { day += 1 }
+    if action == :day_before { day -= 1 }
+    now = at(8, elapsed, day: min(day, 30))
+    tap: Tap = match action {
+      :count_in(workers) => :crew(workers)
+      :next_day | :day_before => :crew(3)
+      :any_change(index, change) => :section(index, change)
+      :advance(index) => {
+        next = job.tally_at(now).sections.get(index)?.stage.next()
+        :section(index, :move_to(next else :shingled))
+      }
+    }
+
+    job.diary.push(Entry { at: now, tap })
+  }
+
+  (job, job.diary[job.diary.size - 1].at)
+}
+
+test "the promises hold on any diary" (events: Events, lumber: Lumber, added: Part) {
+  (job, now) = job_after(events)
+  tally = job.tally_at(now)
+  expect advice_is_safe_to_take(tally, job.limits)
+  for index in 0..3 {
+    expect rot_adds_to_estimate(tally, job.limits, index, lumber)
+  }
+
+  expect remeasuring_keeps_boards(job, [Part { ..job.parts[0], width: 12 }, added], now)
+}
