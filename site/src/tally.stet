@@ -55,6 +55,7 @@ pub type Tally {
 pub fn Tally.new(areas: [SquareFeet], usual: Paces, now: Stamp) -> Tally {
   claim result.now == now and result.usual == usual
   claim result.crew == 0 and result.since_last_step == 0 and result.timings.is_empty()
+  claim result.patched.is_empty() and every watch in result.stopwatches { watch == Stopwatch {} }
   claim result.sections.size == areas.size
   claim every i, section in result.sections {
     section.area == areas[i] and progress_of(section) == Progress {}
