@@ -109,9 +109,6 @@ pub fn Job.parts_in_use(self) -> Size {
   for at, part in @parts {
     invariant first == first_section(@parts, at) and 0 <= count <= at
     invariant count == at or not is_tapped_from(@diary, first)
-    invariant every p in 0..at {
-      (p < count) == is_tapped_from(@diary, first_section(@parts, p))
-    }
 
     if @diary.any(entry => entry.tap is :section(index, _) and index >= first) { count += 1 }
 

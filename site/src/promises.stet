@@ -44,7 +44,6 @@ pub fn rot_adds_to_estimate(before: Tally, limits: Limits, index: Size, lumber: 
     before.stopwatches[index].headway,
     was.paces,
   )
-  prove now.exposed >= was.exposed
   prove every i, prospect in now.sections { not prospect.fits or was.sections[i].fits }
   now.paces == was.paces
     and now.exposed_with(index) >= was.exposed_with(index) + was.paces.board
