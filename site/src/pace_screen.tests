@@ -1,5 +1,5 @@
-import test_tabs { css, open_tab }
-import ./page_helpers { advice, enter, start_barn }
+import test_tabs { css, open_tab, wait }
+import ./page_helpers { advice, enter, open_at_eight, start_barn }
 
 with test_tabs
 
@@ -55,4 +55,21 @@ test "catching up on taps finishes the roof, and teaches nothing" {
   tab.click("Pace and diary")
   expect tab.has_text(css(".alert"), "Left out: 13 steps")
   expect tab.count(css("tbody tr"), showing: "Not yet") == 5
+}
+
+test "boards that went in during the tear-off don't make the others look fast" {
+  tab = open_at_eight()
+  start_barn(tab)
+  tab.click("Start tear-off")
+  for _ in 0..4 { tab.click("Add plank") }
+
+  // At the usual pace, three take 8 minutes for a board, 45 to strip A and 10 to check its deck.
+  wait(16m)
+  for target in ["Replace A1", "Replace A2"] { tab.click(target) }
+  wait(45m)
+  tab.click("Stripped")
+  wait(26m)
+  tab.click("Repaired")
+  tab.click("Pace and diary")
+  expect tab.texts(css("tbody tr"))[2] == "Replacing boards 24.0 min 2 boards"
 }
