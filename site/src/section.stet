@@ -30,6 +30,10 @@ pub fn Board.is_replaced(self) -> Bool {
   @condition is :replaced(_)
 }
 
+pub fn Board.was_replaced_later_that_day(self, start: Stamp) -> Bool {
+  @condition is :replaced(at) and at.date == start.date and at.second > start.second
+}
+
 pub type Refusal = out_of_order | not_stripped | no_such_section | no_such_board
 
 pub type Section {
@@ -55,8 +59,6 @@ pub fn Section.new(area: SquareFeet) -> Section {
 }
 
 pub fn Section.rotten_count(self) -> Size { @boards.count(board => board.is_rotten()) }
-
-pub fn Section.replaced_count(self) -> Size { @boards.count(board => board.is_replaced()) }
 
 // Calling a section repaired says that all of its rotten boards have been replaced.
 pub fn Section.move_to(edit self, stage: Stage, now: Stamp) {

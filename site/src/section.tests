@@ -33,7 +33,7 @@ test "a board is replaced only once, and not through the old roof" {
   section.move_to(:tearing_off, at(9, 0))
   section.replace_board(0, at(9, 10))
   expect section.replace_board(0, at(9, 20)) fails Refusal.no_such_board
-  expect section.replaced_count() == 1
+  expect section.boards.count(board => board.is_replaced()) == 1
 }
 
 test "rot under the underlayment opens the section again, but a forgotten board doesn't" {

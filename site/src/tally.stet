@@ -1,6 +1,6 @@
 // The state of the roof and the crew at one moment, which is worked out from the foreman's taps.
 import json { Json }
-import ./day { Stamp }
+import ./day { Second, Stamp }
 import ./pace { Paces, Timing }
 import ./pace_rules { are_learned_from, done_alone, learned, overdue_among, same_steps }
 import ./section { Lumber, Refusal, Section, SquareFeet }
@@ -26,6 +26,8 @@ Tap is Json
 pub data Stopwatch {
   // This is none unless the whole step was done today, since part of one would look too fast.
   spent: Size? = none,
+  // When the step was begun, or midnight if that was before today.
+  began: Second = 0,
   // This starts over when any section finishes a step, as the crew may have been working there.
   headway: Size = 0,
   // Whether another section was open during any of the work.
@@ -261,7 +263,7 @@ pub fn Tally.apply(edit self, tap: Tap) {
   claim every i, before in old @stopwatches {
     @stopwatches[i]
       == if succeeds and tap is :section(index, :move_to(_)) and index == i {
-        Stopwatch { spent: 0, headway: 0, is_shared: false }
+        Stopwatch { spent: 0, began: @now.second, headway: 0, is_shared: false }
       } else if is_finish {
         Stopwatch { ..before, headway: 0 }
       } else {
@@ -337,22 +339,28 @@ spec fn is_timed_rightly(timing: Timing, before: Tally, index: Int, section: Sec
     :stripped => found == (:strip, section.area, share)
     :repaired => {
       steps = if watch.is_shared { before.all_steps() } else { done_alone(before.timings) }
-      is_repair_of(timing, section, work, steps, before.usual)
+      began = Stamp { date: before.now.date, second: watch.began }
+      is_repair_of(timing, section, began, work, steps, before.usual)
     }
     :waterproofed => found == (:waterproof, section.area, work)
     else => timing.chore == :shingle and timing.amount == section.area and not timing.is_shared
   }
 }
 
-// The deck check is taken at the pace that `steps` show.
+// Only the boards that went in after the step began are timed. The deck check is taken at the pace
+// that `steps` show.
 spec fn is_repair_of(
   timing: Timing,
   section: Section,
+  began: Stamp,
   work: Int,
   steps: [Timing],
   usual: Paces,
 ) -> Bool {
-  boards = billable_count(section)
+  boards = section.boards.count(board => {
+    board.condition is :replaced(at) and at.date == began.date and at.second > began.second
+  })
+
   check = (learned(steps, :deck, usual) * section.area + 99) / 100
   (timing.chore, timing.amount, timing.work)
     == if boards == 0 {
@@ -370,7 +378,7 @@ fn Tally.change_section(edit self, index: Size, change: Change) {
       section.move_to(stage, @now)
       proof if stage == :repaired { same_steps(old self, self) }
       if stage != :tearing_off { @finish_step(index) }
-      @stopwatches[index] = Stopwatch { spent: 0 }
+      @stopwatches[index] = Stopwatch { spent: 0, began: @now.second }
     }
     :mark_rot(lumber) => {
       if section.stage.has_reached(:repaired) { @patched.add(index) }
@@ -398,7 +406,10 @@ fn Tally.timing_of(self, index: Size) -> Timing? {
   match section.stage {
     :old_roof | :tearing_off => none
     :stripped => Timing { chore: :strip, amount: area, work: try watch.spent, is_shared }
-    :repaired => @repair_timing(section, try @without_waiting(watch), is_shared)
+    :repaired => {
+      began = Stamp { ..@now, second: watch.began }
+      @repair_timing(section, began, try @without_waiting(watch), is_shared)
+    }
     :waterproofed => Timing {
       chore: :waterproof,
       amount: area,
@@ -416,17 +427,25 @@ fn Tally.without_waiting(self, watch: Stopwatch) -> Size? {
 }
 
 // A sound deck times the check. On any other, the boards took whatever the check doesn't explain.
-fn Tally.repair_timing(self, section: Section, spent: Size, is_shared: Bool) -> Timing {
+fn Tally.repair_timing(
+  self,
+  section: Section,
+  began: Stamp,
+  spent: Size,
+  is_shared: Bool,
+) -> Timing {
   claim result.is_shared == is_shared
   claim is_repair_of(
     result,
     section,
+    began,
     spent,
     if is_shared { @all_steps() } else { done_alone(@timings) },
     @usual,
   )
 
-  boards = section.replaced_count()
+  // A board that went in during the tear-off took none of this step's time.
+  boards = section.boards.count(board => board.was_replaced_later_that_day(began))
   if boards == 0 {
     return Timing { chore: :deck, amount: section.area, work: spent, is_shared }
   }

@@ -21,7 +21,8 @@ test "two open sections share the crew" {
   move(edit tally, 1, :tearing_off, at(8, 0))
   move(edit tally, 0, :stripped, at(9, 0))
   expect tally.paces().strip == 60 * minute
-  expect tally.stopwatches[1] == Stopwatch { spent: 120 * minute, headway: 0, is_shared: true }
+  expect tally.stopwatches[1]
+    == Stopwatch { spent: 120 * minute, began: at(8, 0).second, headway: 0, is_shared: true }
 }
 
 test "a step is shared if another section was open for any of it, but shingling never is" {
