@@ -126,3 +126,20 @@ test "two sections that are worked together each keep their even share" {
   tap(tab, "A", "Repaired")
   expect pace_shown(tab, "Checking the deck") == "20.0"
 }
+
+test "time that went into boards isn't also credited to a section that waits" {
+  set_time_limit(120s)
+  tab = start_day()
+  strip(tab, "A", 45m)
+  for _ in 0..6 { tab.click("Add plank") }
+  tap(tab, "B", "Start tear-off")
+  enter(tab, "Rain due", "12:45")
+
+  // Everyone is on A's boards, at exactly the usual pace. With C, they'd be done at 12:33.
+  for board in 1..=6 {
+    wait(8m)
+    tap(tab, "A", "Replace A{board}")
+  }
+
+  expect advice(tab).starts_with("Don't open any more: A and B should be covered at 11:18 AM")
+}
