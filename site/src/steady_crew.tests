@@ -1,6 +1,8 @@
 // A crew that keeps exactly the usual pace and taps on time, but works in any order. It knows what
 // it has really done, so it judges the page without any of the page's rules.
 import ./day { Stamp, minute }
+import ./deadline { Limits }
+import ./forecast { forecast }
 import ./helpers { morning }
 import ./pace { Chore }
 import ./tally { Change, Tally }
@@ -66,11 +68,36 @@ fn Site.spend(edit self, worker_minutes: Int) {
 
 fn Site.tap(edit self, index: Few, change: Change) { @tally.apply(:section(index, change)) }
 
+// The worker-minutes that it will really take to cover what's open.
+fn Site.minutes_left(self) -> Int {
+  var minutes = 0
+  for i, section in @tally.sections {
+    minutes_a_square = match section.stage {
+      :tearing_off => 75
+      :stripped => 30
+      :repaired => 20
+      else => continue
+    }
+
+    minutes += minutes_a_square * section.area / 100 + 24 * section.rotten_count() - @done[i]
+  }
+
+  minutes
+}
+
 test "the crew is never taken for faster than it is" (day: Day) {
   var site = Site()
   for visit in day {
     site.carry_out(visit)
     (paces, usual) = (site.tally.paces(), site.tally.usual)
     expect Chore.all.filter(chore => paces.of(chore) < usual.of(chore)) == []
+  }
+}
+
+test "the open work is never put at less than the crew has left to do" (day: Day) {
+  var site = Site()
+  for visit in day {
+    site.carry_out(visit)
+    expect forecast(site.tally, Limits {}).exposed >= site.minutes_left() * minute
   }
 }

@@ -271,6 +271,14 @@ pub fn Tally.apply(edit self, tap: Tap) {
       }
   }
 
+  spec board_work = learned(old @all_steps(), :board, old @usual)
+
+  // A board that's replaced comes off the estimate, so its time can't be credited to a step as well.
+  claim if succeeds and tap is :section(_, :replace_board(_)) {
+    @stopwatches.sum(watch => watch.headway)
+      <= max(0, old @stopwatches.sum(watch => watch.headway) - board_work)
+  }
+
   // A tap times only the step that it finishes, and at no more than the crew could have put in.
   claim @timings == old @timings
     or (tap is :section(index, :move_to(_))
