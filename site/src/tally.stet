@@ -1,7 +1,7 @@
 // The state of the roof and the crew at one moment, which is worked out from the foreman's taps.
 import json { Json }
 import ./day { Second, Stamp }
-import ./pace { Paces, Timing }
+import ./pace { Pace, Paces, Timing }
 import ./pace_rules { are_learned_from, done_alone, learned, overdue_among, same_steps }
 import ./section { Lumber, Refusal, Section, SquareFeet }
 import ./stage { Stage }
@@ -29,6 +29,7 @@ pub data Stopwatch {
   // When the step was begun, or midnight if that was before today.
   began: Second = 0,
   // This starts over when any section finishes a step, as the crew may have been working there.
+  // A board's time is taken out of it when the board is replaced.
   headway: Size = 0,
   // Whether another section was open during any of the work.
   is_shared: Bool = false,
@@ -266,6 +267,8 @@ pub fn Tally.apply(edit self, tap: Tap) {
         Stopwatch { spent: 0, began: @now.second, headway: 0, is_shared: false }
       } else if is_finish {
         Stopwatch { ..before, headway: 0 }
+      } else if succeeds and tap is :section(_, :replace_board(_)) {
+        Stopwatch { ..before, headway: @stopwatches[i].headway }
       } else {
         before
       }
@@ -273,10 +276,19 @@ pub fn Tally.apply(edit self, tap: Tap) {
 
   spec board_work = learned(old @all_steps(), :board, old @usual)
 
-  // A board that's replaced comes off the estimate, so its time can't be credited to a step as well.
+  // A board that's replaced comes off the estimate, so its time can't be credited to a step as
+  // well.
   claim if succeeds and tap is :section(_, :replace_board(_)) {
     @stopwatches.sum(watch => watch.headway)
       <= max(0, old @stopwatches.sum(watch => watch.headway) - board_work)
+  }
+
+  // Other sections lose credit only for the part of a board that its own section's doesn't cover.
+  claim if succeeds and tap is :section(index, :replace_board(_)) {
+    every i, before in old @stopwatches {
+      covered = if i == index { 0 } else { min(board_work, old @stopwatches[index].headway) }
+      @stopwatches[i].headway == max(0, before.headway - (board_work - covered))
+    }
   }
 
   // A tap times only the step that it finishes, and at no more than the crew could have put in.
@@ -392,9 +404,32 @@ fn Tally.change_section(edit self, index: Size, change: Change) {
       if section.stage.has_reached(:repaired) { @patched.add(index) }
       section.mark_rot(lumber)
     }
-    :replace_board(board) => section.replace_board(board, @now)
+    :replace_board(board) => {
+      section.replace_board(board, @now)
+      proof same_steps(old self, self)
+      @take_board_from_credit(index, @paces().board)
+    }
     :add_replaced_board(lumber) => section.add_replaced_board(lumber, @now)
     :strike_board(board) => section.strike_board(board)
+  }
+}
+
+// A board's time comes out of its own section's share, and any more was borrowed from the others.
+// The taps can't tell which of those lent it, so each gives it up.
+fn Tally.take_board_from_credit(edit self, index: Size, work: Pace) {
+  claim @stopwatches.sum(watch => watch.headway)
+    <= max(0, old @stopwatches.sum(watch => watch.headway) - work)
+
+  own = min(work, @stopwatches[index].headway)
+  @stopwatches[index].headway -= own
+  borrowed = work - own
+  spec before = @stopwatches.sum(watch => watch.headway)
+  for i in 0..@stopwatches.size {
+    invariant @stopwatches.sum(watch => watch.headway) <= before - borrowed
+      or (@stopwatches.sum(watch => watch.headway) <= before
+        and every earlier in 0..i { @stopwatches[earlier].headway == 0 })
+
+    @stopwatches[i].headway = max(0, @stopwatches[i].headway - borrowed)
   }
 }
 
