@@ -14,6 +14,11 @@ test "a turned hip roof has its triangles at the front and back" {
   ]) == ["Hut right 200", "Hut left 200", "Hut back 100", "Hut front 100"]
 }
 
+test "a hip roof that's deeper than it's wide has its long slopes at the sides, turned or not" {
+  expect listed([Part { name: "Hut", shape: :hip, width: 24, depth: 60, pitch: 9 }])
+    == ["Hut front 180", "Hut back 180", "Hut left 720", "Hut right 720"]
+}
+
 test "each part stands on its own side of the house" {
   house = Part { name: "House", shape: :shed, width: 40, depth: 20 }
   wings = Side.all.map(side => Part { name: "Wing", shape: :shed, width: 10, depth: 6, side })
