@@ -40,4 +40,23 @@ test "the sections of any part add up to its footprint" (part: Part) {
   expect (covered - F64(part.width * part.depth)).abs() < 0.001
 }
 
+// With one pitch all round, the roof's height follows from how far it is to the nearest eave.
+test "every corner of a hip's section is as near its own eave as any other" (part: Part) {
+  for facet in lay_out([Part { ..part, shape: :hip }]).facets {
+    for corner in facet.outline {
+      own = feet_to_eave(corner, facet.faces, part)
+      expect Side.all.filter(side => feet_to_eave(corner, side, part) < own - 0.001) == []
+    }
+  }
+}
+
+fn feet_to_eave(point: Point, side: Side, part: Part) -> F64 {
+  match side {
+    :front => F64(part.depth) - point.y
+    :back => point.y
+    :left => point.x
+    :right => F64(part.width) - point.x
+  }
+}
+
 expect [0, 25, 26, 27, 702].map(index => letter(index)) == ["A", "Z", "AA", "AB", "AAA"]
