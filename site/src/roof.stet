@@ -159,14 +159,15 @@ fn Part.pieces(self) -> List<Piece> {
     return @cut(Slope { faces: :front, length, eave: span, ridge: 0.0 })
   }
 
-  ridge = span / 2.0
+  // A hip's slopes have one pitch, so they all run equally far in, and its ridge lies the long way.
   hip = if @shape == :hip { min(length, span) / 2.0 } else { 0.0 }
-  var pieces = @cut(Slope { faces: :front, length, eave: span, ridge, hip })
-  pieces.append(@cut(Slope { faces: :back, length, eave: 0.0, ridge, hip }))
+  run = if @shape == :hip { hip } else { span / 2.0 }
+  var pieces = @cut(Slope { faces: :front, length, eave: span, ridge: span - run, hip })
+  pieces.append(@cut(Slope { faces: :back, length, eave: 0.0, ridge: run, hip }))
   if @shape == :hip {
     for (faces, eave, peak) in [(Side.left, 0.0, hip), (Side.right, length, length - hip)] {
-      outline = [Point { x: eave, y: 0.0 }, Point { x: peak, y: ridge }, Point { x: eave, y: span }]
-      pieces.push(Piece { faces, outline })
+      corners = [(eave, 0.0), (peak, run), (peak, span - run), (eave, span)]
+      pieces.push(Piece { faces, outline: corners.map(((x, y)) => Point { x, y }) })
     }
   }
 
