@@ -3,7 +3,7 @@ import fields
 import icons { Icon }
 import extra/data_table
 import widgets/toasts
-import ./bill { Charge, Price, Usd }
+import ./bill { Charge, Usd }
 import ./diagram { Drawing, Pin, Surface }
 import ./roof { letter }
 import ./section { Lumber }
@@ -123,12 +123,10 @@ view PriceField(lumber: Lumber) {
     <input
       inputmode="decimal"
       value={state.job.prices.of(lumber)}
-      on.change={set_price(lumber, value)}
+      on.change={state.set_price(lumber, value)}
     />
   </label>
 }
-
-fn set_price(lumber: Lumber, price: Price) { state.change(job => job.prices.set(lumber, price)) }
 
 fn copy_bill() {
   var message = "Extra repairs at {state.job.title}\n"

@@ -2,18 +2,21 @@
 import icons { Icon }
 import unicode
 import widgets/dialog
+import ./job { Job }
 import ./roof { letter }
 import ./section { Board, Lumber, Section }
 import ./state
 import ./tally { Change }
 import ./words
 
+data Question { lumber: Lumber, seen: Job }
+
 pub view Boards(index: Size, section: Section) {
-  var asking_about: Lumber? = none
+  var question: Question? = none
 
   fn add(lumber: Lumber) {
     if section.stage.has_reached(:repaired) {
-      @asking_about = lumber
+      @question = Question { lumber, seen: state.job }
     } else {
       state.record(:section(index, :mark_rot(lumber)))
     }
@@ -43,13 +46,13 @@ pub view Boards(index: Size, section: Section) {
       }
     </ul>
   }
-  if @asking_about is some(lumber) {
+  if @question is some(question) {
     <MissedBoard
       index={index}
-      lumber={lumber}
+      lumber={question.lumber}
       on.answer={
-        @asking_about = none
-        if value is some(change) { state.record(:section(index, change)) }
+        if value is some(change) { state.record_answer(question.seen, :section(index, change)) }
+        @question = none
       }
     />
   }

@@ -88,9 +88,9 @@ view TimeField(label: Str, second: Second?, on.set: Second?) {
 fn set_rain(due: Second?) {
   date = state.now.date
   rain = due.map(second => Stamp { date, second })
-  state.change(job => job.limits.rain = rain)
+  state.change_limits(it => it.rain = rain)
 }
 
-fn set_quitting(second: Second?) { state.change(job => job.limits.quitting = second) }
+fn set_quitting(second: Second?) { state.change_limits(it => it.quitting = second) }
 
-fn set_margin(minutes: MarginMinutes) { state.change(job => job.limits.margin_minutes = minutes) }
+fn set_margin(minutes: MarginMinutes) { state.change_limits(it => it.margin_minutes = minutes) }

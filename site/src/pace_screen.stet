@@ -99,10 +99,6 @@ view UsualField(chore: Chore, minutes: UsualMinutes?) {
     inputmode="numeric"
     aria-label="Usual minutes for {chore.label}"
     value={minutes}
-    on.change={if value is some(usual) { set_usual(chore, usual) }}
+    on.change={if value is some(usual) { state.set_usual(chore, usual * minute) }}
   />
-}
-
-fn set_usual(chore: Chore, minutes: UsualMinutes) {
-  state.change(job => job.usual.set(chore, minutes * minute))
 }

@@ -54,6 +54,7 @@ view Step(index: Size, section: Section, stage: Stage) {
 
 // The page advises, but it records whatever the crew really does.
 fn move(index: Size, stage: Stage) {
+  seen = copy state.job
   if stage == :tearing_off and not state.outlook.sections[index].fits {
     question = "Open {letter(index)} against the advice?"
     is_sure = await dialog.confirm(
@@ -65,7 +66,7 @@ fn move(index: Size, stage: Stage) {
     if not is_sure { return }
   }
 
-  state.record(:section(index, :move_to(stage)))
+  state.record_answer(seen, :section(index, :move_to(stage)))
 }
 
 fn prospect(index: Size) -> Text {

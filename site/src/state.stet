@@ -5,11 +5,16 @@ import locale
 import storage
 import time
 import widgets/toasts
+import ./bill { Price }
 import ./day { Stamp, hour }
+import ./deadline { Limits }
+import ./decision { Decision, carry_out, next_job }
 import ./forecast { forecast }
 import ./job { Entry, Job }
+import ./pace { Chore, Pace }
 import ./roof
 import ./sample { sample_job }
+import ./section { Lumber }
 import ./tally { Tap }
 import ./words
 
@@ -55,18 +60,32 @@ fn read_clock() -> Stamp {
   Stamp { date: time.date(local), second: time.time_of_day(local).ms_since_midnight() / 1000 }
 }
 
-pub fn change<E>(make_change: pure fn(edit Job) fails E) fails E {
+fn change<E>(make_change: pure fn(edit Job) fails E) fails E {
   if @is_sample { return make_change(edit @practice) }
   @saved.change(it => if edit it.job is some(own) { make_change(edit own) })
 }
 
-pub fn record(tap: Tap) {
-  @real_now = read_clock()
-  write_down(Entry { at: @now, tap })
+pub fn set_price(lumber: Lumber, price: Price) { change(it => it.prices.set(lumber, price)) }
+
+pub fn set_usual(chore: Chore, usual: Pace) { change(it => it.usual.set(chore, usual)) }
+
+pub fn change_limits(make_change: pure fn(edit Limits)) {
+  change(it => make_change(edit it.limits))
 }
 
-fn write_down(entry: Entry) {
-  change(it => it.record(entry)) catch _ {
+// This is the views' only way to change a job's name, its measurements or its diary.
+pub fn decide(seen: Job, decision: Decision) { change(it => carry_out(edit it, seen, decision)) }
+
+pub fn record(tap: Tap) { record_answer(copy @job, tap) }
+
+// For a tap that follows a question. `seen` is the job as it was when that was asked.
+pub fn record_answer(seen: Job, tap: Tap) {
+  @real_now = read_clock()
+  write_down(seen, Entry { at: @now, tap })
+}
+
+fn write_down(seen: Job, entry: Entry) {
+  decide(seen, :record(entry)) catch _ {
     toasts.show("That no longer applies, so nothing was recorded.")
   }
 }
@@ -75,7 +94,10 @@ fn write_down(entry: Entry) {
 pub action take_back(entry: Entry) {
   overlap if running
 
-  change(it => _ = it.take_back(entry))
+  decide(copy @job, :take_back(entry)) catch _ {
+    return toasts.show("The job has changed in another tab, so nothing was taken back.")
+  }
+
   left = copy @job
   if not await toasts.show_with_button("Took back: {words.describe(entry.tap)}", "Put it back") {
     return
@@ -90,12 +112,12 @@ pub action take_back(entry: Entry) {
     return toasts.show("The roof has changed since, so tap it again.")
   }
 
-  write_down(entry)
+  write_down(left, entry)
 }
 
-// This replaces the foreman's own job, if he has one.
-pub fn start(fresh: Job) {
-  @saved.set(Saved { job: fresh })
+// This replaces the foreman's own job, if he has one. `seen` is the one that he agreed to erase.
+pub fn start(seen: Job?, fresh: Job) {
+  @saved.change(it => it.job = next_job(it.job, seen, fresh))
   @wants_sample = false
 }
 

@@ -9,7 +9,9 @@ import ./measure { MeasureDialog, Measurements, typical_house }
 import ./state
 
 var is_starting = false
-var is_remeasuring = false
+
+// The job as it was when its measurements were brought up.
+var remeasuring: Job? = none
 
 pub view TopBar(children: view()) {
   <header class="top-bar">
@@ -20,7 +22,7 @@ pub view TopBar(children: view()) {
     children()
     <menus.Menu class="ghost" aria-label="Job">
       view label() { "Job" <Icon name={icons.chevron_down}/> }
-      <menus.MenuItem on.click={@is_remeasuring = true}>"Change the measurements"</menus.MenuItem>
+      <menus.MenuItem on.click={@remeasuring = state.job}>"Change the measurements"</menus.MenuItem>
       <menus.MenuItem on.click={@is_starting = true}>"Start a new job"</menus.MenuItem>
       if not state.is_sample {
         <menus.MenuItem on.click={state.show_sample(true)}>"Practice on the sample"</menus.MenuItem>
@@ -42,14 +44,14 @@ pub view TopBar(children: view()) {
       on.close={@is_starting = false}
     />
   }
-  if @is_remeasuring {
+  if @remeasuring is some(seen) {
     <MeasureDialog
       heading="Measurements"
       verb="Save"
-      first={Measurements { title: state.job.title, parts: state.job.parts }}
-      parts_in_use={state.job.parts_in_use()}
-      on.save={remeasure(value)}
-      on.close={@is_remeasuring = false}
+      first={Measurements { title: seen.title, parts: seen.parts }}
+      parts_in_use={seen.parts_in_use()}
+      on.save={remeasure(seen, value)}
+      on.close={@remeasuring = none}
     />
   }
 }
@@ -72,9 +74,8 @@ view SampleBar() {
 action start_job(measured: Measurements) {
   skip if running
 
-  var fresh = Job { title: measured.title, parts: measured.parts }
-  if state.own_job is some(previous) {
-    fresh = previous.followed_by(fresh)
+  seen = copy state.own_job
+  if seen is some(previous) {
     detail = "Its diary and its bill will be erased. Your prices and usual paces are kept."
     is_sure = await dialog.confirm(
       "Replace {previous.title}?",
@@ -85,16 +86,13 @@ action start_job(measured: Measurements) {
     if not is_sure { return }
   }
 
-  state.start(fresh)
+  state.start(seen, Job { title: measured.title, parts: measured.parts })
   @is_starting = false
 }
 
-fn remeasure(measured: Measurements) {
-  @is_remeasuring = false
-  state.change(job => {
-    job.remeasure(measured.parts)
-    job.title = measured.title
-  }) catch _ {
+fn remeasure(seen: Job, measured: Measurements) {
+  @remeasuring = none
+  state.decide(seen, :remeasure(measured.title, measured.parts)) catch _ {
     toasts.show("Work began on a part that you recut, so nothing was changed.", kind: :error)
   }
 }

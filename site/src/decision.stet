@@ -1,0 +1,68 @@
+// What the foreman can decide about a job's roof and diary. He decides on the job as he sees it,
+// and another tab may have changed that by the time it's carried out.
+import ./diary_rules { progress_in }
+import ./job { Entry, Job }
+import ./roof { Part }
+import ./roof_rules { first_section }
+
+pub type Decision = record(Entry) | take_back(Entry) | remeasure(title: Text, parts: List<Part>)
+
+// `seen` is the job that was on the screen when he tapped, or when the form or question came up.
+pub fn carry_out(edit job: Job, seen: Job, decision: Decision) {
+  // A letter or a board's mark means here what it meant to him.
+  claim if succeeds { is_as_seen(old job, seen) } else { identical(job, old job) }
+
+  // An Undo succeeds only if the tap is really gone, so putting it back can't bill it twice.
+  claim if succeeds {
+    match decision {
+      :record(entry) => job.diary == old job.diary + [entry]
+      :take_back(entry) => job.diary + [entry] == old job.diary
+      :remeasure(title, parts) => identical(job, Job { ..old job, title, parts })
+    }
+  }
+
+  // On the job that he saw, whatever makes sense is done.
+  claim if is_as_seen(old job, seen) { succeeds == makes_sense(old job, decision) }
+  claim decision is :remeasure(_, _) or identical(job, Job { ..old job, diary: job.diary })
+
+  match decision {
+    :record(entry) => job.record(entry)
+    :take_back(entry) => _ = job.take_back(entry)
+    :remeasure(title, parts) => {
+      job.remeasure(parts)
+      job.title = title
+    }
+  }
+}
+
+// `seen` is the job that he agreed to erase, or none if he wasn't asked.
+pub fn next_job(saved: Job?, seen: Job?, take fresh: Job) -> Job {
+  // No other job is erased, nor any tap that he hadn't seen.
+  claim succeeds
+    == (saved is not some(previous) or (seen is some(agreed) and is_as_seen(previous, agreed)))
+  claim if succeeds { is_as_seen(result, old fresh) }
+  claim if succeeds and saved is some(previous) {
+    result.prices == previous.prices
+      and result.usual == previous.usual
+      and result.limits == previous.limits
+  }
+
+  previous = seen else return fresh
+  previous.followed_by(fresh)
+}
+
+spec fn is_as_seen(job: Job, seen: Job) -> Bool {
+  job.title == seen.title and job.parts == seen.parts and job.diary == seen.diary
+}
+
+spec fn makes_sense(job: Job, decision: Decision) -> Bool {
+  match decision {
+    :record(entry) => entry.tap is not :section(index, change)
+      or (index < first_section(job.parts, job.parts.size)
+        and progress_in(job.diary, index).allows(change))
+    :take_back(entry) => job.diary.last() == entry
+    :remeasure(_, parts) => every i in 0..job.parts_in_use() {
+      i < parts.size and parts[i].is_cut_like(job.parts[i])
+    }
+  }
+}
