@@ -7,6 +7,9 @@ import ./roof_rules { first_section }
 
 pub type Decision = record(Entry) | take_back(Entry) | remeasure(title: Text, parts: List<Part>)
 
+// What has changed since he saw the job.
+pub type Outdated = roof | diary
+
 // `seen` is the job that was on the screen when he tapped, or when the form or question came up.
 pub fn carry_out(edit job: Job, seen: Job, decision: Decision) {
   // A letter or a board's mark means here what it meant to him.
@@ -25,9 +28,10 @@ pub fn carry_out(edit job: Job, seen: Job, decision: Decision) {
   claim if is_as_seen(old job, seen) { succeeds == makes_sense(old job, decision) }
   claim decision is :remeasure(_, _) or identical(job, Job { ..old job, diary: job.diary })
 
+  check_unchanged(job, seen)
   match decision {
     :record(entry) => job.record(entry)
-    :take_back(entry) => _ = job.take_back(entry)
+    :take_back(entry) => if not job.take_back(entry) { fail Outdated.diary }
     :remeasure(title, parts) => {
       job.remeasure(parts)
       job.title = title
@@ -47,8 +51,15 @@ pub fn next_job(saved: Job?, seen: Job?, take fresh: Job) -> Job {
       and result.limits == previous.limits
   }
 
-  previous = seen else return fresh
+  previous = saved else return fresh
+  check_unchanged(previous, seen else fail Outdated.roof)
   previous.followed_by(fresh)
+}
+
+// Parts, sections and boards are all known by position, so any of these can give one a new meaning.
+fn check_unchanged(job: Job, seen: Job) {
+  if job.title != seen.title or job.parts != seen.parts { fail Outdated.roof }
+  if job.diary != seen.diary { fail Outdated.diary }
 }
 
 spec fn is_as_seen(job: Job, seen: Job) -> Bool {

@@ -8,7 +8,7 @@ import widgets/toasts
 import ./bill { Price }
 import ./day { Stamp, hour }
 import ./deadline { Limits }
-import ./decision { Decision, carry_out, next_job }
+import ./decision { Decision, Outdated, carry_out, next_job }
 import ./forecast { forecast }
 import ./job { Entry, Job }
 import ./pace { Chore, Pace }
@@ -81,11 +81,7 @@ pub fn record(tap: Tap) { record_answer(copy @job, tap) }
 // For a tap that follows a question. `seen` is the job as it was when that was asked.
 pub fn record_answer(seen: Job, tap: Tap) {
   @real_now = read_clock()
-  write_down(seen, Entry { at: @now, tap })
-}
-
-fn write_down(seen: Job, entry: Entry) {
-  decide(seen, :record(entry)) catch _ {
+  decide(seen, :record(Entry { at: @now, tap })) catch _ {
     toasts.show("That no longer applies, so nothing was recorded.")
   }
 }
@@ -103,16 +99,9 @@ pub action take_back(entry: Entry) {
     return
   }
 
-  if @job.diary != left.diary {
-    return toasts.show("The diary has changed since, so tap it again.")
+  decide(left, :record(entry)) catch Outdated(what) {
+    toasts.show("The {what.name} has changed since, so tap it again.")
   }
-
-  // A tap knows its section by position, and one that's out of the diary doesn't keep it in place.
-  if @job.parts != left.parts or @job.title != left.title {
-    return toasts.show("The roof has changed since, so tap it again.")
-  }
-
-  write_down(left, entry)
 }
 
 // This replaces the foreman's own job, if he has one. `seen` is the one that he agreed to erase.

@@ -86,13 +86,17 @@ action start_job(measured: Measurements) {
     if not is_sure { return }
   }
 
-  state.start(seen, Job { title: measured.title, parts: measured.parts })
+  state.start(seen, Job { title: measured.title, parts: measured.parts }) catch _ {
+    return toasts.show("The saved job has changed since, so it wasn't replaced.", kind: :error)
+  }
+
   @is_starting = false
 }
 
 fn remeasure(seen: Job, measured: Measurements) {
-  @remeasuring = none
   state.decide(seen, :remeasure(measured.title, measured.parts)) catch _ {
-    toasts.show("Work began on a part that you recut, so nothing was changed.", kind: :error)
+    return toasts.show("The job has changed since, so cancel and measure again.", kind: :error)
   }
+
+  @remeasuring = none
 }
