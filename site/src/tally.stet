@@ -143,6 +143,7 @@ pub fn Tally.run_until(edit self, now: Stamp) {
     every i, before in old @stopwatches {
       share = share_of(possible, @sections, i)
       @stopwatches[i].headway == before.headway + share
+        and @stopwatches[i].began == before.began
         and if before.spent is some(spent) {
           @stopwatches[i].spent is some(after) and after == spent + share
         } else {
