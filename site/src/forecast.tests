@@ -36,6 +36,17 @@ test "one rotten board, in the new section or an open one, can withdraw a sugges
   expect outlook(tally, 11, 8).verdict() == :open(1)
 }
 
+test "waterproofing that rot has undone isn't left credited to a section that waits" {
+  var tally = morning([300, 300], 3)
+  move(edit tally, 0, :repaired, at(8, 0))
+  move(edit tally, 1, :stripped, at(8, 0))
+  tally.run_until(at(8, 14))
+  tally.apply(:section(0, :mark_rot(:plank)))
+
+  // Each has its deck and its waterproofing still to do, and A has the board.
+  expect outlook(tally, 17, 0).exposed == (90 + 90 + 24) * minute
+}
+
 test "the earlier of rain and quitting time counts, but not yesterday's rain" {
   tally = morning([400], 3)
   verdicts = [(at(9, 0), 17), (at(17, 0), 9), (at(9, 0, day: 6), 17)].map(((rain, quitting)) => {
