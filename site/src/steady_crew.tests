@@ -57,7 +57,6 @@ fn Site.work_on_step(edit self, index: Few, finishes: Bool) {
 
   @spend(left)
   if section.stage == :stripped { @spend(24 * section.rotten_count()) }
-  @done[index] = 0
   @tap(index, goal)
 }
 
@@ -66,7 +65,13 @@ fn Site.spend(edit self, worker_minutes: Int) {
   @tally.run_until(Stamp { ..@tally.now, second })
 }
 
-fn Site.tap(edit self, index: Few, change: Change) { @tally.apply(:section(index, change)) }
+fn Site.tap(edit self, index: Few, change: Change) {
+  stage = @tally.sections[index].stage
+  @tally.apply(:section(index, change))
+
+  // A step starts from nothing, whether the section has gone forward or rot has sent it back.
+  if @tally.sections[index].stage != stage { @done[index] = 0 }
+}
 
 // The worker-minutes that it will really take to cover what's open.
 fn Site.minutes_left(self) -> Int {

@@ -259,14 +259,16 @@ pub fn Tally.apply(edit self, tap: Tap) {
   }
 
   // A step's stopwatch starts from nothing, and no tap adds to one or changes whether it's shared.
-  // Finishing a step starts every section's credit over.
+  // Finishing a step starts every section's credit over, and so does rot that undoes one.
   spec is_finish = succeeds and tap is :section(_, :move_to(stage)) and stage != :tearing_off
+  spec is_undone =
+    succeeds and tap is :section(index, :mark_rot(_)) and old @sections[index].stage == :repaired
   claim @since_last_step == if is_finish { 0 } else { old @since_last_step }
   claim every i, before in old @stopwatches {
     @stopwatches[i]
       == if succeeds and tap is :section(index, :move_to(_)) and index == i {
         Stopwatch { spent: 0, began: @now.second, headway: 0, is_shared: false }
-      } else if is_finish {
+      } else if is_finish or is_undone {
         Stopwatch { ..before, headway: 0 }
       } else if succeeds and tap is :section(_, :replace_board(_)) {
         Stopwatch { ..before, headway: @stopwatches[i].headway }
