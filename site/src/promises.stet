@@ -36,7 +36,7 @@ pub fn rot_adds_to_estimate(before: Tally, limits: Limits, index: Size, lumber: 
   (was, now) = (forecast(before, limits), forecast(after, limits))
   proof same_steps(before, after)
   proof same_paces(was.paces, now.paces)
-  proof one_section_changed(before, after, was.paces, index)
+  proof others_need_no_less(before, after, was.paces, index)
   proof rot_always_adds(
     before.sections[index],
     after.sections[index],
@@ -162,6 +162,29 @@ proof fn one_section_changed(before: Tally, after: Tally, paces: Paces, index: I
     range_list(0, before.sections.size),
     index,
     i => open_work_in(after, paces, i),
+    i => open_work_in(before, paces, i),
+  )
+}
+
+proof fn others_need_no_less(before: Tally, after: Tally, paces: Paces, index: Int) {
+  require 0 <= index < before.sections.size == after.sections.size
+  require every i in 0..before.sections.size {
+    i == index or open_work_in(after, paces, i) >= open_work_in(before, paces, i)
+  }
+
+  claim open_work(after, paces) - open_work_in(after, paces, index)
+    >= open_work(before, paces) - open_work_in(before, paces, index)
+
+  indexes = range_list(0, before.sections.size)
+  sum_le(
+    indexes,
+    i => if i == index { open_work_in(after, paces, i) } else { open_work_in(before, paces, i) },
+    i => open_work_in(after, paces, i),
+  )
+  sum_differs_at(
+    indexes,
+    index,
+    i => if i == index { open_work_in(after, paces, i) } else { open_work_in(before, paces, i) },
     i => open_work_in(before, paces, i),
   )
 }

@@ -28,8 +28,8 @@ pub data Stopwatch {
   spent: Size? = none,
   // When the step was begun, or midnight if that was before today.
   began: Second = 0,
-  // This starts over when any section finishes a step, as the crew may have been working there.
-  // A board's time is taken out of it when the board is replaced.
+  // What may be taken off the estimate. It starts over when any section's step is finished or
+  // undone, and a board's time is taken out of it when the board is replaced.
   headway: Size = 0,
   // Whether another section was open during any of the work.
   is_shared: Bool = false,
@@ -405,7 +405,9 @@ fn Tally.change_section(edit self, index: Size, change: Change) {
     }
     :mark_rot(lumber) => {
       if section.stage.has_reached(:repaired) { @patched.add(index) }
+      undoes_waterproofing = section.stage == :repaired
       section.mark_rot(lumber)
+      if undoes_waterproofing { @start_credit_over() }
     }
     :replace_board(board) => {
       section.replace_board(board, @now)
@@ -439,7 +441,12 @@ fn Tally.take_board_from_credit(edit self, index: Size, work: Pace) {
 fn Tally.finish_step(edit self, index: Size) {
   if @timing_of(index) is some(timing) { @timings.push(timing) }
   if @sections[index].stage == :shingled { @spent_shingling = 0 }
+  @start_credit_over()
   @since_last_step = 0
+}
+
+// When a step is finished or undone, the time that other sections were given may have gone into it.
+fn Tally.start_credit_over(edit self) {
   for edit watch in @stopwatches { watch.headway = 0 }
 }
 
