@@ -32,3 +32,36 @@ pub fn start_barn(tab: BrowserTab) {
 }
 
 pub fn advice(tab: BrowserTab) -> Text { tab.texts(css(".banner h2, .reasons > p")).join(": ") }
+
+// It's 8:00, and three workers have four sections of 300 square feet to do by 5:00 PM.
+pub fn start_day() -> BrowserTab {
+  tab = open_at_eight()
+  start_barn(tab)
+  enter(tab, "Quit or dusk", "17:00")
+  tab
+}
+
+pub fn tap(tab: BrowserTab, section: Str, button: Str) {
+  tab.click("Section {section}")
+  tab.click(button)
+}
+
+pub fn strip(tab: BrowserTab, section: Str, time: Duration) {
+  tap(tab, section, "Start tear-off")
+  wait(time)
+  tab.click("Stripped")
+}
+
+// Today's minutes for one kind of work, as the pace screen shows them.
+pub fn pace_shown(tab: BrowserTab, work: Str) -> Text {
+  tab.click("Pace and diary")
+  row = tab.texts(css("tbody tr")).first_where(it => it.starts_with(work)) else panic("no such row")
+  tab.click("Roof")
+  row[work.size..].trim().cut(' ').0
+}
+
+pub fn click_each(tab: BrowserTab, targets: [Str]) {
+  for target in targets { tab.click(target) }
+}
+
+pub fn show_screen(tab: BrowserTab, name: Str) { tab.click(css("[role=tab]", showing: name)) }

@@ -1,41 +1,14 @@
 // The pace and the advice on days when several sections are open at once.
 import test_tabs { BrowserTab, css, wait }
-import ./page_helpers { advice, enter, open_at_eight, start_barn }
+import ./page_helpers { advice, enter, pace_shown, start_day, strip, tap }
 
 with test_tabs
-
-// It's 8:00, and three workers have four sections of 300 square feet to do by 5:00 PM.
-fn start_day() -> BrowserTab {
-  tab = open_at_eight()
-  start_barn(tab)
-  enter(tab, "Quit or dusk", "17:00")
-  tab
-}
-
-fn tap(tab: BrowserTab, section: Str, button: Str) {
-  tab.click("Section {section}")
-  tab.click(button)
-}
-
-fn strip(tab: BrowserTab, section: Str, time: Duration) {
-  tap(tab, section, "Start tear-off")
-  wait(time)
-  tab.click("Stripped")
-}
 
 // It's 10:15, and A, B and C have been stripped in turn, at exactly the usual pace.
 fn strip_three() -> BrowserTab {
   tab = start_day()
   for section in ["A", "B", "C"] { strip(tab, section, 45m) }
   tab
-}
-
-// Today's minutes for one kind of work, as the pace screen shows them.
-fn pace_shown(tab: BrowserTab, work: Str) -> Text {
-  tab.click("Pace and diary")
-  row = tab.texts(css("tbody tr")).first_where(it => it.starts_with(work)) else panic("no such row")
-  tab.click("Roof")
-  row[work.size..].trim().cut(' ').0
 }
 
 test "sections that are stripped in turn leave the next one judged at the usual pace" {

@@ -1,12 +1,8 @@
 // A form, a question or a whole tab can be left showing a job that another tab has since changed.
 import test_tabs { BrowserTab, css, open_tab, wait }
-import ./page_helpers { enter, part_field, start_barn }
+import ./page_helpers { click_each, enter, part_field, show_screen, start_barn }
 
 with test_tabs
-
-fn click_each(tab: BrowserTab, targets: [Str]) {
-  for target in targets { tab.click(target) }
-}
 
 fn open_barn() -> BrowserTab {
   tab = open_tab("/")
@@ -85,7 +81,7 @@ test "a tab that hasn't heard of the foreman's job doesn't replace it unasked" {
 test "a price that's set while the question is up goes on to the new job" {
   (first, second) = (open_barn(), open_tab("/"))
   click_each(first, ["Job", "Start a new job", "Start the job"])
-  second.click(css("[role=tab]", showing: "Repairs"))
+  show_screen(second, "Repairs")
   enter(second, "Deck plank, $", "41.25")
   first.click("Replace it")
   expect second.value("Deck plank, $") == "41.25"
