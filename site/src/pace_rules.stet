@@ -61,45 +61,35 @@ pub spec fn are_learned_from(paces: Paces, timings: [Timing], usual: Paces) -> B
   every chore: Chore { pace_for(chore, paces) == learned(timings, chore, usual) }
 }
 
-// Among the first `count` sections, the tear-offs that were begun today and have had more work than
-// they'd need at this pace.
-pub spec fn overdue_among(
-  sections: [Section],
-  watches: [Stopwatch],
-  pace: Int,
-  count: Int,
-) -> [Timing] {
-  require 0 <= count <= sections.size == watches.size
+// Among the first `count` sections, the steps under way that are slower than the finished ones.
+pub spec fn overdue_among(tally: Tally, count: Int) -> [Timing] {
+  require 0 <= count <= tally.sections.size
 
-  range_list(0, count).flat_map(i => overdue(sections[i], watches[i], pace))
+  range_list(0, count).flat_map(i => overdue(tally, i))
 }
 
-spec fn overdue(section: Section, watch: Stopwatch, pace: Int) -> [Timing] {
-  work = watch.spent else return []
-  amount = Size.of(section.area) else return []
-  if section.stage != :tearing_off or (work - 1) * 100 < pace * amount { return [] }
-  [Timing { chore: :strip, amount, work, is_shared: watch.is_shared }]
+spec fn overdue(tally: Tally, index: Int) -> [Timing] {
+  require 0 <= index < tally.sections.size
+
+  step = under_way(tally.sections[index], tally.stopwatches[index]) else return []
+  pace = learned(tally.timings, step.chore, tally.usual)
+  if (step.work - 1) * unit_of(step.chore) < pace * step.amount { [] } else { [step] }
 }
 
-// Of the sections, only the tear-offs that are overdue bear on the pace.
+// A tear-off that was begun today is judged as it stands, and a repair as of its latest board.
+spec fn under_way(section: Section, watch: Stopwatch) -> Timing? {
+  if section.stage != :tearing_off { return watch.boards_so_far }
+  work = watch.spent else return none
+  amount = Size.of(section.area) else return none
+  Timing { chore: :strip, amount, work, is_shared: watch.is_shared }
+}
+
+// Of the sections, only the steps that are overdue bear on the pace.
 pub proof fn same_steps(before: Tally, after: Tally) {
-  require after.timings == before.timings and after.usual == before.usual
-  require after.sections.size == before.sections.size
-
-  spec pace = learned(before.timings, :strip, before.usual)
-
-  require every i, section in before.sections {
-    overdue(after.sections[i], after.stopwatches[i], pace)
-      == overdue(section, before.stopwatches[i], pace)
-  }
-
+  require after.timings == before.timings and after.sections.size == before.sections.size
+  require every i in 0..before.sections.size { overdue(after, i) == overdue(before, i) }
   claim after.all_steps() == before.all_steps()
 
   indexes = range_list(0, before.sections.size)
-  flat_map_same(
-    indexes,
-    i => overdue(after.sections[i], after.stopwatches[i], pace),
-    indexes,
-    i => overdue(before.sections[i], before.stopwatches[i], pace),
-  )
+  flat_map_same(indexes, i => overdue(after, i), indexes, i => overdue(before, i))
 }

@@ -1,5 +1,5 @@
-// A crew that keeps exactly the usual pace and taps on time, but works in any order. It knows what
-// it has really done, so it judges the page without any of the page's rules.
+// A crew that keeps a steady pace and taps on time, but works in any order. It knows what it has
+// really done, so it judges the page without any of the page's rules.
 import ./day { Stamp, minute }
 import ./deadline { Limits }
 import ./forecast { forecast }
@@ -16,7 +16,7 @@ data Visit { index: Few, found: Few, replaced: Few, struck_out: Few, finishes_st
 type Day = List<Visit> where it.size <= 30
 
 // `done` has the worker-minutes that have gone into each section's step, apart from its boards.
-data Site { tally: Tally, done: List<Int> = [0, 0, 0] }
+data Site { tally: Tally, done: List<Int> = [0, 0, 0], board_minutes: Int = 24 }
 
 fn Site.new() -> Site { Site { tally: morning([100, 300, 200], 3) } }
 
@@ -26,7 +26,7 @@ fn Site.carry_out(edit self, visit: Visit) {
   for _ in 0..visit.found { @tap(index, :mark_rot(:plank)) }
   for _ in 0..visit.replaced {
     board = @tally.sections[index].boards.find_where(it => it.is_rotten()) else break
-    @spend(24)
+    @spend(@board_minutes)
     @tap(index, :replace_board(board))
   }
 
@@ -56,7 +56,7 @@ fn Site.work_on_step(edit self, index: Few, finishes: Bool) {
   }
 
   @spend(left)
-  if section.stage == :stripped { @spend(24 * section.rotten_count()) }
+  if section.stage == :stripped { @spend(@board_minutes * section.rotten_count()) }
   @tap(index, goal)
 }
 
@@ -84,7 +84,9 @@ fn Site.minutes_left(self) -> Int {
       else => continue
     }
 
-    minutes += minutes_a_square * section.area / 100 + 24 * section.rotten_count() - @done[i]
+    minutes += minutes_a_square * section.area / 100
+      + @board_minutes * section.rotten_count()
+      - @done[i]
   }
 
   minutes
@@ -104,5 +106,32 @@ test "the open work is never put at less than the crew has left to do" (day: Day
   for visit in day {
     site.carry_out(visit)
     expect forecast(site.tally, Limits {}).exposed >= site.minutes_left() * minute
+  }
+}
+
+type SlowMinutes = Int where 24 <= it <= 120
+type Rotten = Int where 1 <= it <= 6
+
+test "once a slow board is in, the work left is exactly what it takes at that rate" (
+  board_minutes: SlowMinutes,
+  rotten: (Rotten, Rotten, Rotten),
+) {
+  var site = Site { ..Site(), board_minutes }
+  for index, count in [rotten.0, rotten.1, rotten.2] {
+    site.tap(index, :move_to(:tearing_off))
+    site.work_on_step(index, true)
+
+    // The deck is checked first, and each board is found only when the one before it is in.
+    site.spend(site.tally.sections[index].area / 10)
+    site.tap(index, :mark_rot(:plank))
+    for board in 0..count {
+      site.spend(board_minutes)
+      site.tap(index, :replace_board(board))
+      if board + 1 < count { site.tap(index, :mark_rot(:plank)) }
+      expect forecast(site.tally, Limits {}).exposed == site.minutes_left() * minute
+    }
+
+    site.tap(index, :move_to(:repaired))
+    site.work_on_step(index, true)
   }
 }

@@ -33,6 +33,8 @@ pub data Stopwatch {
   headway: Size = 0,
   // Whether another section was open during any of the work.
   is_shared: Bool = false,
+  // A repair's boards, as they were timed when the latest was replaced.
+  boards_so_far: Timing? = none,
 }
 
 pub type Tally {
@@ -52,6 +54,9 @@ pub type Tally {
   patched: Set<Size> = Set(),
 }
   claim @stopwatches.size == @sections.size
+  claim every i, watch in @stopwatches {
+    watch.boards_so_far is none or @sections[i].stage != :old_roof
+  }
   // However many sections are open, no minute of the crew's is credited to two of them.
   claim @stopwatches.sum(watch => watch.headway) <= @since_last_step
 
@@ -80,10 +85,9 @@ pub fn Tally.evidence(self) -> List<Timing> {
   @timings + @overdue_tear_offs()
 }
 
-// Today's finished steps, and then the tear-offs that have taken longer than those would suggest.
+// Today's finished steps, and then the unfinished ones that are slower than those would suggest.
 pub spec fn Tally.all_steps(self) -> [Timing] {
-  @timings
-    + overdue_among(@sections, @stopwatches, learned(@timings, :strip, @usual), @sections.size)
+  @timings + overdue_among(self, @sections.size)
 }
 
 // The steps that were left out and suggest that the usual pace is too slow. A shared one doesn't,
@@ -94,13 +98,12 @@ pub fn Tally.too_fast_count(self) -> Size {
 
 // A tear-off that has run over its time is bad news already, so it counts before it's tapped.
 fn Tally.overdue_tear_offs(self) -> List<Timing> {
-  claim result
-    == overdue_among(@sections, @stopwatches, learned(@timings, :strip, @usual), @sections.size)
+  claim result == overdue_among(self, @sections.size)
 
   expected = pace.learn_paces(@timings, @usual)
   var overdue = List<Timing>()
   for i, section in @sections {
-    invariant overdue == overdue_among(@sections, @stopwatches, expected.strip, i)
+    invariant overdue == overdue_among(self, i)
 
     watch = @stopwatches[i]
     work = watch.spent else continue
@@ -144,6 +147,7 @@ pub fn Tally.run_until(edit self, now: Stamp) {
       share = share_of(possible, @sections, i)
       @stopwatches[i].headway == before.headway + share
         and @stopwatches[i].began == before.began
+        and @stopwatches[i].boards_so_far == before.boards_so_far
         and if before.spent is some(spent) {
           @stopwatches[i].spent is some(after) and after == spent + share
         } else {
@@ -270,11 +274,32 @@ pub fn Tally.apply(edit self, tap: Tap) {
         Stopwatch { spent: 0, began: @now.second, headway: 0, is_shared: false }
       } else if is_finish or is_undone {
         Stopwatch { ..before, headway: 0 }
-      } else if succeeds and tap is :section(_, :replace_board(_)) {
-        Stopwatch { ..before, headway: @stopwatches[i].headway }
+      } else if succeeds and tap is :section(index, :replace_board(_)) {
+        Stopwatch {
+          ..before,
+          headway: @stopwatches[i].headway,
+          boards_so_far: if i == index { @stopwatches[i].boards_so_far } else { before.boards_so_far },
+        }
       } else {
         before
       }
+  }
+
+  // Replacing a board times its repair so far, as Repaired would, for just the boards that are in.
+  claim if succeeds and tap is :section(index, :replace_board(_)) {
+    watch = old @stopwatches[index]
+    is_timed = @sections[index].stage == :stripped
+      and not @patched.has(index)
+      and watch.spent is not none
+      and boards_since(@sections[index], Stamp { date: @now.date, second: watch.began }) > 0
+
+    if is_timed {
+      @stopwatches[index].boards_so_far is some(timing)
+        and is_timed_rightly(timing, old self, index, @sections[index], :repaired)
+        and is_possible(timing, watch, @since_last_step)
+    } else {
+      @stopwatches[index].boards_so_far == watch.boards_so_far
+    }
   }
 
   spec board_work = learned(old @all_steps(), :board, old @usual)
@@ -294,7 +319,7 @@ pub fn Tally.apply(edit self, tap: Tap) {
     }
   }
 
-  // A tap times only the step that it finishes, and at no more than the crew could have put in.
+  // A tap adds only the step that it finishes, timed at no more than the crew could have put in.
   claim @timings == old @timings
     or (tap is :section(index, :move_to(_))
       and @timings.last() is some(timing)
@@ -307,7 +332,7 @@ pub fn Tally.apply(edit self, tap: Tap) {
       @timings == old @timings
     } else {
       @timings.size == old @timings.size + 1
-        and is_timed_rightly(@timings[@timings.size - 1], old self, index, @sections[index])
+        and is_timed_rightly(@timings[@timings.size - 1], old self, index, @sections[index], stage)
     }
   } else {
     @timings == old @timings
@@ -351,14 +376,14 @@ spec fn is_possible(timing: Timing, watch: Stopwatch, since_last_step: Int) -> B
 }
 
 // `before` is the tally before the tap, and `section` is as the tap left it.
-spec fn is_timed_rightly(timing: Timing, before: Tally, index: Int, section: Section) -> Bool {
+spec fn is_timed_rightly(timing: Timing, before: Tally, index: Int, section: Section, ends_in: Stage) -> Bool {
   require 0 <= index < before.stopwatches.size
 
   watch = before.stopwatches[index]
   share = watch.spent else 0
   work = if watch.is_shared { min(share, before.since_last_step) } else { share }
   found = (timing.chore, timing.amount, timing.work)
-  match section.stage {
+  match ends_in {
     :stripped => found == (:strip, section.area, share)
     :repaired => {
       steps = if watch.is_shared { before.all_steps() } else { done_alone(before.timings) }
@@ -380,10 +405,7 @@ spec fn is_repair_of(
   steps: [Timing],
   usual: Paces,
 ) -> Bool {
-  boards = section.boards.count(board => {
-    board.condition is :replaced(at) and at.date == began.date and at.second > began.second
-  })
-
+  boards = boards_since(section, began)
   check = (learned(steps, :deck, usual) * section.area + 99) / 100
   (timing.chore, timing.amount, timing.work)
     == if boards == 0 {
@@ -391,6 +413,12 @@ spec fn is_repair_of(
     } else {
       (:board, boards, max(0, work - check))
     }
+}
+
+spec fn boards_since(section: Section, began: Stamp) -> Int {
+  section.boards.count(board => {
+    board.condition is :replaced(at) and at.date == began.date and at.second > began.second
+  })
 }
 
 fn Tally.change_section(edit self, index: Size, change: Change) {
