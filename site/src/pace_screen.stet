@@ -32,6 +32,9 @@ pub view PaceScreen() {
           "Each day starts at the usual pace. A slow step counts at once, and a fast one by degrees."
         </li>
         <li>
+          "Slow boards count as each is tapped Replace. Boards that are worked on side by side look slow until all are tapped."
+        </li>
+        <li>
           "Everyone on the roof is taken to be spread evenly over the open sections, and to be shingling when none is open. Tap Break when they stop."
         </li>
         <li>

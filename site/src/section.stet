@@ -73,6 +73,12 @@ pub fn Section.move_to(edit self, stage: Stage, now: Stamp) {
     }
   }
 
+  claim if succeeds and stage == :repaired {
+    @boards.count(board => board.condition is :replaced(_))
+      == old @boards.count(board => board.condition is :replaced(_))
+        + old @boards.count(board => board.condition == :rotten)
+  }
+
   if @stage.next() != stage { fail Refusal.out_of_order }
   if stage == :repaired {
     for edit board in @boards {

@@ -82,13 +82,11 @@ pub fn Tally.paces(self) -> Paces {
 pub fn Tally.evidence(self) -> List<Timing> {
   claim result == @all_steps()
 
-  @timings + @overdue_tear_offs()
+  @timings + @overdue_steps()
 }
 
 // Today's finished steps, and then the unfinished ones that are slower than those would suggest.
-pub spec fn Tally.all_steps(self) -> [Timing] {
-  @timings + overdue_among(self, @sections.size)
-}
+pub spec fn Tally.all_steps(self) -> [Timing] { @timings + overdue_among(self, @sections.size) }
 
 // The steps that were left out and suggest that the usual pace is too slow. A shared one doesn't,
 // since it may have been timed at just a part of its work.
@@ -96,23 +94,27 @@ pub fn Tally.too_fast_count(self) -> Size {
   pace.unshared(@timings).count(timing => not timing.is_believable(@usual))
 }
 
-// A tear-off that has run over its time is bad news already, so it counts before it's tapped.
-fn Tally.overdue_tear_offs(self) -> List<Timing> {
+// A tear-off or a repair's boards that have run over their time are bad news already, so they count
+// before the step is tapped.
+fn Tally.overdue_steps(self) -> List<Timing> {
   claim result == overdue_among(self, @sections.size)
 
   expected = pace.learn_paces(@timings, @usual)
   var overdue = List<Timing>()
-  for i, section in @sections {
+  for i in 0..@sections.size {
     invariant overdue == overdue_among(self, i)
 
-    watch = @stopwatches[i]
-    work = watch.spent else continue
-    if section.stage == :tearing_off and work > expected.work_for(:strip, section.area) {
-      overdue.push(Timing { chore: :strip, amount: section.area, work, is_shared: watch.is_shared })
-    }
+    step = @step_so_far(i) else continue
+    if step.work > expected.work_for(step.chore, step.amount) { overdue.push(step) }
   }
 
   overdue
+}
+
+fn Tally.step_so_far(self, index: Size) -> Timing? {
+  (section, watch) = (@sections[index], @stopwatches[index])
+  if section.stage != :tearing_off { return watch.boards_so_far }
+  Timing { chore: :strip, amount: section.area, work: try watch.spent, is_shared: watch.is_shared }
 }
 
 // Lets time pass. If the clock is set back within a day, the tally waits for it to catch up.
@@ -278,7 +280,11 @@ pub fn Tally.apply(edit self, tap: Tap) {
         Stopwatch {
           ..before,
           headway: @stopwatches[i].headway,
-          boards_so_far: if i == index { @stopwatches[i].boards_so_far } else { before.boards_so_far },
+          boards_so_far: if i == index {
+            @stopwatches[i].boards_so_far
+          } else {
+            before.boards_so_far
+          },
         }
       } else {
         before
@@ -376,7 +382,13 @@ spec fn is_possible(timing: Timing, watch: Stopwatch, since_last_step: Int) -> B
 }
 
 // `before` is the tally before the tap, and `section` is as the tap left it.
-spec fn is_timed_rightly(timing: Timing, before: Tally, index: Int, section: Section, ends_in: Stage) -> Bool {
+spec fn is_timed_rightly(
+  timing: Timing,
+  before: Tally,
+  index: Int,
+  section: Section,
+  ends_in: Stage,
+) -> Bool {
   require 0 <= index < before.stopwatches.size
 
   watch = before.stopwatches[index]
@@ -440,11 +452,20 @@ fn Tally.change_section(edit self, index: Size, change: Change) {
     :replace_board(board) => {
       section.replace_board(board, @now)
       proof same_steps(old self, self)
-      @take_board_from_credit(index, @paces().board)
+      board_work = @paces().board
+      @time_boards_so_far(index)
+      @take_board_from_credit(index, board_work)
     }
     :add_replaced_board(lumber) => section.add_replaced_board(lumber, @now)
     :strike_board(board) => section.strike_board(board)
   }
+}
+
+// A deck check isn't timed here, since it counts only when it's tapped.
+fn Tally.time_boards_so_far(edit self, index: Size) {
+  if @sections[index].stage != :stripped { return }
+  timing = @timing_of(index, :repaired) else return
+  if timing.chore == :board { @stopwatches[index].boards_so_far = timing }
 }
 
 // A board's time comes out of its own section's share, and any more was borrowed from the others.
@@ -467,7 +488,7 @@ fn Tally.take_board_from_credit(edit self, index: Size, work: Pace) {
 }
 
 fn Tally.finish_step(edit self, index: Size) {
-  if @timing_of(index) is some(timing) { @timings.push(timing) }
+  if @timing_of(index, @sections[index].stage) is some(timing) { @timings.push(timing) }
   if @sections[index].stage == :shingled { @spent_shingling = 0 }
   @start_credit_over()
   @since_last_step = 0
@@ -478,13 +499,13 @@ fn Tally.start_credit_over(edit self) {
   for edit watch in @stopwatches { watch.headway = 0 }
 }
 
-// What the step that a section has just finished says about the crew's pace.
-fn Tally.timing_of(self, index: Size) -> Timing? {
+// What a section's step says about the crew's pace, if it ends now, in this stage.
+fn Tally.timing_of(self, index: Size, ends_in: Stage) -> Timing? {
   if @patched.has(index) { return none }
   section = @sections[index]
   watch = @stopwatches[index]
   (area, is_shared) = (section.area, watch.is_shared)
-  match section.stage {
+  match ends_in {
     :old_roof | :tearing_off => none
     :stripped => Timing { chore: :strip, amount: area, work: try watch.spent, is_shared }
     :repaired => {

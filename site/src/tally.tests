@@ -153,6 +153,61 @@ test "an overdue tear-off counts by itself if it's alone, and among all steps if
   expect tally.paces().strip == if is_shared { 70 * minute } else { 90 * minute }
 }
 
+fn replace_at(edit tally: Tally, index: Size, board: Size, now: Stamp) {
+  tally.run_until(now)
+  tally.apply(:section(index, :replace_board(board)))
+}
+
+fn find_rot(edit tally: Tally, index: Size, count: Int) {
+  for _ in 0..count { tally.apply(:section(index, :mark_rot(:plank))) }
+}
+
+test "boards that are worked on side by side look slow until all are tapped" {
+  var tally = morning([300], 3)
+  move(edit tally, 0, :stripped, at(8, 0))
+  find_rot(edit tally, 0, 3)
+  for board, minutes in [72, 36, 24] {
+    replace_at(edit tally, 0, board, at(8, 34))
+    expect tally.paces() == Paces { board: minutes * minute }
+  }
+}
+
+test "a repair so far counts only while it's slower than the finished ones" {
+  var tally = morning([300, 300], 3)
+  move(edit tally, 0, :stripped, at(8, 0))
+  find_rot(edit tally, 0, 1)
+  move(edit tally, 0, :waterproofed, at(8, 30))
+  move(edit tally, 1, :stripped, at(8, 30))
+  find_rot(edit tally, 1, 3)
+
+  // A's board took 60 worker-minutes. So does B's first, and its second takes 120.
+  replace_at(edit tally, 1, 0, at(9, 0))
+  expect tally.evidence() == tally.timings
+  replace_at(edit tally, 1, 1, at(9, 40))
+  expect tally.paces().board == 80 * minute
+  tally.apply(:section(1, :strike_board(1)))
+  expect tally.paces().board == 80 * minute
+  tally.run_until(at(7, 0, day: 8))
+  expect tally.paces() == Paces {}
+}
+
+type Untimed = during_tear_off | patch | begun_yesterday
+
+test "a slow board isn't timed in a tear-off, a patch or a repair that was begun yesterday" {
+  var tally = morning([3000], 3)
+  match each(Untimed.during_tear_off, :patch, :begun_yesterday) {
+    :during_tear_off => move(edit tally, 0, :tearing_off, at(8, 0, day: 8))
+    :patch => move(edit tally, 0, :repaired, at(8, 0, day: 8))
+    :begun_yesterday => move(edit tally, 0, :stripped, at(8, 0))
+  }
+
+  tally.run_until(at(8, 0, day: 8))
+  tally.apply(:crew(3))
+  find_rot(edit tally, 0, 2)
+  replace_at(edit tally, 0, 0, at(12, 0, day: 8))
+  expect tally.paces() == Paces {}
+}
+
 test "a clock that's set back doesn't count the same time twice" {
   var tally = morning([300], 3)
   move(edit tally, 0, :tearing_off, at(8, 0))
@@ -196,7 +251,13 @@ test "a crew at the usual pace is shown just that pace, in any order of work" (t
 }
 
 type Minutes = Int where 0 <= it <= 40
-type Action = count_in(Small) | advance(Small) | finish(Small) | find_rot(Small)
+
+type Action =
+  | count_in(Small)
+  | advance(Small)
+  | finish(Small)
+  | find_rot(Small)
+  | put_board_in(Small)
 
 // Each event is a wait and an action. That many waits still end before midnight.
 type Day = List<(Minutes, Action)> where it.size <= 23
@@ -205,6 +266,11 @@ fn taps_for(action: Action, tally: Tally) -> List<Tap> {
   match action {
     :count_in(workers) => [:crew(workers)]
     :find_rot(index) => [:section(index, :mark_rot(:plank))]
+    :put_board_in(index) => {
+      section = tally.sections[index]
+      if section.stage == :old_roof { return [] }
+      [:section(index, :mark_rot(:plank)), :section(index, :replace_board(section.boards.size))]
+    }
     :advance(index) => [
       :section(index, :move_to(tally.sections[index].stage.next() else return [])),
     ]
@@ -236,9 +302,24 @@ test "no pace is faster than it would be had no shared step been timed" (day: Da
     for tap in taps_for(action, tally) {
       tally.apply(tap)
       forgetful.apply(tap)
+
+      // A shared timing takes the place of the one that stood, and is then forgotten.
+      if tap is :section(index, :replace_board(_)) and forgetful.stopwatches[index].is_shared {
+        forgetful.stopwatches[index].boards_so_far = none
+      }
     }
 
     expect Chore.all.all(chore => tally.paces().of(chore) >= forgetful.paces().of(chore))
+  }
+}
+
+test "a step that's under way never speeds the pace" (day: Day) {
+  var tally = morning([100, 150, 90, 200], 3)
+  for (minutes, action) in day {
+    tally.run_until(later(tally.now, minutes))
+    for tap in taps_for(action, tally) { tally.apply(tap) }
+    finished = pace.learn_paces(tally.timings, tally.usual)
+    expect Chore.all.all(chore => tally.paces().of(chore) >= finished.of(chore))
   }
 }
 
@@ -252,6 +333,9 @@ data Logbook {
   // These count the stretches that came before a section's step began, and before any step ended.
   began: List<Size> = [0, 0, 0, 0],
   last_finish: Size = 0,
+  // Each section's boards since its step began, and their timing at the latest Replace.
+  boards: List<Size> = [0, 0, 0, 0],
+  standing: List<Timing?> = [none, none, none, none],
 }
 
 fn Logbook.time_step(self, index: Size, ends_in: Stage) -> (Int, Bool) {
@@ -260,6 +344,20 @@ fn Logbook.time_step(self, index: Size, ends_in: Stage) -> (Int, Bool) {
   even_share = during.sum(it => it.work / it.open.size)
   if not is_shared or ends_in == :stripped { return (even_share, is_shared) }
   (min(even_share, @stretches[@last_finish..].sum(it => it.work)), true)
+}
+
+fn deck_check(before: Tally, index: Size, is_shared: Bool) -> Int {
+  counted = before.timings.filter(it => is_shared or not it.is_shared)
+  pace.learn_paces(counted, before.usual).work_for(:deck, before.sections[index].area)
+}
+
+fn Logbook.replace_board(edit self, before: Tally, index: Size, is_same_second: Bool) {
+  if before.sections[index].stage != :stripped or before.patched.has(index) { return }
+  if is_same_second { return }
+  @boards[index] += 1
+  (spent, is_shared) = @time_step(index, :repaired)
+  work = max(0, spent - deck_check(before, index, is_shared))
+  @standing[index] = Timing { chore: :board, amount: @boards[index], work, is_shared }
 }
 
 test "each step is timed as a logbook of the whole day would time it" (day: Day) {
@@ -271,18 +369,25 @@ test "each step is timed as a logbook of the whole day would time it" (day: Day)
     for tap in taps_for(action, tally) {
       before = copy tally
       tally.apply(tap)
+      if tap is :section(index, :replace_board(_)) {
+        log.replace_board(before, index, tally.now.second == tally.stopwatches[index].began)
+      }
+
       :section(index, :move_to(stage)) = tap else continue
       if stage is :stripped | :repaired | :waterproofed and not tally.patched.has(index) {
         (work, is_shared) = log.time_step(index, stage)
         timing = tally.timings[before.timings.size]
         expect timing.is_shared == is_shared
-        counted = before.timings.filter(it => is_shared or not it.is_shared)
-        check = pace.learn_paces(counted, before.usual).work_for(:deck, tally.sections[index].area)
+        check = deck_check(before, index, is_shared)
         expect timing.work == if timing.chore == :board { max(0, work - check) } else { work }
       }
 
-      log.began[index] = log.stretches.size
+      (log.began[index], log.boards[index], log.standing[index]) = (log.stretches.size, 0, none)
       if stage != :tearing_off { log.last_finish = log.stretches.size }
     }
+
+    finished = pace.learn_paces(tally.timings, tally.usual).board
+    slow = log.standing.filter_map(it => it).filter(it => it.work > finished * it.amount)
+    expect tally.paces().board == pace.learn_paces(tally.timings + slow, tally.usual).board
   }
 }
