@@ -109,17 +109,29 @@ test "a long bill is printed whole" {
   expect marks == ["A", "B"].flat_map(section => List.filled_by(75, i => "{section}{i + 1}"))
 }
 
-test "a section that's folded is printed as its count and subtotal, so the bill still adds up" {
+test "a section that's folded is printed in full, and stays folded on the screen" {
   tab = open_tab("/")
   show_bill(tab)
   tab.click(css("tbody button", showing: "D: House back 2"))
-  tab.set_printing(true)
-  expect tab.texts(css("tbody tr:has(td, th)")) == [
+  folded: List<Text> = [
     "A: House front 1 1 $38.50",
     "A1 Deck plank Mar 1, 2:06 PM $38.50",
     "D: House back 2 2 $190.00",
     "E: House left 1 $64.00",
     "E1 Fascia board Mar 1, 10:33 AM $64.00",
   ]
+  expect tab.texts(css("tbody tr:has(td, th)")) == folded
+  tab.set_printing(true)
+  expect tab.texts(css("tbody tr:has(td, th)")) == [
+    "A: House front 1 1 $38.50",
+    "A1 Deck plank Mar 1, 2:06 PM $38.50",
+    "D: House back 2 2 $190.00",
+    "D1 Plywood sheet Mar 1, 9:36 AM $95.00",
+    "D2 Plywood sheet Mar 1, 9:36 AM $95.00",
+    "E: House left 1 $64.00",
+    "E1 Fascia board Mar 1, 10:33 AM $64.00",
+  ]
   expect total_shown(tab) == "Total for 4 boards $292.50"
+  tab.set_printing(false)
+  expect tab.texts(css("tbody tr:has(td, th)")) == folded
 }
