@@ -101,12 +101,41 @@ fn open_long_bill(planks: Int) -> BrowserTab {
   tab
 }
 
+fn marks_shown(tab: BrowserTab) -> List<Text> {
+  tab.texts(css("tbody tr:has(.when)")).map(row => Text(row.cut(' ').0))
+}
+
+fn marks_for(planks: Int) -> List<Text> {
+  ["A", "B"].flat_map(section => List.filled_by(planks, i => "{section}{i + 1}"))
+}
+
 test "a long bill is printed whole" {
   tab = open_long_bill(75)
   tab.set_printing(true)
   expect total_shown(tab) == "Total for 150 boards $5,775.00"
-  marks = tab.texts(css("tbody tr:has(.when)")).map(row => Text(row.cut(' ').0))
-  expect marks == ["A", "B"].flat_map(section => List.filled_by(75, i => "{section}{i + 1}"))
+  expect marks_shown(tab) == marks_for(75)
+}
+
+type Planks = Int where 1 <= it <= 90
+type Reading = fold_a | fold_b | scroll_down | narrow_window
+
+test "however the bill has been read, each board is printed once" (
+  planks: Planks,
+  reading: List<Reading>,
+) {
+  set_time_limit(120s)
+  tab = open_long_bill(planks)
+  for step in reading {
+    match step {
+      :fold_a => tab.click(css("tbody button", showing: "A: Mill"))
+      :fold_b => tab.click(css("tbody button", showing: "B: Mill"))
+      :scroll_down => tab.scroll_by(css(".total"), 0.0, 600.0)
+      :narrow_window => tab.resize(360, 640)
+    }
+  }
+
+  tab.set_printing(true)
+  expect marks_shown(tab) == marks_for(planks)
 }
 
 test "a section that's folded is printed in full, and stays folded on the screen" {
