@@ -1,11 +1,14 @@
 #!/usr/bin/env python3
 """Tries the built site in Chromium, for what a page test only simulates: its service worker opens
-it with the server gone and the browser restarted, and its Print button reaches the browser."""
+it with the server gone and the browser restarted, its Print button reaches the browser, and a long
+bill that's folded is still printed."""
+import base64
 import contextlib
 import functools
 import http.server
 import json
 import os
+import re
 import shutil
 import signal
 import subprocess
@@ -13,6 +16,7 @@ import sys
 import tempfile
 import threading
 import time
+import zlib
 
 CHROMIUM = os.environ.get("CHROME_PATH") or next(
     filter(None, map(shutil.which, ["chromium", "chromium-browser", "google-chrome"])), None
@@ -83,6 +87,13 @@ class Tab:
             .filter(it => (it.ariaLabel ?? it.textContent).startsWith({label!r}))
             .map(it => it.click()).length == 1""")
 
+    def printed_letters(self):
+        """Prints the page to a PDF, and counts the letters that are drawn on its sheets."""
+        pdf = base64.b64decode(self.call("Page.printToPDF")["result"]["data"])
+        streams = re.findall(rb"/FlateDecode[^>]*>> stream\n(.*?)\nendstream", pdf, re.S)
+        runs = re.findall(rb"<([0-9A-F]+)> Tj", b"".join(map(zlib.decompress, streams)))
+        return sum(len(run) // 4 for run in runs)
+
 
 @contextlib.contextmanager
 def open_page(url, profile):
@@ -130,6 +141,16 @@ def main():
             tab.value("window.prints = 0; window.print = () => { prints += 1 }")
             tab.click("Print the bill")
             tab.wait_until("prints == 1")
+
+            for label in ["Roof"] + ["Add plank"] * 99 + ["Stripped", "Repaired", "Repairs"]:
+                tab.click(label)
+            tab.expect_text(".total b", "$3,850.00")
+            unfolded = tab.printed_letters()
+            tab.value("document.querySelector('.on-screen tbody button').click()")
+            tab.wait_until("document.querySelector('.on-screen .when') == null")
+            folded = tab.printed_letters()
+            if folded != unfolded or folded < 100 * len("A1 Deck plank May 1, 9:00 AM $38.50"):
+                sys.exit(f"The bill has {unfolded} letters on paper, and {folded} once it's folded.")
 
 
 main()

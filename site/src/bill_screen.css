@@ -16,7 +16,9 @@
 .map { --drawing-height: 14rem; margin: 0; break-inside: avoid; text-align: center }
 .map b { color: #1d1b19; font-size: .9rem; white-space: nowrap }
 
+@media screen { .on-paper { display: none } }
+
 @media print {
   .paper { padding: 0; border: 0 }
-  .aside { display: none }
+  .aside, .on-screen { display: none }
 }

@@ -31,7 +31,8 @@ pub view BillScreen() {
   <div class="two-panes">
     <article class="box paper">
       <hgroup><h2>"Extra repairs"</h2><p>"Rotten wood replaced at {state.job.title}"</p></hgroup>
-      <Lines/>
+      <div class="on-screen"><Lines/></div>
+      <div class="on-paper"><PrintedLines/></div>
       <p class="total">
         <span>"Total for {@charges.size.with_noun("board", "boards")} "</span>
         <b>{words.money(bill.total(@charges))}</b>
@@ -53,12 +54,15 @@ pub view BillScreen() {
   </div>
 }
 
+const no_boards = "No boards have been replaced."
+
+live columns = [
+  data_table.column("section", "Section", hidden: true),
+  data_table.column("board", "Board", sortable: false),
+  data_table.column("price", "Price", sortable: false, width: 110, numeric: true),
+]
+
 view Lines() {
-  live columns = [
-    data_table.column("section", "Section", hidden: true),
-    data_table.column("board", "Board", sortable: false),
-    data_table.column("price", "Price", sortable: false, width: 110, numeric: true),
-  ]
   live table = data_table.table(@lines, line => line.mark, @columns, is_paged: false)
 
   <data_table.GroupedTable
@@ -66,22 +70,46 @@ view Lines() {
     label="Boards"
     group_by="section"
     cards={false}
-    empty="No boards have been replaced."
-  >
-    view cell(line, field) {
-      if field == "price" {
-        {words.money(line.price)}
-      } else {
-        "{line.board} "
-        <small class="when muted">{line.replaced}</small>
+    empty={no_boards}
+    cell={Cell}
+    subtotal={Subtotal}
+  />
+}
+
+// The screen's table leaves out rows that are folded or out of view, and this one draws them all.
+view PrintedLines() {
+  live table = data_table.table(@lines, line => line.mark, @columns, is_paged: false)
+  live grouped = data_table.grouping(@table, "section")
+
+  <data_table.Table table={@table} label="Boards" cards={false} empty={no_boards}>
+    view body() {
+      for index, line in @grouped.lines key @grouped.key_of(line) {
+        match line {
+          :heading(number) => if @grouped.groups.get(number) is some(group) {
+            <data_table.GroupRow table={@table} index={index} group={group} subtotal={Subtotal}/>
+          }
+          :row(position) => if @table.row_at(position) is some(row) {
+            <data_table.TableRow table={@table} index={index} row={row} cell={Cell}/>
+          }
+        }
       }
     }
-    view subtotal(group, field) {
-      if field == "price" {
-        {words.money(@table.rows_at(group.positions).sum(line => line.price))}
-      }
-    }
-  </data_table.GroupedTable>
+  </data_table.Table>
+}
+
+view Cell(line: Line, field: Text) {
+  if field == "price" {
+    {words.money(line.price)}
+  } else {
+    "{line.board} "
+    <small class="when muted">{line.replaced}</small>
+  }
+}
+
+view Subtotal(group: data_table.Group, field: Text) {
+  if field == "price" {
+    {words.money(@lines.filter(line => line.section == group.name).sum(line => line.price))}
+  }
 }
 
 view StillToCome() {

@@ -71,6 +71,8 @@ test "a new job has nothing to bill" {
   show_bill(tab)
   expect tab.is_visible("No boards have been replaced.")
   expect total_shown(tab) == "Total for 0 boards $0.00"
+  tab.set_printing(true)
+  expect tab.is_visible("No boards have been replaced.")
 }
 
 test "the printed page is the bill, without the controls or a toast" {
@@ -117,18 +119,25 @@ test "a long bill is printed whole" {
 }
 
 type Planks = Int where 1 <= it <= 90
-type Reading = fold_a | fold_b | scroll_down | narrow_window
+type Reading = fold_first | fold_last | scroll_down | narrow_window
+type Readings = List<Reading> where it.size <= 5
+
+// Only the rows that are in view are drawn, so there may be no heading to fold.
+fn fold(tab: BrowserTab, sections: [Str]) {
+  headings = sections.map(section => css("tbody button", showing: "{section}: Mill"))
+  tab.click(headings.first_where(heading => tab.is_visible(heading)) else return)
+}
 
 test "however the bill has been read, each board is printed once" (
   planks: Planks,
-  reading: List<Reading>,
+  reading: Readings,
 ) {
   set_time_limit(120s)
   tab = open_long_bill(planks)
   for step in reading {
     match step {
-      :fold_a => tab.click(css("tbody button", showing: "A: Mill"))
-      :fold_b => tab.click(css("tbody button", showing: "B: Mill"))
+      :fold_first => fold(tab, ["A", "B"])
+      :fold_last => fold(tab, ["B", "A"])
       :scroll_down => tab.scroll_by(css(".total"), 0.0, 600.0)
       :narrow_window => tab.resize(360, 640)
     }
