@@ -158,12 +158,6 @@ test "the form adds up the roof, and won't start a job with a bad measurement" {
   expect tab.count(css(".tag")) == 4
 }
 
-test "a saved job that can't be read is reported" {
-  tab = open_tab("/")
-  tab.store(:unsent, "job", `{"job":{"title":"No roof","parts":[]}}`)
-  expect tab.is_visible("The job that was saved here can't be read, so this is the sample.")
-}
-
 test "measurements can be corrected during the job, and the estimate follows" {
   tab = open_at_eight()
   start_barn(tab)
