@@ -14,6 +14,9 @@ import ./words
 // A roof is often out of reach of a signal.
 const config = site.Config { offline: site.Offline { files: ["icon.svg"] } }
 
+// Nothing that's saved, whether or not it can be read, is given up without a yes.
+claim before state.start(seen, _) { seen is :nothing or dialog.confirm returned true }
+
 type Screen = roof | pace | repairs
 
 view Page() {

@@ -39,20 +39,27 @@ pub fn carry_out(edit job: Job, seen: Job, decision: Decision) {
   }
 }
 
-// `seen` is the job that he agreed to erase, or none if he wasn't asked.
-pub fn next_job(saved: Job?, seen: Job?, take fresh: Job) -> Job {
+// What the browser holds. Text that can't be read may still be a job, with a bill.
+pub type Kept = nothing | unreadable | job(Job)
+
+// `seen` is what he agreed to erase, which is nothing if he wasn't asked.
+pub fn next_job(saved: Kept, seen: Kept, take fresh: Job) -> Job {
   // No other job is erased, nor any tap that he hadn't seen.
-  claim succeeds
-    == (saved is not some(previous) or (seen is some(agreed) and is_as_seen(previous, agreed)))
+  claim succeeds == match saved {
+    :nothing => true
+    :unreadable => seen is :unreadable
+    :job(previous) => seen is :job(agreed) and is_as_seen(previous, agreed)
+  }
   claim if succeeds { is_as_seen(result, old fresh) }
-  claim if succeeds and saved is some(previous) {
+  claim if succeeds and saved is :job(previous) {
     result.prices == previous.prices
       and result.usual == previous.usual
       and result.limits == previous.limits
   }
 
-  previous = saved else return fresh
-  check_unchanged(previous, seen else fail Outdated.roof)
+  :job(previous) = saved else return fresh
+  :job(agreed) = seen else fail Outdated.roof
+  check_unchanged(previous, agreed)
   previous.followed_by(fresh)
 }
 

@@ -8,7 +8,7 @@ import widgets/toasts
 import ./bill { Price }
 import ./day { Stamp, hour }
 import ./deadline { Limits }
-import ./decision { Decision, Outdated, carry_out, next_job }
+import ./decision { Decision, Kept, Outdated, carry_out, next_job }
 import ./forecast { forecast }
 import ./job { Entry, Job }
 import ./pace { Chore, Pace }
@@ -31,6 +31,7 @@ var practice = sample_job(@real_now.date)
 
 pub live own_job = @saved.value.job
 pub live is_unreadable = @saved.is_unreadable
+pub live kept = kept_in(@saved.value, @is_unreadable)
 pub live is_sample = @wants_sample or @own_job is none
 pub live job = if @is_sample { @practice } else { @own_job else @practice }
 pub live now = if @is_sample { @practice_now } else { @real_now }
@@ -58,6 +59,10 @@ fn read_clock() -> Stamp {
   moment = Clock.now()
   local = moment + (locale.utc_offset(moment) else panic("the device has a time zone"))
   Stamp { date: time.date(local), second: time.time_of_day(local).ms_since_midnight() / 1000 }
+}
+
+fn kept_in(stored: Saved, is_garbled: Bool) -> Kept {
+  if is_garbled { :unreadable } else { :job(stored.job else return :nothing) }
 }
 
 fn change<E>(make_change: pure fn(edit Job) fails E) fails E {
@@ -104,9 +109,10 @@ pub action take_back(entry: Entry) {
   }
 }
 
-// This replaces the foreman's own job, if he has one. `seen` is the one that he agreed to erase.
-pub fn start(seen: Job?, fresh: Job) {
-  @saved.change(it => it.job = next_job(it.job, seen, fresh))
+// This replaces the foreman's own job, if he has one. `seen` is what he agreed to erase.
+pub fn start(seen: Kept, fresh: Job) {
+  is_garbled = @is_unreadable
+  @saved.change(it => it.job = next_job(kept_in(it, is_garbled), seen, fresh))
   @wants_sample = false
 }
 

@@ -74,8 +74,8 @@ view SampleBar() {
 action start_job(measured: Measurements) {
   skip if running
 
-  seen = copy state.own_job
-  if seen is some(previous) {
+  seen = copy state.kept
+  if seen is :job(previous) {
     detail = "Its diary and its bill will be erased. Your prices and usual paces are kept."
     is_sure = await dialog.confirm(
       "Replace {previous.title}?",

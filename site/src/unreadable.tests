@@ -1,6 +1,6 @@
 // What's saved may have been written by another version of the page, and still hold a bill.
 import test_tabs { BrowserTab, css, open_tab }
-import ./page_helpers { click_each, start_barn }
+import ./page_helpers { click_each, enter, show_screen, start_barn }
 
 with test_tabs
 
@@ -44,4 +44,36 @@ test "a tap in a tab that hasn't heard of an unreadable job doesn't replace it" 
   tab.store(:unsent, "job", no_roof, is_heard: false)
   tab.click("Add plank")
   expect tab.stored(:unsent, "job") == no_roof
+}
+
+type Attempt = new_job | agreed_new_job | tap | undo | remeasure | deadline | price | usual_pace
+
+// Each brings up its form or question first, and the last step is what would save.
+test "nothing that's done to a job replaces text that has since become unreadable" {
+  attempt = each(Attempt.all)
+  tab = open_tab("/")
+  if attempt != :new_job { start_barn(tab) }
+  match attempt {
+    :new_job => tab.click("Set up my roof")
+    :agreed_new_job => click_each(tab, ["Job", "Start a new job", "Start the job"])
+    :remeasure => click_each(tab, ["Job", "Change the measurements"])
+    :price => show_screen(tab, "Repairs")
+    :usual_pace => show_screen(tab, "Pace")
+    :tap | :undo | :deadline => {}
+  }
+
+  tab.store(:unsent, "job", no_roof, is_heard: false)
+  match attempt {
+    :new_job => tab.click("Start the job")
+    :agreed_new_job => tab.click("Replace it")
+    :tap => tab.click("A worker joins")
+    :undo => tab.click("Undo")
+    :remeasure => tab.click("Save")
+    :deadline => tab.type("Safety margin", "45 min")
+    :price => enter(tab, "Deck plank, $", "41.25")
+    :usual_pace => enter(tab, "Usual minutes for Shingling", "70")
+  }
+
+  expect tab.stored(:unsent, "job") == no_roof
+  expect tab.is_visible(report)
 }
