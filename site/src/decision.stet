@@ -50,6 +50,7 @@ pub fn next_job(saved: Kept, seen: Kept, take fresh: Job) -> Job {
     :unreadable => seen is :unreadable
     :job(previous) => seen is :job(agreed) and is_as_seen(previous, agreed)
   }
+
   claim if succeeds { is_as_seen(result, old fresh) }
   claim if succeeds and saved is :job(previous) {
     result.prices == previous.prices
@@ -57,6 +58,7 @@ pub fn next_job(saved: Kept, seen: Kept, take fresh: Job) -> Job {
       and result.limits == previous.limits
   }
 
+  if saved is :unreadable and seen is not :unreadable { fail Outdated.roof }
   :job(previous) = saved else return fresh
   :job(agreed) = seen else fail Outdated.roof
   check_unchanged(previous, agreed)

@@ -29,8 +29,11 @@ var wants_sample = false
 var practice_now = Stamp { date: @real_now.date, second: sample.starts_at }
 var practice = sample_job(@real_now.date)
 
-pub live own_job = @saved.value.job
-pub live is_unreadable = @saved.is_unreadable
+// After a failed save, what can't be read is only the text that he agreed to replace.
+pub live is_unreadable = @saved.is_unreadable and not @saved.has_failed
+
+// The slot keeps its last value when the text stops being readable, but that's no longer the job.
+pub live own_job = if @is_unreadable { none } else { @saved.value.job }
 pub live kept = kept_in(@saved.value, @is_unreadable)
 pub live is_sample = @wants_sample or @own_job is none
 pub live job = if @is_sample { @practice } else { @own_job else @practice }
@@ -65,9 +68,17 @@ fn kept_in(stored: Saved, is_garbled: Bool) -> Kept {
   if is_garbled { :unreadable } else { :job(stored.job else return :nothing) }
 }
 
-fn change<E>(make_change: pure fn(edit Job) fails E) fails E {
-  if @is_sample { return make_change(edit @practice) }
+// Returns false, and saves nothing, if the job has gone, or can no longer be read.
+fn change<E>(make_change: pure fn(edit Job) fails E) -> ignorable Bool fails E {
+  if @is_sample {
+    make_change(edit @practice)
+    return true
+  }
+
+  @saved.read_again()
+  if @own_job is none { return false }
   @saved.change(it => if edit it.job is some(own) { make_change(edit own) })
+  true
 }
 
 pub fn set_price(lumber: Lumber, price: Price) { change(it => it.prices.set(lumber, price)) }
@@ -79,7 +90,9 @@ pub fn change_limits(make_change: pure fn(edit Limits)) {
 }
 
 // This is the views' only way to change a job's name, its measurements or its diary.
-pub fn decide(seen: Job, decision: Decision) { change(it => carry_out(edit it, seen, decision)) }
+pub fn decide(seen: Job, decision: Decision) {
+  if not change(it => carry_out(edit it, seen, decision)) { fail Outdated.roof }
+}
 
 pub fn record(tap: Tap) { record_answer(copy @job, tap) }
 
@@ -111,6 +124,7 @@ pub action take_back(entry: Entry) {
 
 // This replaces the foreman's own job, if he has one. `seen` is what he agreed to erase.
 pub fn start(seen: Kept, fresh: Job) {
+  @saved.read_again()
   is_garbled = @is_unreadable
   @saved.change(it => it.job = next_job(kept_in(it, is_garbled), seen, fresh))
   @wants_sample = false

@@ -75,14 +75,18 @@ action start_job(measured: Measurements) {
   skip if running
 
   seen = copy state.kept
-  if seen is :job(previous) {
-    detail = "Its diary and its bill will be erased. Your prices and usual paces are kept."
-    is_sure = await dialog.confirm(
-      "Replace {previous.title}?",
-      detail: detail,
-      accept: "Replace it",
-      is_destructive: true,
-    )
+  if seen is not :nothing {
+    (question, detail) = if seen is :job(previous) {
+      (
+        "Replace {previous.title}?",
+        "Its diary and its bill will be erased. Your prices and usual paces are kept.",
+      )
+    } else {
+      ("Replace the saved job?", "It can't be read, and will be replaced by this one.")
+    }
+
+    is_sure =
+      await dialog.confirm(question, detail: detail, accept: "Replace it", is_destructive: true)
     if not is_sure { return }
   }
 

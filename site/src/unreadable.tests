@@ -32,6 +32,13 @@ test "a saved job that can't be read is replaced only after a question" {
   }
 }
 
+test "a job that he has agreed to takes taps, even while the device is too full to save it" {
+  tab = open_unreadable()
+  tab.set_storage_full(true)
+  click_each(tab, ["Set up my roof", "Start the job", "Replace it", "Add plank", "Add plank"])
+  expect tab.texts(css("h1, .tag .rot")) == ["Today's roof", "2 rot"]
+}
+
 test "with nothing saved, there's no question" {
   tab = open_tab("/")
   click_each(tab, ["Set up my roof", "Start the job"])
@@ -75,5 +82,5 @@ test "nothing that's done to a job replaces text that has since become unreadabl
   }
 
   expect tab.stored(:unsent, "job") == no_roof
-  expect tab.is_visible(report)
+  expect tab.is_visible(report) and tab.texts(css("h1")) == ["14 Alder Lane"]
 }
