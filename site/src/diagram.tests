@@ -1,5 +1,5 @@
-import test_tabs { css, open_tab, wait }
-import ./page_helpers { enter }
+import test_tabs { BrowserTab, css, open_tab, wait }
+import ./page_helpers { click_each, enter, part_field, start_barn }
 
 with test_tabs
 
@@ -26,6 +26,37 @@ test "a tap anywhere on a section selects it" {
   expect tab.texts(css(".outlook")) == ["Watertight. About 1 h 10 min to shingle."]
 }
 
+fn expect_apart(tab: BrowserTab, labels: Str) {
+  boxes = tab.bounding_boxes(css(labels))
+  for i, box in boxes { expect not boxes[..i].any(other => other.overlaps(box)) }
+}
+
+// A click fails if anything is over the middle of its target.
+fn expect_each_selects_its_section(tab: BrowserTab, count: Size) {
+  expect tab.texts(css(".tag b")).size == count
+  for index in 0..count {
+    tab.click(css(".tag b", text: letter(index)))
+    expect tab.texts(css(".panel .letter")) == [letter(index)]
+  }
+}
+
+test "every section of a small garage that's cut in six has a letter to read and tap" {
+  set_time_limit(120s)
+  tab = open_tab("/")
+  tab.resize(each(360, 390, 1280), 800)
+  start_barn(tab)
+  click_each(tab, ["Job", "Change the measurements", "Add a garage, porch or wing"])
+  for (field, text) in [("width", "12"), ("depth", "8"), ("strips", "6")] {
+    tab.type(part_field(2, field), text)
+  }
+
+  expect_apart(tab, ".preview b")
+  tab.click("Save")
+  expect_apart(tab, ".tag")
+  expect_each_selects_its_section(tab, 16)
+  expect not tab.overflows_horizontally(css("html"))
+}
+
 test "the tags of narrow sections don't cover each other" {
   tab = open_tab("/")
   tab.resize(each(360, 1280), 800)
@@ -35,9 +66,8 @@ test "the tags of narrow sections don't cover each other" {
   tab.click("Start the job")
   tab.click("A worker joins")
   enter(tab, "Quit or dusk", "17:00")
-  boxes = tab.bounding_boxes(css(".tag"))
-  expect boxes.size == 16
-  for i, box in boxes { expect not boxes[..i].any(other => other.overlaps(box)) }
+  expect tab.texts(css(".drawing .tag")).size == 16
+  expect_apart(tab, ".tag")
 }
 
 test "on a phone, a double tap on a section only selects it" {
