@@ -1,8 +1,7 @@
-import json
 import test_tabs { BrowserTab, css, open_tab }
 import ./helpers { at }
 import ./job { Entry, Job }
-import ./page_helpers { enter, start_barn }
+import ./page_helpers { enter, open_job, start_barn }
 import ./roof { Part }
 import ./tally { Tap }
 
@@ -97,8 +96,7 @@ fn open_long_bill(planks: Int) -> BrowserTab {
 
   diary = taps.map(tap => Entry { at: at(8, 0), tap })
   job = Job { title: "The mill", parts: [Part { name: "Mill", width: 60, depth: 40 }], diary }
-  tab = open_tab("/")
-  tab.store(:unsent, "job", `{"job":` + json.encode(job) + "}")
+  tab = open_job(job)
   show_bill(tab)
   tab
 }

@@ -1,5 +1,9 @@
 import test_tabs { BrowserTab, css, open_tab, wait }
-import ./page_helpers { click_each, enter, part_field, start_barn }
+import ./helpers { at }
+import ./job { Entry, Job }
+import ./page_helpers { click_each, enter, open_job, part_field, show_screen, start_barn }
+import ./roof { Part }
+import ./tally { Change }
 
 with test_tabs
 
@@ -55,6 +59,36 @@ test "every section of a small garage that's cut in six has a letter to read and
   expect_apart(tab, ".tag")
   expect_each_selects_its_section(tab, 16)
   expect not tab.overflows_horizontally(css("html"))
+}
+
+type Parts = List<Part> where 1 <= it.size <= 3
+type Width = Int where 320 <= it <= 1400
+
+// Every `nth` section is open, with one board billed and one rotten, which makes its tag bigger.
+type Nth = Int where 1 <= it <= 4
+
+test "on any roof and in any window, no letter is covered or shrunk" (
+  parts: Parts,
+  width: Width,
+  nth: Nth,
+) {
+  set_time_limit(120s)
+  count = roof.lay_out(parts).facets.size
+  changes = [Change.move_to(:tearing_off), :add_replaced_board(:plank), :mark_rot(:plank)]
+  var job = Job { title: "Any roof", parts: parts.map(part => Part { ..part, name: "Roof" }) }
+  for index in 0..count by nth {
+    job.diary.extend(changes.map(change => Entry { at: at(8, 0), tap: :section(index, change) }))
+  }
+
+  tab = open_job(job)
+  tab.resize(width, 800)
+  expect_apart(tab, ".tag")
+  expect tab.bounding_boxes(css(".tag b")).all(box => box.height >= 15.5)
+  expect_each_selects_its_section(tab, count)
+
+  show_screen(tab, "Repairs")
+  expect tab.texts(css(".map b")).size == count.ceil_div(nth)
+  expect_apart(tab, ".map b")
 }
 
 test "the tags of narrow sections don't cover each other" {

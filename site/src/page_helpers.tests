@@ -1,4 +1,6 @@
-import test_tabs { BrowserTab, css, open_blank_tab, wait }
+import json
+import test_tabs { BrowserTab, css, open_blank_tab, open_tab, wait }
+import ./job { Job }
 
 // Opens the page once this long has passed. A test begins at 9:00 AM in UTC.
 pub fn open_after(delay: Duration, zone: Str = "UTC") -> BrowserTab {
@@ -10,6 +12,12 @@ pub fn open_after(delay: Duration, zone: Str = "UTC") -> BrowserTab {
 }
 
 pub fn open_at_eight() -> BrowserTab { open_after(23h) }
+
+pub fn open_job(job: Job) -> BrowserTab {
+  tab = open_tab("/")
+  tab.store(:unsent, "job", `{"job":` + json.encode(job) + "}")
+  tab
+}
 
 pub fn part_field(part: Int, name: Str) -> Text {
   css("fieldset[aria-label='Part {part}'] [name={name}]")
