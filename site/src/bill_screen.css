@@ -14,7 +14,8 @@
 .total b { font-size: 1.8rem; font-variant-numeric: tabular-nums }
 
 .map { --drawing-height: 14rem; margin: 0; break-inside: avoid; text-align: center }
-.map b { color: #1d1b19; font-size: .9rem; white-space: nowrap }
+.map b { color: #1d1b19; font-size: .9rem; line-height: 1; white-space: nowrap }
+.map :global(.below b) { color: inherit }
 
 @media screen { .on-paper { display: none } }
 

@@ -4,7 +4,7 @@ import icons { Icon }
 import extra/data_table
 import widgets/toasts
 import ./bill { Charge, Usd }
-import ./diagram { Drawing, Pin, Surface }
+import ./diagram { Drawing, Surface }
 import ./roof { letter }
 import ./section { Lumber }
 import ./state
@@ -134,11 +134,9 @@ view RepairMap() {
           <Surface facet={facet} stage={if is_billed { :repaired } else { :old_roof }}/>
         }
       }
-      for i, facet in state.plan.facets key i {
+      view label(i) {
         count = @charges.count(charge => charge.section == i)
-        if count > 0 {
-          <Pin facet={facet} bounds={state.plan.bounds}><b>"{letter(i)} ×{count}"</b></Pin>
-        }
+        if count > 0 { <b>"{letter(i)} ×{count}"</b> }
       }
     </Drawing>
     <figcaption>"Where the new boards went, with the street at the bottom."</figcaption>

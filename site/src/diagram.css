@@ -54,6 +54,30 @@ polygon { vector-effect: non-scaling-stroke; stroke-linejoin: round }
   pointer-events: none;
 }
 
+.pin.moved { visibility: hidden; overflow: clip }
+
+/* The space above is for a tag that overhangs the drawing, and that between rows for a badge. */
+.below { margin-block: 1.25rem .5rem; text-align: center }
+
+.below ul {
+  display: grid;
+  grid-template-columns: repeat(auto-fit, var(--label-width, 4.5rem));
+  justify-content: center;
+  gap: var(--label-gap, 1rem) .25rem;
+  margin: var(--label-gap, 1rem) 0 0;
+  padding: 0;
+}
+
+.below li { display: grid; align-content: start; justify-items: center; gap: .35rem; margin: 0 }
+
+.below small {
+  color: var(--foreground);
+  font-size: .75rem;
+  line-height: 1.15;
+  overflow-wrap: anywhere;
+  text-wrap: balance;
+}
+
 .tag {
   display: grid;
   position: relative;
@@ -105,6 +129,8 @@ polygon { vector-effect: non-scaling-stroke; stroke-linejoin: round }
 .legend span { display: flex; align-items: center; gap: .35rem }
 .swatch { flex: none; width: 1.3em; height: 1.3em; border-radius: .3em }
 
+@media (width >= 40rem) { .diagram { --label-width: 7rem } }
+
 @media (width < 40rem) {
   .tag { min-width: 2rem; min-height: 2rem; padding: .1rem }
   .tag small { display: none }
@@ -115,4 +141,7 @@ polygon { vector-effect: non-scaling-stroke; stroke-linejoin: round }
 @container (width < 2.4rem) {
   .tag { min-width: 85cqw; padding: 0; border-radius: .3rem }
   .tag b { font-size: .9rem }
+
+  /* The ring stops short of the next tag. */
+  .tag[aria-pressed=true] { box-shadow: 0 0 0 min(3px, 9cqw) white, 0 0 0 min(5px, 15cqw) #1d1b19 }
 }

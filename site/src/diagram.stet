@@ -1,4 +1,6 @@
 // The roof from above. Each stage has the look of its material, so it reads at a glance.
+import browser
+import ./crowding { Label, crowded }
 import ./roof { Bounds, Facet, Plan, Point, letter }
 import ./section { Section }
 import ./stage { Stage }
@@ -26,32 +28,73 @@ pub view Diagram(selected: Size, on.select: Size) {
           <polygon class="edge selected" points={points(facet)}/>
         }
       }
-      for i, facet in state.plan.facets key i {
-        <Pin facet={facet} bounds={state.plan.bounds}>
-          <Tag
-            index={i}
-            name={facet.name}
-            section={state.tally.sections[i]}
-            aria-pressed={selected == i}
-            on.click={on.select(i)}
-          />
-        </Pin>
+      view label(i) {
+        <Tag
+          index={i}
+          name={state.plan.facets[i].name}
+          section={state.tally.sections[i]}
+          aria-pressed={selected == i}
+          on.click={on.select(i)}
+        />
       }
     </Drawing>
     <Legend/>
   </figure>
 }
 
-// The labels are HTML over the SVG, so that they keep their size on a phone.
-pub view Drawing(plan: Plan, shapes: view(), children: view()) {
+// The labels are HTML over the SVG, so that they keep their size on a phone. One that has no room
+// is listed below, and its pin is kept out of sight, to tell when there's room again.
+pub view Drawing(plan: Plan, shapes: view(), label: view(Size)) {
+  var moved = Set<Size>()
   live frame = framed(plan.bounds)
 
-  <div class="drawing" style.--ratio="{@frame.width / @frame.height}">
+  fn find_room(drawing: HTMLElement) { @moved = crowded(measure_labels(drawing)) }
+
+  fn watch(drawing: HTMLElement) {
+    ResizeObserver(_ => find_room(drawing)).observe(drawing)
+    window.on_resize(_ => find_room(drawing))
+    MutationObserver(_ => find_room(drawing))
+      .observe(drawing, subtree: true, child_list: true, character_data: true, attribute_filter: [
+        "style",
+      ])
+  }
+
+  <div class="drawing" style.--ratio="{@frame.width / @frame.height}" on.mount={watch(element)}>
     <svg viewBox="{@frame.x} {@frame.y} {@frame.width} {@frame.height}" aria-hidden="true">
       shapes()
     </svg>
-    children()
+    for i, facet in plan.facets key i {
+      <Pin facet={facet} frame={@frame} is_moved={@moved.has(i)}>label(i)</Pin>
+    }
   </div>
+  if not @moved.is_empty() {
+    <div class="below">
+      <small>"No room on the drawing for:"</small>
+      <ul>
+        for i, facet in plan.facets key i {
+          if @moved.has(i) {
+            <li>label(i) <small class="where">{facet.name}</small></li>
+          }
+        }
+      </ul>
+    </div>
+  }
+}
+
+fn measure_labels(drawing: HTMLElement) -> List<Label> {
+  var labels = List<Label>()
+  for index, pin in drawing.query_selector_all(".pin") {
+    body = pin.first_element_child else continue
+    badge = pin.query_selector(".rot").map(it => bounds_of(it))
+    labels.push(Label { index, body: bounds_of(body), badge })
+  }
+
+  labels
+}
+
+fn bounds_of(element: Element) -> Bounds {
+  box = element.get_bounding_client_rect()
+  Bounds { left: box.left, top: box.top, right: box.right, bottom: box.bottom }
 }
 
 // A keyboard or a screen reader reaches a section by its tag instead.
@@ -63,11 +106,12 @@ pub view Surface(facet: Facet, stage: Stage, ...g) {
 }
 
 // A pin is as wide as its section, so that the style sheet can shrink a label to fit.
-pub view Pin(facet: Facet, bounds: Bounds, children: view()) {
-  (point, frame) = (facet.center(), framed(bounds))
+view Pin(facet: Facet, frame: Frame, is_moved: Bool, children: view()) {
+  point = facet.center()
 
   <div
     class="pin"
+    class.moved={is_moved}
     style.width="{facet.width() / frame.width * 100.0}%"
     style.left="{(point.x - frame.x) / frame.width * 100.0}%"
     style.top="{(point.y - frame.y) / frame.height * 100.0}%"

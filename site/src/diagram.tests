@@ -56,8 +56,11 @@ test "every section of a small garage that's cut in six has a letter to read and
 
   expect_apart(tab, ".preview b")
   tab.click("Save")
+  click_each(tab, ["Section F", "Add plank"])
   expect_apart(tab, ".tag")
   expect_each_selects_its_section(tab, 16)
+  expect tab.texts(css(".drawing .tag b")) == ["A", "B", "C", "D"]
+  expect tab.texts(css(".below .where"))[5..7] == ["Garage right 6", "Garage left 1"]
   expect not tab.overflows_horizontally(css("html"))
 }
 
@@ -89,6 +92,21 @@ test "on any roof and in any window, no letter is covered or shrunk" (
   show_screen(tab, "Repairs")
   expect tab.texts(css(".map b")).size == count.ceil_div(nth)
   expect_apart(tab, ".map b")
+}
+
+test "tags go back on the drawing when there's room again" {
+  tab = open_job(Job { title: "Long", parts: [Part { name: "Shed", width: 60, depth: 8 }] })
+  for (width, below) in [(1280, 0), (360, 2), (1280, 0)] {
+    tab.resize(width, 800)
+    expect tab.texts(css(".below .tag")).size == below
+    expect tab.texts(css(".tag")).size == 2
+  }
+}
+
+test "the sample's tags all have room on the drawing" {
+  tab = open_tab("/")
+  tab.resize(each(340, 390, 900, 1280), 800)
+  expect tab.texts(css(".drawing .tag")).size == 9
 }
 
 test "the tags of narrow sections don't cover each other" {

@@ -17,7 +17,13 @@ h2, footer { grid-column: 1 / -1 }
   text-align: center;
 }
 
-.preview b { color: white; text-shadow: 0 1px 3px black }
+.preview b { color: white; line-height: 1; text-shadow: 0 1px 3px black }
+
+/* The preview stays over the fields, so its list is kept to bare letters. */
+.preview :global(.below) { --label-width: 1.5rem; --label-gap: .2rem; max-height: 5rem; margin: 0; overflow-y: auto }
+.preview :global(.below b) { color: inherit; text-shadow: none }
+.preview :global(.where) { display: none }
+
 .preview figcaption { margin: 0; color: var(--foreground); font-weight: 600 }
 
 .fields { display: grid; grid-template-columns: minmax(0, 1fr); gap: .8rem }

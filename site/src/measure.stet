@@ -3,7 +3,7 @@ import icons { Icon }
 import locale
 import unicode
 import widgets/dialog
-import ./diagram { Drawing, Pin, Surface }
+import ./diagram { Drawing, Surface }
 import ./pace { square }
 import ./roof { Part, Shape, Side, letter, max_strips }
 
@@ -76,9 +76,7 @@ view Preview(parts: List<Part>) {
       view shapes() {
         for i, facet in @plan.facets key i { <Surface facet={facet} stage={:old_roof}/> }
       }
-      for i, facet in @plan.facets key i {
-        <Pin facet={facet} bounds={@plan.bounds}><b>{letter(i)}</b></Pin>
-      }
+      view label(i) { <b>{letter(i)}</b> }
     </Drawing>
     <small>"The street is on this side."</small>
     <figcaption>

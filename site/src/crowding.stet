@@ -1,0 +1,42 @@
+// Which of a drawing's labels have no room on it, and so go below it.
+import ./roof { Bounds }
+
+// Where a label falls on the screen. Each is drawn over those before it, and so is its badge.
+pub data Label { index: Size, body: Bounds, badge: Bounds? }
+
+// If one of a pile stayed, it would lie over the others' sections and take their taps. So all go.
+pub fn crowded(labels: [Label]) -> Set<Size> {
+  // Nothing that stays is over a label that stays.
+  claim every i, upper in labels {
+    every lower in labels[..i] {
+      result.has(upper.index) or result.has(lower.index) or not covers(upper, lower)
+    }
+  }
+
+  // If nothing is covered, every label stays.
+  claim result.is_empty() or any i, upper in labels {
+    any lower in labels[..i] { covers(upper, lower) }
+  }
+
+  var moved = Set<Size>()
+  for i, upper in labels {
+    for lower in labels[..i] {
+      if overlap(upper.body, lower.body) {
+        moved.add(lower.index)
+        moved.add(upper.index)
+      } else if upper.badge is some(badge) and overlap(badge, lower.body) {
+        moved.add(upper.index)
+      }
+    }
+  }
+
+  moved
+}
+
+spec fn covers(upper: Label, lower: Label) -> Bool {
+  overlap(upper.body, lower.body) or (upper.badge is some(badge) and overlap(badge, lower.body))
+}
+
+fn overlap(a: Bounds, b: Bounds) -> Bool {
+  a.left < b.right and b.left < a.right and a.top < b.bottom and b.top < a.bottom
+}
