@@ -39,6 +39,8 @@ h1, h2, h3, p { margin: 0 }
 /* A row with a button heads a group, and keeps its shading. */
 .box tr:not(:has(button)) { --row-background: var(--card) }
 
+.sample-note { padding: .4rem .8rem; border-radius: var(--radius); background: var(--note); font-size: .9rem }
+
 .roof-screen {
   display: grid;
   grid-template-columns: minmax(0, 1fr) 23rem;

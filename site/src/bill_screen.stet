@@ -43,6 +43,9 @@ pub view BillScreen() {
     <div class="box aside">
       <h2>"Price of each board"</h2>
       <p class="muted">"Include the labor. A change applies to the whole bill."</p>
+      if state.is_sample {
+        <p class="sample-note">"Prices that you set on the sample don't go on to a real job."</p>
+      }
       for lumber in Lumber.all { <PriceField lumber={lumber}/> }
       <button class="primary" on.click={Window.print()}>
         <Icon name={icons.printer}/>"Print the bill"

@@ -21,6 +21,11 @@ pub view PaceScreen() {
         <h2>"Today's pace"</h2>
         <p>"The minutes that one worker takes for a square (100 sq ft), or for a board."</p>
       </hgroup>
+      if state.is_sample {
+        <p class="sample-note">
+          "Usual paces that you set on the sample don't go on to a real job."
+        </p>
+      }
       <PaceTable/>
       if @passed_over > 0 {
         <p class="alert warning">
