@@ -1,7 +1,7 @@
 // The sample is for playing with, so nothing that's done there reaches a real job.
 import test_tabs { BrowserTab, css, open_tab }
 import ./pace { Chore }
-import ./page_helpers { click_each, enter, show_screen, start_barn }
+import ./page_helpers { click_each, enter, show_screen, start_barn, start_day }
 import ./section { Lumber }
 
 with test_tabs
@@ -51,4 +51,57 @@ test "each price and pace goes on to the next job unless a note beside it says t
     expect is_kept == (place == :own_job)
     expect is_kept != was_warned[i]
   }
+}
+
+test "the sample's deadline, prices and paces are its own" {
+  tab = start_day()
+  click_each(tab, ["Job", "Practice on the sample"])
+  enter(tab, "Quit or dusk", "20:00")
+  show_screen(tab, "Pace")
+  enter(tab, "Usual minutes for Waterproofing", "5")
+  show_screen(tab, "Repairs")
+  enter(tab, "Deck plank, $", "1.00")
+  expect tab.texts(css(".total b")) == ["$255.00"]
+  tab.click("Back to my job")
+  expect tab.value("Deck plank, $") == "38.50"
+  show_screen(tab, "Pace")
+  expect tab.value("Usual minutes for Waterproofing") == "20"
+  show_screen(tab, "Roof")
+  expect tab.value("Quit or dusk") == "17:00"
+}
+
+test "every control changes the sample in practice, and none changes what's saved" {
+  set_time_limit(120s)
+  tab = start_day()
+  saved = tab.stored(:unsent, "job")
+  click_each(tab, ["Job", "Practice on the sample"])
+  always(
+    () => tab.stored(:unsent, "job") == saved,
+    () => {
+      for target in [
+        "A worker joins", "Break", "4 back up", "A worker leaves", "Add fascia", "Replace A2",
+        "Strike out A3", "Undo", "Put it back", "Repaired", "Waterproofed", "Skip 15 minutes",
+        "Clear Rain due", "Clear Quit or dusk", "Start over",
+      ] {
+        before = tab.texts(css(".top-bar, .roof-screen"))
+        tab.click(target)
+        expect tab.texts(css(".top-bar, .roof-screen")) != before
+      }
+
+      for field in ["Rain due", "Quit or dusk"] { enter(tab, field, "19:00") }
+      tab.type("Safety margin", "45 min")
+      click_each(tab, ["Section C", "Add plank", "Yes, just bill it"])
+      click_each(tab, ["Job", "Change the measurements"])
+      tab.type("Address or job name", "Only practice")
+      tab.click("Save")
+      expect tab.texts(css("h1, .badge")) == ["Only practice", "$331.00"]
+      for (screen, field) in settings() {
+        show_screen(tab, screen)
+        enter(tab, field, "7")
+      }
+
+      expect tab.texts(css(".top-bar .badge")) == ["$35.00"]
+      tab.click("Back to my job")
+    },
+  )
 }
