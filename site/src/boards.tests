@@ -1,4 +1,6 @@
-import test_tabs { css, open_tab }
+import test_tabs { BrowserTab, css, open_tab }
+import ./page_helpers { click_each, show_screen, start_day, strip, tap }
+import ./section { Lumber }
 
 with test_tabs
 
@@ -40,4 +42,71 @@ test "a board that was missed is either billed or reopens its section" {
   tab.click("Add plywood")
   tab.click("No, reopen the section")
   expect tab.texts(css(".tag.open")) == ["A Stripped 2 rot", "C Stripped 1 rot"]
+}
+
+fn total(tab: BrowserTab) -> Text { tab.texts(css(".top-bar .badge")).join("") }
+
+// The bill's headings and boards, without their times and prices.
+fn billed(tab: BrowserTab) -> List<Text> {
+  show_screen(tab, "Repairs")
+  rows = tab.texts(css(".on-screen tbody tr:has(td, th)"))
+  show_screen(tab, "Roof")
+  rows.map(row => row.cut(':').0.cut_text(" Mar ").0)
+}
+
+test "each board is billed as it was named and tapped" {
+  tab = start_day()
+  strip(tab, "A", 45m)
+  click_each(tab, ["Add plywood", "Add fascia", "Replace A2"])
+  expect total(tab) == "$64.00"
+  tab.click("Repaired")
+  expect total(tab) == "$159.00"
+  click_each(tab, ["Add fascia", "Yes, just bill it"])
+  expect total(tab) == "$223.00"
+  click_each(tab, ["Add plywood", "No, reopen the section", "Repaired"])
+  expect total(tab) == "$318.00"
+  expect billed(tab)
+    == ["A", "A1 Plywood sheet", "A2 Fascia board", "A3 Fascia board", "A4 Plywood sheet"]
+}
+
+test "Replace and Strike out change the board that they name, and no other" {
+  set_time_limit(120s)
+  tab = start_day()
+  for section in ["A", "C"] {
+    strip(tab, section, 45m)
+    click_each(tab, ["Add plank", "Add plank", "Add plywood", "Add plank", "Add plank"])
+    click_each(tab, ["Strike out {section}1", "Replace {section}3"])
+  }
+
+  before = tab.texts(css(".boards li"))
+  for (button, numbers, outcome) in [
+    ("Replace", [2, 4, 5], "replaced 9:30 AM"),
+    ("Strike out", [2, 3, 4, 5], "struck out"),
+  ] {
+    for number in numbers {
+      tap(tab, "C", "{button} C{number}")
+      var rows = copy before
+      lumber = if number == 3 { "Plywood sheet" } else { "Deck plank" }
+      rows[number - 1] = "C{number} {lumber} {outcome}"
+      expect tab.texts(css(".boards li")) == rows
+      charged =
+        rows.filter(it => it.contains(" replaced ")).map(it => Text(it.cut_text(" replaced ").0))
+      expect billed(tab).filter(it => it.size > 1) == [Text("A3 Plywood sheet")] + charged
+      tab.click("Undo")
+    }
+  }
+}
+
+test "a board is billed as the lumber that was tapped, whenever it's found" {
+  set_time_limit(120s)
+  (lumber, six_cost) =
+    each([(Lumber.plywood, "$570.00"), (:plank, "$231.00"), (:fascia, "$384.00")])
+  add = "Add {lumber.name}"
+  tab = start_day()
+  click_each(tab, ["Section C", add, "Start tear-off", add, "Stripped", add, "Repaired"])
+  click_each(tab, [add, "Yes, just bill it", "Waterproofed"])
+  click_each(tab, [add, "No, reopen the section", "Repaired", "Waterproofed", "Shingled"])
+  click_each(tab, [add, "Yes, just bill it"])
+  expect billed(tab) == [Text("C")] + [1, 2, 3, 4, 5, 6].map(number => "C{number} {lumber.label}")
+  expect total(tab) == six_cost
 }
