@@ -34,8 +34,13 @@ pub fn crowded(labels: [Label]) -> Set<Size> {
 }
 
 spec fn covers(upper: Label, lower: Label) -> Bool {
-  overlap(upper.body, lower.body) or (upper.badge is some(badge) and overlap(badge, lower.body))
+  meet(upper.body, lower.body) or (upper.badge is some(badge) and meet(badge, lower.body))
 }
+
+// Two boxes meet if each begins before the other ends, both across and down.
+spec fn meet(a: Bounds, b: Bounds) -> Bool { begins_before_end(a, b) and begins_before_end(b, a) }
+
+spec fn begins_before_end(a: Bounds, b: Bounds) -> Bool { a.left < b.right and a.top < b.bottom }
 
 fn overlap(a: Bounds, b: Bounds) -> Bool {
   a.left < b.right and b.left < a.right and a.top < b.bottom and b.top < a.bottom
