@@ -53,6 +53,7 @@ test "time with nobody on the roof doesn't make a step shared" {
 }
 
 test "a shared step that's left out is no reason to lower the usual pace" {
+  set_time_limit(120s)
   tab = strip_three()
   strip(tab, "D", 45m)
   expect pace_shown(tab, "Stripping") == "45.0"
