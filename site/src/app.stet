@@ -34,17 +34,22 @@ view Page() {
         view label(tab) { <ScreenLabel screen={tab}/> }
       </tabs.Tabs>
     </TopBar>
-    <tabs.Panel id="screens" key={state.is_sample}>
-      match @screen {
-        :roof => <RoofScreen/>
-        :pace => <PaceScreen/>
-        :repairs => <BillScreen/>
-      }
-    </tabs.Panel>
+    <tabs.Panel id="screens" key={state.is_sample}><Screens shown={@screen}/></tabs.Panel>
     <Materials/>
     <dialog.ConfirmDialog/>
     <toasts.ToastList/>
   </main>
+}
+
+view Screens(shown: Screen) {
+  // This outlasts a visit to another screen.
+  var tapped: Size = state.tally.sections.find_where(section => section.stage.is_open()) else 0
+
+  match shown {
+    :roof => <RoofScreen tapped={edit @tapped}/>
+    :pace => <PaceScreen/>
+    :repairs => <BillScreen/>
+  }
 }
 
 view ScreenLabel(screen: Screen) {

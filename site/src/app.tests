@@ -1,5 +1,7 @@
 import test_tabs { css, open_tab, wait }
-import ./page_helpers { advice, enter, open_after, open_at_eight, part_field, start_barn }
+import ./page_helpers {
+  advice, enter, open_after, open_at_eight, part_field, show_screen, start_barn,
+}
 
 with test_tabs
 
@@ -206,6 +208,15 @@ test "removing the part whose section is selected selects another" {
   tab.click("Remove part 3")
   tab.click("Save")
   expect tab.texts(css(".panel h2")) == ["A House front 1"]
+}
+
+test "the selected section is kept on a visit to another screen, but not on another roof" {
+  tab = open_tab("/")
+  tab.click("Section C")
+  for screen in [each("Repairs", "Pace"), "Roof"] { show_screen(tab, screen) }
+  expect tab.texts(css(".panel .letter, .tag[aria-pressed=true] b")) == ["C", "C"]
+  start_barn(tab)
+  expect tab.texts(css(".panel .letter")) == ["A"]
 }
 
 test "every screen fits a small phone" {

@@ -7,9 +7,7 @@ import ./panel { Panel }
 import ./state
 import ./timeline { Timeline }
 
-pub view RoofScreen() {
-  var tapped: Size = state.tally.sections.find_where(section => section.stage.is_open()) else 0
-
+pub view RoofScreen(edit tapped: Size) {
   // The roof can lose sections when it's measured again.
   live selected = if @tapped < state.tally.sections.size { @tapped } else { 0 }
 
