@@ -58,17 +58,17 @@ fn unsure(outlook: Forecast) -> Tone {
 fn open_now(outlook: Forecast) -> Text {
   open = letters(outlook, stage => stage.is_open())
   if open.is_empty() { return "Nothing is open." }
-  "{locale.list(open)} {if open.size == 1 { "is" } else { "are" }} open."
+  "{words.subject(open)} {if open.size == 1 { "is" } else { "are" }} open."
 }
 
 fn covered(outlook: Forecast) -> Text {
   open = letters(outlook, stage => stage.is_open())
   if open.is_empty() { return "Nothing is open." }
-  "{locale.list(open)} should be covered {when_done(outlook, outlook.exposed)}."
+  "{words.subject(open)} should be covered {when_done(outlook, outlook.exposed)}."
 }
 
 fn opening(outlook: Forecast, index: Size) -> Text {
-  sections = locale.list(letters(outlook, stage => stage.is_open()) + [letter(index)])
+  sections = words.subject(letters(outlook, stage => stage.is_open()) + [letter(index)])
   work = outlook.exposed_with(index)
   room = match outlook.spare_boards(work) {
     0 => "One more rotten board would cut into your margin."

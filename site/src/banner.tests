@@ -75,3 +75,17 @@ test "the banner's color goes with its advice" {
     expect tab.attribute(css(".banner"), "data-tone") == tone
   }
 }
+
+test "a sentence that would begin with the letter I begins with Section I" {
+  tab = open_tab("/")
+  for stage in ["Repaired", "Waterproofed"] { tab.click(stage) }
+  enter(tab, "Rain due", "15:35")
+  expect advice(tab).starts_with("Open I next: Section I would be covered at ")
+  for target in ["Section I", "Start tear-off", "Stripped"] { tab.click(target) }
+  expect tab.texts(css(".last-tap p")) == ["2:10 PM Section I stripped"]
+  expect advice(tab).starts_with("Don't open any more: Section I should be covered at ")
+  enter(tab, "Rain due", "16:15")
+  expect advice(tab).starts_with("Open B next: Section I and B would be covered at ")
+  tab.click("Break")
+  expect advice(tab).starts_with("Nobody is on the roof: Section I is open.")
+}

@@ -33,6 +33,12 @@ pub fn estimated_length(seconds: Int) -> Text { length(seconds.ceil_div(minute))
 
 pub fn money(amount: Usd) -> Text { locale.money(amount, "USD") }
 
+// The letters of the sections that begin a sentence. A bare "I" would read as the page's own voice.
+pub fn subject(letters: [Text]) -> Text {
+  listed = locale.list(letters)
+  if letters.first() == "I" { "Section {listed}" } else { listed }
+}
+
 // The crew can chalk this on the board.
 pub fn board_mark(section: Size, board: Size) -> Text { "{letter(section)}{board + 1}" }
 
@@ -48,7 +54,7 @@ fn describe_change(index: Size, change: Change) -> Text {
   section = letter(index)
   match change {
     :move_to(:tearing_off) => "Tear-off started on {section}"
-    :move_to(stage) => "{section} {stage.name}"
+    :move_to(stage) => "{subject([section])} {stage.name}"
     :mark_rot(lumber) => "Rotten {unicode.lower(lumber.label)} in {section}"
     :replace_board(board) => "Board {board_mark(index, board)} replaced"
     :add_replaced_board(lumber) => "{lumber.label} billed to {section}"
