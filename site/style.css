@@ -49,8 +49,12 @@ h1, h2, h3, p { margin: 0 }
 }
 
 @media (width >= 56rem) {
-  .roof-screen > .conditions { grid-area: 1 / 2 }
-  .roof-screen > .panel { align-self: start }
+  /* Each column keeps its own heights, so that a long plan doesn't stretch the banner. */
+  .roof-screen { grid-template-rows: auto auto 1fr; row-gap: 0 }
+  .roof-screen > :is(.banner, .conditions) { margin-bottom: var(--screen-gap) }
+  .roof-screen > .conditions { grid-area: 1 / 2 / 3 }
+  .roof-screen > .plan { grid-area: 2 / 1 / 4 }
+  .roof-screen > .panel { grid-area: 3 / 2; align-self: start }
 }
 
 .two-panes { display: grid; grid-template-columns: minmax(0, 1fr) 23rem; align-items: start; gap: 1rem }

@@ -3,6 +3,7 @@ import icons { Icon }
 import time
 import ./day { Second, Stamp }
 import ./deadline { MarginMinutes }
+import ./plan_list { PlanList }
 import ./state
 import ./tally { max_crew }
 import ./words
@@ -32,6 +33,7 @@ pub view Conditions() {
         }
       </select>
     </label>
+    <PlanList/>
   </section>
 }
 

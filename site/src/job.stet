@@ -2,6 +2,7 @@
 // them, so taking one back also takes back what it taught and what it billed.
 import json { Json }
 import ./bill { Prices }
+import ./crew_plan { CrewPlan }
 import ./day { Stamp }
 import ./deadline { Limits }
 import ./diary_rules { crew_on, progress_in, time_at, work_since_last_step }
@@ -20,6 +21,7 @@ pub data Job {
   usual: Paces = Paces {},
   prices: Prices = Prices {},
   limits: Limits = Limits {},
+  crew_plan: CrewPlan = CrewPlan {},
   diary: List<Entry> = [],
 } where not parts.is_empty()
 
@@ -28,7 +30,7 @@ Job is Json
 
 // What belongs to the crew, and not to the house, goes on to its next job.
 pub fn Job.followed_by(self, take next: Job) -> Job {
-  Job { ..next, usual: @usual, prices: @prices, limits: @limits }
+  Job { ..next, usual: @usual, prices: @prices, limits: @limits, crew_plan: @crew_plan }
 }
 
 pub fn Job.tally_at(self, now: Stamp) -> Tally {

@@ -73,3 +73,21 @@ pub fn click_each(tab: BrowserTab, targets: [Str]) {
 }
 
 pub fn show_screen(tab: BrowserTab, name: Str) { tab.click(css("[role=tab]", showing: name)) }
+
+// A time is typed as in "13:30".
+pub fn add_break(tab: BrowserTab, time: Str, minutes: Str, is_daily: Bool = false) {
+  tab.click("Add a break")
+  tab.type("Time", time)
+  tab.type("Length, minutes", minutes)
+  if is_daily { tab.click("Every day") }
+  tab.click("Add")
+}
+
+pub fn add_departure(tab: BrowserTab, time: Str, staying: Str) {
+  tab.click("Add a departure")
+  tab.type("Time", time)
+  tab.type("How many stay", staying)
+  tab.click("Add")
+}
+
+pub fn listed(tab: BrowserTab) -> List<Text> { tab.texts(css(".entries p")) }

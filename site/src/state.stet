@@ -5,8 +5,10 @@ import locale
 import storage
 import time
 import widgets/toasts
+import ./agenda { agenda_on }
 import ./bill { Price }
-import ./day { Stamp, hour }
+import ./crew_plan { Addition }
+import ./day { Second, Stamp, hour }
 import ./deadline { Limits }
 import ./decision { Decision, Kept, Outdated, carry_out, next_job }
 import ./forecast { forecast }
@@ -40,6 +42,7 @@ pub live job = if @is_sample { @practice } else { @own_job else @practice }
 pub live now = if @is_sample { @practice_now } else { @real_now }
 pub live plan = roof.lay_out(@job.parts)
 pub live tally = @job.tally_at(@now)
+pub live agenda = agenda_on(@now.date, @job.crew_plan)
 pub live outlook = forecast(@tally, @job.limits)
 pub live verdict = @outlook.verdict()
 
@@ -87,6 +90,18 @@ pub fn set_usual(chore: Chore, usual: Pace) { change(it => it.usual.set(chore, u
 
 pub fn change_limits(make_change: pure fn(edit Limits)) {
   change(it => make_change(edit it.limits))
+}
+
+pub fn add_to_plan(second: Second, addition: Addition) {
+  today = @now.date
+  change(it => it.crew_plan.add(today, second, addition))
+}
+
+pub fn remove_from_plan(id: Size) { change(it => it.crew_plan.remove(id)) }
+
+pub fn skip_break(id: Size) {
+  today = @now.date
+  change(it => it.crew_plan.skip(id, today))
 }
 
 // This is the views' only way to change a job's name, its measurements or its diary.

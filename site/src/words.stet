@@ -31,6 +31,8 @@ pub fn length(minutes: Int) -> Text {
 
 pub fn estimated_length(seconds: Int) -> Text { length(seconds.ceil_div(minute)) }
 
+pub fn staying(workers: Int) -> Text { "{workers} {if workers == 1 { "stays" } else { "stay" }}" }
+
 pub fn money(amount: Usd) -> Text { locale.money(amount, "USD") }
 
 // The letters of the sections that begin a sentence. A bare "I" would read as the page's own voice.
