@@ -4,6 +4,7 @@ import ./day { minute }
 import ./deadline { Deadline }
 import ./forecast { Forecast }
 import ./roof { letter }
+import ./shift_rules { done_by }
 import ./stage { Stage }
 import ./words
 
@@ -19,7 +20,7 @@ pub fn advise(outlook: Forecast) -> Advice {
   // It warns whenever open work can't be covered with the margin, or can't be judged.
   claim if outlook.exposed > 0 and result.tone is not :warn | :danger | :dry {
     outlook.deadline is some(end)
-      and outlook.exposed <= (end.second - outlook.margin - outlook.now) * outlook.crew
+      and outlook.exposed <= done_by(outlook.shift, end.second - outlook.margin)
   }
 
   claim (result.tone == :dry)

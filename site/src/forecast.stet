@@ -1,9 +1,12 @@
 // Whether the crew can cover what's open in time, and which section it can open next.
+import ./agenda { Agenda }
 import ./day { Second, minute }
 import ./deadline { Deadline, Limits }
 import ./estimate { Need, work_left }
 import ./pace { Paces }
 import ./pace_rules { are_learned_from }
+import ./shift { Shift, planned_shift }
+import ./shift_rules { done_by, is_planned }
 import ./tally { Crew, Tally }
 
 pub type Verdict =
@@ -20,7 +23,9 @@ pub data Prospect { need: Need, fits: Bool }
 
 pub data Forecast {
   now: Second,
+  // The count on the roof, and what the plan makes of it from now on.
   crew: Crew,
+  shift: Shift,
   paces: Paces,
   deadline: Deadline?,
   margin: Size,
@@ -29,16 +34,17 @@ pub data Forecast {
   sections: List<Prospect>,
 }
 
-pub fn forecast(tally: Tally, limits: Limits) -> Forecast {
+pub fn forecast(tally: Tally, limits: Limits, agenda: Agenda = Agenda {}) -> Forecast {
   claim are_learned_from(result.paces, tally.all_steps(), tally.usual)
   claim (result.now, result.crew) == (tally.now.second, tally.crew)
+  claim is_planned(result.shift, tally, agenda)
   claim result.deadline == limits.deadline_on(tally.now.date)
   claim result.margin == limits.margin_minutes * 60
   claim result.exposed == open_work(tally, result.paces)
   claim result.sections.size == tally.sections.size
   claim every i, prospect in result.sections {
     prospect.need.stage == tally.sections[i].stage
-      and prospect.fits == can_open(tally, result.paces, limits, i)
+      and prospect.fits == can_open(tally, result.paces, result.shift, limits, i)
   }
 
   claim every i, prospect in result.sections {
@@ -65,18 +71,19 @@ pub fn forecast(tally: Tally, limits: Limits) -> Forecast {
 
   (now, crew, margin) = (tally.now.second, tally.crew, limits.margin_minutes * minute)
   deadline = limits.deadline_on(tally.now.date)
-  room = if deadline is some(end) { (end.second - margin - now) * crew - exposed } else { 0 }
+  shift = planned_shift(tally, agenda)
+  room = if deadline is some(end) { shift.work_by(end.second - margin) - exposed } else { 0 }
   sections =
     needs.map(need => Prospect { need, fits: need.stage == :old_roof and need.work() <= room })
-  Forecast { now, crew, paces, deadline, margin, exposed, sections }
+  Forecast { now, crew, shift, paces, deadline, margin, exposed, sections }
 }
 
 // The brief's rule: the section and all that are open can be covered, with the margin left over.
-spec fn can_open(tally: Tally, paces: Paces, limits: Limits, index: Int) -> Bool {
+spec fn can_open(tally: Tally, paces: Paces, shift: Shift, limits: Limits, index: Int) -> Bool {
   deadline = limits.deadline_on(tally.now.date) else return false
-  seconds = deadline.second - tally.now.second - limits.margin_minutes * 60
+  possible = done_by(shift, deadline.second - limits.margin_minutes * 60)
   tally.sections[index].stage == :old_roof
-    and work_left(tally.sections[index], 0, paces) + open_work(tally, paces) <= seconds * tally.crew
+    and work_left(tally.sections[index], 0, paces) + open_work(tally, paces) <= possible
 }
 
 pub spec fn open_work(tally: Tally, paces: Paces) -> Int {
@@ -117,16 +124,16 @@ pub fn Forecast.verdict(self) -> Verdict {
 
   // The foreman is never put at ease while the roof would still be open inside his margin.
   claim if result is :hold | :open(_) and @exposed > 0 {
-    @deadline is some(end) and @exposed <= (end.second - @margin - @now) * @crew
+    @deadline is some(end) and @exposed <= done_by(@shift, end.second - @margin)
   }
 
   // Nor is he alarmed, or left without advice, for no reason.
   claim match result {
     :no_deadline => @deadline is none
-    :no_crew => @crew == 0
-    :late => @deadline is some(end) and @exposed > max(0, (end.second - @now) * @crew)
+    :no_crew => @shift.crew == 0
+    :late => @deadline is some(end) and @exposed > done_by(@shift, end.second)
     :tight => @deadline is some(end)
-      and max(0, (end.second - @margin - @now) * @crew) < @exposed <= (end.second - @now) * @crew
+      and done_by(@shift, end.second - @margin) < @exposed <= done_by(@shift, end.second)
     else => true
   }
 
@@ -154,9 +161,7 @@ fn Forecast.biggest_fit(self) -> Size? {
 }
 
 // When the crew would be through this much work, which may be past midnight.
-pub fn Forecast.finish(self, work: Int) -> Int? {
-  if @crew == 0 { none } else { @now + work.ceil_div(@crew) }
-}
+pub fn Forecast.finish(self, work: Int) -> Int? { @shift.finish(work) }
 
 // The work that's open, or that would be if this section were opened as well.
 pub fn Forecast.exposed_with(self, index: Size) -> Int {
@@ -173,5 +178,5 @@ pub fn Forecast.crew_needed(self) -> Crew? {
 // How many more rotten boards could turn up, on top of this much work, without using the margin.
 pub fn Forecast.spare_boards(self, work: Int) -> Int {
   deadline = @deadline else return 0
-  max(0, (deadline.second - @margin - @now) * @crew - work) / @paces.board
+  max(0, @shift.work_by(deadline.second - @margin) - work) / @paces.board
 }

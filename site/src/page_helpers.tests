@@ -91,3 +91,17 @@ pub fn add_departure(tab: BrowserTab, time: Str, staying: Str) {
 }
 
 pub fn listed(tab: BrowserTab) -> List<Text> { tab.texts(css(".entries p")) }
+
+pub fn add_lunch(tab: BrowserTab) { add_break(tab, "12:00", "45") }
+
+// Opens the barn of `start_day` later that day, with nothing open. Its sections take 75 minutes each.
+pub fn barn_at(hours: Int, minutes: Int) -> BrowserTab {
+  start_day().close()
+  open_after(1h * (hours - 8) + 1m * minutes)
+}
+
+pub fn set_rain(tab: BrowserTab, time: Str) { enter(tab, "Rain due", time) }
+
+pub fn panel_says(tab: BrowserTab) -> Text { tab.texts(css(".outlook")).join("") }
+
+pub fn counted(tab: BrowserTab) -> Text { tab.texts(css(".crew b")).join("") }

@@ -80,12 +80,8 @@ fn prospect(index: Size) -> Text {
 }
 
 fn about(work: Int, verb: Str) -> Text {
-  crew = state.outlook.crew
-  if crew == 0 {
-    ""
-  } else {
-    " About {words.estimated_length(work.ceil_div(crew))} to {verb}."
-  }
+  finish = state.outlook.finish(work) else return ""
+  " About {words.estimated_length(finish - state.outlook.now)} to {verb}."
 }
 
 fn opening_prospect(index: Size) -> Text {

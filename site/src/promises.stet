@@ -1,5 +1,6 @@
 // The brief's promises, followed from the foreman's tap to what he's shown. The page calls none of
 // this. Each function makes the calls that the page would, and claims that the promise was kept.
+import ./agenda { Agenda }
 import ./bill { Charge, charges }
 import ./day { Stamp }
 import ./deadline { Limits }
@@ -27,13 +28,19 @@ pub fn recording_is_applying(job: Job, entry: Entry) -> ProofOnly<Bool> {
 
 // Unrepaired rot always adds a board's work to the estimate, at whatever paces the page then
 // learns. So finding it never makes a section fit that didn't.
-pub fn rot_adds_to_estimate(before: Tally, limits: Limits, index: Size, lumber: Lumber) -> Bool {
+pub fn rot_adds_to_estimate(
+  before: Tally,
+  limits: Limits,
+  agenda: Agenda,
+  index: Size,
+  lumber: Lumber,
+) -> Bool {
   require index < before.sections.size
   claim succeeds and result
 
   var after = copy before
   after.apply(:section(index, :mark_rot(lumber)))
-  (was, now) = (forecast(before, limits), forecast(after, limits))
+  (was, now) = (forecast(before, limits, agenda), forecast(after, limits, agenda))
   proof same_steps(before, after)
   proof same_paces(was.paces, now.paces)
   proof others_need_no_less(before, after, was.paces, index)
@@ -52,14 +59,14 @@ pub fn rot_adds_to_estimate(before: Tally, limits: Limits, index: Size, lumber: 
 }
 
 // The section that's suggested can be opened, and doing so brings no warning.
-pub fn advice_is_safe_to_take(before: Tally, limits: Limits) -> Bool {
+pub fn advice_is_safe_to_take(before: Tally, limits: Limits, agenda: Agenda) -> Bool {
   claim succeeds and result
 
-  was = forecast(before, limits)
+  was = forecast(before, limits, agenda)
   :open(index) = was.verdict() else return true
   var after = copy before
   after.apply(:section(index, :move_to(:tearing_off)))
-  now = forecast(after, limits)
+  now = forecast(after, limits, agenda)
   proof same_steps(before, after)
   proof same_paces(was.paces, now.paces)
   proof one_section_changed(before, after, was.paces, index)

@@ -1,5 +1,7 @@
 // The promises are proved of calls that return. These tests see that the calls do, on diaries that
 // run over several days, go back in time, and have taps that make no sense.
+import ./agenda { agenda_on }
+import ./crew_plan { Addition, CrewPlan }
 import ./helpers { at }
 import ./tally { Change, Tap }
 
@@ -41,12 +43,24 @@ fn job_after(events: [(Minutes, Action)]) -> (Job, Stamp) {
   (job, job.diary[job.diary.size - 1].at)
 }
 
-test "the promises hold on any diary" (events: Events, lumber: Lumber, added: Part) {
+// Each entry is for 8:00, 10:00, 12:00 or 2:00.
+type Planned = List<(Small, Addition)> where it.size <= 4
+
+test "the promises hold on any diary" (
+  events: Events,
+  planned: Planned,
+  lumber: Lumber,
+  added: Part,
+) {
   (job, now) = job_after(events)
   tally = job.tally_at(now)
-  expect advice_is_safe_to_take(tally, job.limits)
-  for index in 0..3 {
-    expect rot_adds_to_estimate(tally, job.limits, index, lumber)
+  var plan = CrewPlan {}
+  for (turn, addition) in planned { plan.add(now.date, at(8 + 2 * turn, 0).second, addition) }
+  for agenda in [Agenda {}, agenda_on(now.date, plan)] {
+    expect advice_is_safe_to_take(tally, job.limits, agenda)
+    for index in 0..3 {
+      expect rot_adds_to_estimate(tally, job.limits, agenda, index, lumber)
+    }
   }
 
   expect remeasuring_keeps_boards(job, [Part { ..job.parts[0], width: 12 }, added], now)

@@ -43,7 +43,7 @@ pub live now = if @is_sample { @practice_now } else { @real_now }
 pub live plan = roof.lay_out(@job.parts)
 pub live tally = @job.tally_at(@now)
 pub live agenda = agenda_on(@now.date, @job.crew_plan)
-pub live outlook = forecast(@tally, @job.limits)
+pub live outlook = forecast(@tally, @job.limits, @agenda)
 pub live verdict = @outlook.verdict()
 
 task keep_time {

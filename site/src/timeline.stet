@@ -81,15 +81,14 @@ fn stretches(outlook: Forecast, next: Size?) -> List<Stretch> {
 
   var found = List<Stretch>(), done = 0
   for (kind, label, work) in loads {
-    found.push(Stretch {
-      kind,
-      label,
-      start: done / outlook.crew,
-      end: (done + work) / outlook.crew,
-    })
-
+    (start, end) = (time_for(outlook, done), time_for(outlook, done + work))
+    found.push(Stretch { kind, label, start, end })
     done += work
   }
 
   found
+}
+
+fn time_for(outlook: Forecast, work: Int) -> Int {
+  (outlook.finish(work) else panic("the timeline needs a crew")) - outlook.now
 }

@@ -1,0 +1,85 @@
+// The advice follows the plan. Each time here was worked out by hand.
+import test_tabs { css, wait }
+import ./page_helpers {
+  add_break, add_departure, add_lunch, advice, barn_at, click_each, open_after, panel_says,
+  set_rain, strip,
+}
+
+with test_tabs
+
+test "lunch withdraws a section that would have fitted without it" {
+  tab = barn_at(11, 0)
+  set_rain(tab, "13:00")
+  expect advice(tab).starts_with("Open A next: A would be covered at 12:15 PM")
+  add_lunch(tab)
+  expect advice(tab) == "Don't open any more: Nothing is open. No other section fits."
+  reason = "It doesn't fit. Opened now, all is covered again at 1:00 PM, inside your margin."
+  expect panel_says(tab) == reason
+  tab.click("Start tear-off")
+  expect tab.texts(css("dialog :is(h2, p)")) == ["Open A against the advice?", reason]
+}
+
+test "the margin and the spare boards are counted after lunch" {
+  tab = barn_at(11, 0)
+  add_lunch(tab)
+  set_rain(tab, "13:29")
+  expect tab.count(css(".tag.fits")) == 0
+  set_rain(tab, "13:30")
+  expect advice(tab).starts_with("Open A next: A would be covered at 1:00 PM")
+  expect tab.count(css(".tag.fits")) == 4
+  set_rain(tab, "14:00")
+  expect advice(tab).ends_with("There's time for 3 more rotten boards.")
+}
+
+test "the margin is clock time, so it may fall in the break" {
+  tab = barn_at(10, 45)
+  add_lunch(tab)
+  set_rain(tab, "12:30")
+  expect panel_says(tab) == "It fits. Opened now, all is covered again at 12:00 PM."
+  wait(1m)
+  expect panel_says(tab)
+    == "It doesn't fit. Opened now, all is covered again at 12:46 PM, after the rain."
+}
+
+test "from a departure on, only those who stay are counted" {
+  tab = barn_at(11, 0)
+  add_departure(tab, "11:30", "1")
+  set_rain(tab, "14:15")
+  expect panel_says(tab) == "It fits. Opened now, all is covered again at 1:45 PM."
+  set_rain(tab, "14:14")
+  expect panel_says(tab).starts_with("It doesn't fit. Opened now, all is covered again at 1:45 PM")
+}
+
+test "a departure adds nobody, and a second one lowers the count again" {
+  tab = barn_at(11, 0)
+  add_departure(tab, "11:30", "5")
+  expect advice(tab).starts_with("Open A next: A would be covered at 12:15 PM")
+  tab.click("Remove the 11:30 AM departure")
+  add_departure(tab, "11:30", "2")
+  add_departure(tab, "12:00", "1")
+  expect advice(tab).starts_with("Open A next: A would be covered at 1:15 PM")
+}
+
+test "the panel's times to cover and to shingle include the break" {
+  tab = barn_at(11, 5)
+  add_lunch(tab)
+  strip(tab, "A", 45m)
+  set_rain(tab, "13:35")
+  expect advice(tab).starts_with("Don't open any more: A should be covered at 1:05 PM")
+  expect panel_says(tab) == "Open to the sky. About 1 h 15 min to cover."
+  click_each(tab, ["Repaired", "Waterproofed"])
+  expect panel_says(tab) == "Watertight. About 2 h 5 min to shingle."
+}
+
+test "a break that's skipped ahead of time isn't but is owed again the next day" {
+  tab = barn_at(11, 0)
+  add_break(tab, "12:00", "45", is_daily: true)
+  tab.click("Skip today: the 12:00 PM break")
+  expect advice(tab).starts_with("Open A next: A would be covered at 12:15 PM")
+  add_break(tab, "15:00", "15")
+  add_departure(tab, "11:30", "1")
+  tab.close()
+  morning = open_after(24h)
+  morning.click("3 back up")
+  expect advice(morning).starts_with("Open A next: A would be covered at 1:00 PM")
+}
