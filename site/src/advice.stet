@@ -44,6 +44,11 @@ pub fn advise(outlook: Forecast) -> Advice {
       "Cutting it close",
       "{covered(outlook)} That's inside your margin, so open nothing more.",
     )
+    :on_break(until) => (
+      Tone.idle,
+      "On break until {words.clock(until)}",
+      "{covered(outlook)} Count the crew in when it goes up.",
+    )
     :hold => (Tone.hold, "Don't open any more", "{covered(outlook)} {why_hold(outlook)}")
     :open(index) => (Tone.go, "Open {letter(index)} next", opening(outlook, index))
   }
@@ -65,7 +70,8 @@ fn open_now(outlook: Forecast) -> Text {
 fn covered(outlook: Forecast) -> Text {
   open = letters(outlook, stage => stage.is_open())
   if open.is_empty() { return "Nothing is open." }
-  "{words.subject(open)} should be covered {when_done(outlook, outlook.exposed)}."
+  proviso = if outlook.back_at is none { "" } else { ", if the same crew returns on time" }
+  "{words.subject(open)} should be covered {when_done(outlook, outlook.exposed)}{proviso}."
 }
 
 fn opening(outlook: Forecast, index: Size) -> Text {

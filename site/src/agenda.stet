@@ -1,9 +1,13 @@
 // Today's part of the crew's plan, and what's left of it.
 import time
 import ./crew_plan { Break, CrewPlan, Departure }
-import ./day { Second }
+import ./day { Second, Stamp, minute }
+import ./job { Entry }
 
-pub type Standing = owed | skipped
+// Break takes a break that's at most this far off.
+const leeway = 15 * minute
+
+pub type Standing = owed | skipped | taken
 
 pub type Line = pause(Break, Standing) | departure(Departure)
 
@@ -13,23 +17,43 @@ pub data Agenda {
   // The breaks that are still to be taken, the earliest first.
   owed: List<Break> = [],
   departures: List<Departure> = [],
+  // When the crew is due back, during a break that it has taken.
+  back_at: Int? = none,
 }
 
-pub fn agenda_on(today: time.Date, plan: CrewPlan) -> Agenda {
+pub fn agenda_at(now: Stamp, plan: CrewPlan, diary: [Entry]) -> Agenda {
+  today = now.date
   breaks = plan.breaks.filter(it => (it.only_on else today) == today)
   departures = plan.departures.filter(it => it.date == today)
-  lines = breaks.map(it => Line.pause(it, standing(it, today)))
+  lines = breaks.map(it => Line.pause(it, standing(it, diary, today)))
     + departures.map(it => Line.departure(it))
 
   Agenda {
     lines: lines.sorted_by(line => line.second()),
-    owed: breaks.filter(it => standing(it, today) == :owed).sorted_by(it => it.second),
+    owed: breaks.filter(it => standing(it, diary, today) == :owed).sorted_by(it => it.second),
     departures,
+    back_at: end_of_break(breaks, diary, now),
   }
 }
 
-fn standing(pause: Break, today: time.Date) -> Standing {
-  if pause.skipped_on == today { :skipped } else { :owed }
+fn standing(pause: Break, diary: [Entry], today: time.Date) -> Standing {
+  is_taken = pause.taken_on == today or diary.any(it => it.took == pause.id and it.at.date == today)
+  if is_taken { :taken } else if pause.skipped_on == today { :skipped } else { :owed }
+}
+
+// A break lasts its length from the tap, or until anyone is counted in.
+fn end_of_break(breaks: [Break], diary: [Entry], now: Stamp) -> Int? {
+  stop = try diary.last_where(entry => entry.tap is :crew(_))
+  if stop.tap != :crew(0) or stop.at.date != now.date { return none }
+  pause = try breaks.first_where(it => stop.took == it.id)
+  end = stop.at.second + pause.minutes * minute
+  if now.second < end { end } else { none }
+}
+
+// The break that a tap on Break would take.
+pub fn Agenda.break_to_take(self, now: Second) -> Size? {
+  earliest = try @owed.first()
+  if earliest.second <= now + leeway { earliest.id } else { none }
 }
 
 pub fn Line.second(self) -> Second {

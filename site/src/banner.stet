@@ -10,7 +10,7 @@ pub view Banner(children: view()) {
     <h2 aria-live="polite"><ToneIcon tone={@advice.tone}/>{@advice.headline}</h2>
     <div class="reasons">
       <p>{@advice.detail}</p>
-      if state.verdict is :no_deadline | :no_crew {
+      if state.verdict is :no_deadline | :no_crew or state.outlook.back_at is not none {
         <button class="jump" on.click={Window.scroll_into_view("conditions")}>
           "Go to the crew and the deadline"
         </button>

@@ -38,7 +38,7 @@ pub view Conditions() {
 }
 
 view Crew() {
-  (crew, resting) = (state.tally.crew, state.tally.resting)
+  (crew, resting) = (state.tally.crew, state.returning)
 
   <div class="crew">
     <button class="icon" aria-label="A worker leaves" disabled={crew == 0} on.click={count_in(-1)}>
@@ -54,7 +54,7 @@ view Crew() {
       <Icon name={icons.plus}/>
     </button>
     if crew > 0 {
-      <button class="break" on.click={state.record(:crew(0))}>
+      <button class="break" on.click={state.take_break()}>
         <Icon name={icons.coffee}/>"Break"
       </button>
     } else if resting > 0 {

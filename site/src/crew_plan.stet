@@ -14,6 +14,8 @@ pub data Break {
   second: Second,
   minutes: BreakMinutes,
   skipped_on: time.Date? = none,
+  // This is set only for a new job. Until then the diary says so, where Undo can take it back.
+  taken_on: time.Date? = none,
 }
 
 pub data Departure { id: Size, date: time.Date, second: Second, staying: Staying }

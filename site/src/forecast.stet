@@ -15,6 +15,7 @@ pub type Verdict =
   | no_crew
   | late   // What's open can't be covered by the deadline.
   | tight  // It can, but only by using the margin.
+  | on_break(until: Int)  // It can, if the crew returns on time.
   | hold   // It can, but no other section fits.
   | open(section: Size)
 
@@ -26,6 +27,7 @@ pub data Forecast {
   // The count on the roof, and what the plan makes of it from now on.
   crew: Crew,
   shift: Shift,
+  back_at: Int?,
   paces: Paces,
   deadline: Deadline?,
   margin: Size,
@@ -37,14 +39,15 @@ pub data Forecast {
 pub fn forecast(tally: Tally, limits: Limits, agenda: Agenda = Agenda {}) -> Forecast {
   claim are_learned_from(result.paces, tally.all_steps(), tally.usual)
   claim (result.now, result.crew) == (tally.now.second, tally.crew)
-  claim is_planned(result.shift, tally, agenda)
+  claim is_planned(result.shift, tally, agenda) and result.back_at == agenda.back_at
   claim result.deadline == limits.deadline_on(tally.now.date)
   claim result.margin == limits.margin_minutes * 60
   claim result.exposed == open_work(tally, result.paces)
   claim result.sections.size == tally.sections.size
   claim every i, prospect in result.sections {
     prospect.need.stage == tally.sections[i].stage
-      and prospect.fits == can_open(tally, result.paces, result.shift, limits, i)
+      and prospect.fits
+        == (agenda.back_at is none and can_open(tally, result.paces, result.shift, limits, i))
   }
 
   claim every i, prospect in result.sections {
@@ -71,11 +74,11 @@ pub fn forecast(tally: Tally, limits: Limits, agenda: Agenda = Agenda {}) -> For
 
   (now, crew, margin) = (tally.now.second, tally.crew, limits.margin_minutes * minute)
   deadline = limits.deadline_on(tally.now.date)
-  shift = planned_shift(tally, agenda)
-  room = if deadline is some(end) { shift.work_by(end.second - margin) - exposed } else { 0 }
+  (shift, back_at) = (planned_shift(tally, agenda), agenda.back_at)
+  room = if back_at is none and deadline is some(end) { shift.work_by(end.second - margin) - exposed } else { 0 }
   sections =
     needs.map(need => Prospect { need, fits: need.stage == :old_roof and need.work() <= room })
-  Forecast { now, crew, shift, paces, deadline, margin, exposed, sections }
+  Forecast { now, crew, shift, back_at, paces, deadline, margin, exposed, sections }
 }
 
 // The brief's rule: the section and all that are open can be covered, with the margin left over.
@@ -123,7 +126,7 @@ pub fn Forecast.verdict(self) -> Verdict {
   }
 
   // The foreman is never put at ease while the roof would still be open inside his margin.
-  claim if result is :hold | :open(_) and @exposed > 0 {
+  claim if result is :on_break(_) | :hold | :open(_) and @exposed > 0 {
     @deadline is some(end) and @exposed <= done_by(@shift, end.second - @margin)
   }
 
@@ -134,6 +137,8 @@ pub fn Forecast.verdict(self) -> Verdict {
     :late => @deadline is some(end) and @exposed > done_by(@shift, end.second)
     :tight => @deadline is some(end)
       and done_by(@shift, end.second - @margin) < @exposed <= done_by(@shift, end.second)
+    :on_break(until) => @back_at == until
+    :hold | :open(_) => @back_at is none
     else => true
   }
 
@@ -145,6 +150,7 @@ pub fn Forecast.verdict(self) -> Verdict {
   covered_at = @finish(@exposed) else return :no_crew
   if @exposed > 0 and covered_at > deadline.second { return :late }
   if @exposed > 0 and covered_at > deadline.second - @margin { return :tight }
+  if @back_at is some(until) { return :on_break(until) }
   :open(@biggest_fit() else return :hold)
 }
 

@@ -13,7 +13,8 @@ import ./roof_rules { first_section, sections_in, spot_in }
 import ./tally { Tally, Tap }
 import ./tap_rules { progress_of }
 
-pub data Entry { at: Stamp, tap: Tap }
+// `took` is the id of the planned break that a tap on Break took.
+pub data Entry { at: Stamp, tap: Tap, took: Size? = none }
 
 pub data Job {
   title: Text,
@@ -30,7 +31,13 @@ Job is Json
 
 // What belongs to the crew, and not to the house, goes on to its next job.
 pub fn Job.followed_by(self, take next: Job) -> Job {
-  Job { ..next, usual: @usual, prices: @prices, limits: @limits, crew_plan: @crew_plan }
+  // The diary stays behind, but a break that it took mustn't be owed again.
+  var crew_plan = copy @crew_plan
+  for edit pause in crew_plan.breaks {
+    if @diary.last_where(it => it.took == pause.id) is some(entry) { pause.taken_on = entry.at.date }
+  }
+
+  Job { ..next, usual: @usual, prices: @prices, limits: @limits, crew_plan }
 }
 
 pub fn Job.tally_at(self, now: Stamp) -> Tally {

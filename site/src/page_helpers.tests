@@ -94,10 +94,15 @@ pub fn listed(tab: BrowserTab) -> List<Text> { tab.texts(css(".entries p")) }
 
 pub fn add_lunch(tab: BrowserTab) { add_break(tab, "12:00", "45") }
 
+// This is much quicker than waiting with the page open.
+pub fn reopen_after(tab: BrowserTab, delay: Duration) -> BrowserTab {
+  tab.close()
+  open_after(delay)
+}
+
 // Opens the barn of `start_day` later that day, with nothing open. Its sections take 75 minutes each.
 pub fn barn_at(hours: Int, minutes: Int) -> BrowserTab {
-  start_day().close()
-  open_after(1h * (hours - 8) + 1m * minutes)
+  reopen_after(start_day(), 1h * (hours - 8) + 1m * minutes)
 }
 
 pub fn set_rain(tab: BrowserTab, time: Str) { enter(tab, "Rain due", time) }
@@ -105,3 +110,17 @@ pub fn set_rain(tab: BrowserTab, time: Str) { enter(tab, "Rain due", time) }
 pub fn panel_says(tab: BrowserTab) -> Text { tab.texts(css(".outlook")).join("") }
 
 pub fn counted(tab: BrowserTab) -> Text { tab.texts(css(".crew b")).join("") }
+
+pub fn take_break(tab: BrowserTab) { tab.click(css(".crew button", text: "Break")) }
+
+pub fn tone(tab: BrowserTab) -> Text { tab.attribute(css(".banner"), "data-tone") else "" }
+
+// It's 11:50, lunch is planned, and A has just been stripped, which leaves half an hour's work.
+pub fn stripped_before_lunch() -> BrowserTab {
+  tab = barn_at(11, 5)
+  add_lunch(tab)
+  tab.click("Start tear-off")
+  stripped = reopen_after(tab, 45m)
+  stripped.click("Stripped")
+  stripped
+}

@@ -87,6 +87,10 @@ fn about(work: Int, verb: Str) -> Text {
 fn opening_prospect(index: Size) -> Text {
   outlook = state.outlook
   deadline = outlook.deadline else return "There's no deadline to check it against."
+  if outlook.back_at is some(until) {
+    return "It doesn't fit while the crew is on break, until {words.clock(until)}."
+  }
+
   finish =
     outlook.finish(outlook.exposed_with(index)) else return "Nobody is on the roof to cover it."
   covered = "Opened now, all is covered again {words.by(finish)}"

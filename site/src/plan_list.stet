@@ -44,6 +44,7 @@ view Row(line: Line) {
           "{words.length(pause.minutes)} break"
           if pause.only_on is none { " " <small>"Every day"</small> }
           if standing == :skipped { " " <small>"Skipped today"</small> }
+          if standing == :taken { " " <small>"Taken"</small> }
         }
         :departure(departure) => "{words.staying(departure.staying)}"
       }

@@ -2,7 +2,7 @@
 import test_tabs { css, wait }
 import ./page_helpers {
   add_break, add_departure, add_lunch, advice, barn_at, click_each, open_after, panel_says,
-  set_rain, strip,
+  set_rain, stripped_before_lunch,
 }
 
 with test_tabs
@@ -61,9 +61,7 @@ test "a departure adds nobody, and a second one lowers the count again" {
 }
 
 test "the panel's times to cover and to shingle include the break" {
-  tab = barn_at(11, 5)
-  add_lunch(tab)
-  strip(tab, "A", 45m)
+  tab = stripped_before_lunch()
   set_rain(tab, "13:35")
   expect advice(tab).starts_with("Don't open any more: A should be covered at 1:05 PM")
   expect panel_says(tab) == "Open to the sky. About 1 h 15 min to cover."

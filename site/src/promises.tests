@@ -1,6 +1,6 @@
 // The promises are proved of calls that return. These tests see that the calls do, on diaries that
 // run over several days, go back in time, and have taps that make no sense.
-import ./agenda { agenda_on }
+import ./agenda { agenda_at }
 import ./crew_plan { Addition, CrewPlan }
 import ./helpers { at }
 import ./tally { Change, Tap }
@@ -37,7 +37,8 @@ fn job_after(events: [(Minutes, Action)]) -> (Job, Stamp) {
       }
     }
 
-    job.diary.push(Entry { at: now, tap })
+    // A stop takes the plan's first entry, if that's a break.
+    job.diary.push(Entry { at: now, tap, took: if tap == :crew(0) { 0 } else { none } })
   }
 
   (job, job.diary[job.diary.size - 1].at)
@@ -56,7 +57,7 @@ test "the promises hold on any diary" (
   tally = job.tally_at(now)
   var plan = CrewPlan {}
   for (turn, addition) in planned { plan.add(now.date, at(8 + 2 * turn, 0).second, addition) }
-  for agenda in [Agenda {}, agenda_on(now.date, plan)] {
+  for agenda in [Agenda {}, agenda_at(tally.now, plan, job.diary)] {
     expect advice_is_safe_to_take(tally, job.limits, agenda)
     for index in 0..3 {
       expect rot_adds_to_estimate(tally, job.limits, agenda, index, lumber)

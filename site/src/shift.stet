@@ -19,13 +19,19 @@ pub fn planned_shift(tally: Tally, agenda: Agenda) -> Shift {
   claim is_planned(result, tally, agenda)
 
   var pauses = List<Pause>(), free_at: Int = tally.now.second
+  if agenda.back_at is some(end) {
+    pauses.push(Pause { start: tally.now.second, end })
+    free_at = end
+  }
+
   for owed in agenda.owed {
     start = max(owed.second, free_at)
     free_at = start + owed.minutes * minute
     pauses.push(Pause { start, end: free_at })
   }
 
-  Shift { now: tally.now.second, crew: tally.crew, pauses, departures: agenda.departures }
+  crew = if agenda.back_at is none { tally.crew } else { tally.resting }
+  Shift { now: tally.now.second, crew, pauses, departures: agenda.departures }
 }
 
 // How many of a crew are still there at some time.

@@ -1,4 +1,4 @@
-import ./agenda { agenda_on }
+import ./agenda { agenda_at }
 import ./crew_plan { Addition, CrewPlan }
 import ./helpers { at, morning }
 
@@ -9,7 +9,7 @@ fn shift_with(crew: Crew, entries: [(Offset, Addition)]) -> Shift {
   today = at(8, 0).date
   var plan = CrewPlan {}
   for (minutes, addition) in entries { plan.add(today, at(8, minutes).second, addition) }
-  planned_shift(morning([100], crew), agenda_on(today, plan))
+  planned_shift(morning([100], crew), agenda_at(at(8, 0), plan, []))
 }
 
 fn minutes_for(shift: Shift, worker_minutes: Int) -> Int? {

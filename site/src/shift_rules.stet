@@ -2,18 +2,24 @@
 // and it calls none of the code that it checks.
 import ./agenda { Agenda }
 import ./crew_plan { Departure }
-import ./shift { Shift }
+import ./shift { Pause, Shift }
 import ./tally { Tally }
 
-// The shift starts from the count on the roof. Each owed break is counted in full, from its time,
-// from now or from the end of the one before it, whichever is last.
+// The shift starts from the count on the roof, or with the rest of a break and the crew that took it.
+// Each owed break is counted in full, from its time, from now or from the end of the one before it,
+// whichever is last.
 pub spec fn is_planned(shift: Shift, tally: Tally, agenda: Agenda) -> Bool {
+  first = if agenda.back_at is none { 0 } else { 1 }
   shift.now == tally.now.second
-    and shift.crew == tally.crew
     and shift.departures == agenda.departures
-    and shift.pauses.size == agenda.owed.size
-    and every i, owed in agenda.owed {
-      pause = shift.pauses[i]
+    and shift.pauses.size == first + agenda.owed.size
+    and (if agenda.back_at is some(end) {
+      shift.crew == tally.resting and shift.pauses[0] == Pause { start: shift.now, end }
+    } else {
+      shift.crew == tally.crew
+    })
+    and every i in first..shift.pauses.size {
+      (pause, owed) = (shift.pauses[i], agenda.owed[i - first])
       pause.start == max(owed.second, if i == 0 { shift.now } else { shift.pauses[i - 1].end })
         and pause.end == pause.start + 60 * owed.minutes
     }

@@ -5,7 +5,7 @@ import locale
 import storage
 import time
 import widgets/toasts
-import ./agenda { agenda_on }
+import ./agenda { agenda_at }
 import ./bill { Price }
 import ./crew_plan { Addition }
 import ./day { Second, Stamp, hour }
@@ -17,6 +17,7 @@ import ./pace { Chore, Pace }
 import ./roof
 import ./sample { sample_job }
 import ./section { Lumber }
+import ./shift { staying }
 import ./tally { Tap }
 import ./words
 
@@ -42,9 +43,12 @@ pub live job = if @is_sample { @practice } else { @own_job else @practice }
 pub live now = if @is_sample { @practice_now } else { @real_now }
 pub live plan = roof.lay_out(@job.parts)
 pub live tally = @job.tally_at(@now)
-pub live agenda = agenda_on(@now.date, @job.crew_plan)
+pub live agenda = agenda_at(@tally.now, @job.crew_plan, @job.diary)
 pub live outlook = forecast(@tally, @job.limits, @agenda)
 pub live verdict = @outlook.verdict()
+
+// Of the crew that came down, those who haven't left since.
+pub live returning = staying(@tally.resting, @agenda.departures, @tally.now.second)
 
 task keep_time {
   loop {
@@ -114,7 +118,18 @@ pub fn record(tap: Tap) { record_answer(copy @job, tap) }
 // For a tap that follows a question. `seen` is the job as it was when that was asked.
 pub fn record_answer(seen: Job, tap: Tap) {
   @real_now = read_clock()
-  decide(seen, :record(Entry { at: @now, tap })) catch _ {
+  record_entry(seen, Entry { at: @now, tap })
+}
+
+// Only this stop takes a planned break.
+pub fn take_break() {
+  @real_now = read_clock()
+  took = if @tally.crew > 0 { @agenda.break_to_take(@tally.now.second) } else { none }
+  record_entry(copy @job, Entry { at: @now, tap: :crew(0), took })
+}
+
+fn record_entry(seen: Job, entry: Entry) {
+  decide(seen, :record(entry)) catch _ {
     toasts.show("That no longer applies, so nothing was recorded.")
   }
 }

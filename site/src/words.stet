@@ -7,9 +7,9 @@ import ./day { Stamp, hour, minute }
 import ./roof { letter }
 import ./tally { Change, Tap }
 
-// A time that has come is rounded down, as a watch shows it.
+// A time that has come is rounded down, as a watch shows it. A break may end after midnight.
 pub fn clock(second: Int) -> Text {
-  locale.time(time.TimeOfDay.from_ms_since_midnight(second * 1000))
+  locale.time(time.TimeOfDay.from_ms_since_midnight(second % (24 * hour) * 1000))
 }
 
 pub fn dated(at: Stamp) -> Text { "{locale.date(at.date, :month_and_day)}, {clock(at.second)}" }
