@@ -3,6 +3,7 @@ import time
 import ./crew_plan { Break, CrewPlan, Departure }
 import ./day { Second, Stamp, minute }
 import ./job { Entry }
+import ./tally { Crew }
 
 // Break takes a break that's at most this far off.
 const leeway = 15 * minute
@@ -25,18 +26,18 @@ pub fn agenda_at(now: Stamp, plan: CrewPlan, diary: [Entry]) -> Agenda {
   today = now.date
   breaks = plan.breaks.filter(it => (it.only_on else today) == today)
   departures = plan.departures.filter(it => it.date == today)
-  lines = breaks.map(it => Line.pause(it, standing(it, diary, today)))
+  lines = breaks.map(it => Line.pause(it, standing_of(it, diary, today)))
     + departures.map(it => Line.departure(it))
 
   Agenda {
     lines: lines.sorted_by(line => line.second()),
-    owed: breaks.filter(it => standing(it, diary, today) == :owed).sorted_by(it => it.second),
+    owed: breaks.filter(it => standing_of(it, diary, today) == :owed).sorted_by(it => it.second),
     departures,
     back_at: end_of_break(breaks, diary, now),
   }
 }
 
-fn standing(pause: Break, diary: [Entry], today: time.Date) -> Standing {
+fn standing_of(pause: Break, diary: [Entry], today: time.Date) -> Standing {
   is_taken = pause.taken_on == today or diary.any(it => it.took == pause.id and it.at.date == today)
   if is_taken { :taken } else if pause.skipped_on == today { :skipped } else { :owed }
 }
@@ -54,6 +55,16 @@ fn end_of_break(breaks: [Break], diary: [Entry], now: Stamp) -> Int? {
 pub fn Agenda.break_to_take(self, now: Second) -> Size? {
   earliest = try @owed.first()
   if earliest.second <= now + leeway { earliest.id } else { none }
+}
+
+// The entries whose time has come, and that are waiting for a tap.
+pub fn Agenda.reminders(self, now: Second, crew: Crew) -> List<Line> {
+  @lines.filter(line => {
+    crew > 0 and line.second() <= now and match line {
+      :pause(_, standing) => standing == :owed
+      :departure(departure) => crew > departure.staying
+    }
+  })
 }
 
 pub fn Line.second(self) -> Second {

@@ -4,6 +4,7 @@ import ./conditions { Conditions }
 import ./diagram { Diagram }
 import ./last_tap { LastTap }
 import ./panel { Panel }
+import ./reminders { Reminders }
 import ./state
 import ./timeline { Timeline }
 
@@ -22,7 +23,7 @@ pub view RoofScreen(edit tapped: Size) {
   }
 
   <div class="roof-screen">
-    <Banner><Timeline outlook={state.outlook} selected={@selected}/></Banner>
+    <Banner><Timeline outlook={state.outlook} selected={@selected}/><Reminders/></Banner>
     <div class="plan">
       <Diagram selected={@selected} on.select={select(value)}/>
       <LastTap/>
