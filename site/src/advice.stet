@@ -44,6 +44,11 @@ pub fn advise(outlook: Forecast) -> Advice {
       "Cutting it close",
       "{covered(outlook)} That's inside your margin, so open nothing more.",
     )
+    :work_through => (
+      Tone.warn,
+      "Work through the break",
+      "{covered(outlook)} With no more break, that would be {when_done(outlook, outlook.finish_unbroken())}.",
+    )
     :on_break(until) => (
       Tone.idle,
       "On break until {words.clock(until)}",
@@ -71,7 +76,7 @@ fn covered(outlook: Forecast) -> Text {
   open = letters(outlook, stage => stage.is_open())
   if open.is_empty() { return "Nothing is open." }
   proviso = if outlook.back_at is none { "" } else { ", if the same crew returns on time" }
-  "{words.subject(open)} should be covered {when_done(outlook, outlook.exposed)}{proviso}."
+  "{words.subject(open)} should be covered {when_done(outlook, outlook.finish(outlook.exposed))}{proviso}."
 }
 
 fn opening(outlook: Forecast, index: Size) -> Text {
@@ -82,11 +87,11 @@ fn opening(outlook: Forecast, index: Size) -> Text {
     boards => "There's time for {boards.with_noun("more rotten board", "more rotten boards")}."
   }
 
-  "{sections} would be covered {when_done(outlook, work)}. {room}"
+  "{sections} would be covered {when_done(outlook, outlook.finish(work))}. {room}"
 }
 
-fn when_done(outlook: Forecast, work: Int) -> Text {
-  finish = outlook.finish(work) else panic("this verdict needs a crew")
+fn when_done(outlook: Forecast, done_at: Int?) -> Text {
+  finish = done_at else panic("this verdict needs a crew")
   deadline = deadline_of(outlook)
   spare = deadline.second / minute - finish.ceil_div(minute)
   gap = if spare == 0 {
@@ -100,7 +105,8 @@ fn when_done(outlook: Forecast, work: Int) -> Text {
 
 fn reinforcements(outlook: Forecast) -> Text {
   crew = outlook.crew_needed() else return "It's too late for more hands to help."
-  "It would take a crew of {crew} to make it."
+  proviso = if outlook.has_plan { ", if they all stay and take no break" } else { "" }
+  "It would take a crew of {crew} to make it{proviso}."
 }
 
 fn why_hold(outlook: Forecast) -> Text {

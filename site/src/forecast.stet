@@ -13,10 +13,11 @@ pub type Verdict =
   | watertight  // The whole roof is new and covered.
   | no_deadline
   | no_crew
-  | late   // What's open can't be covered by the deadline.
+  | late  // What's open can't be covered by the deadline.
   | tight  // It can, but only by using the margin.
-  | on_break(until: Int)  // It can, if the crew returns on time.
-  | hold   // It can, but no other section fits.
+  | work_through  // It's late or tight, but with no more break it would be sooner, and in time.
+  | on_break(until: Int)  // It has its margin, if the crew returns on time.
+  | hold  // It has its margin, but no other section fits.
   | open(section: Size)
 
 // A section that's marked `fits` may be opened now, though not necessarily along with another.
@@ -28,6 +29,7 @@ pub data Forecast {
   crew: Crew,
   shift: Shift,
   back_at: Int?,
+  has_plan: Bool,
   paces: Paces,
   deadline: Deadline?,
   margin: Size,
@@ -75,10 +77,16 @@ pub fn forecast(tally: Tally, limits: Limits, agenda: Agenda = Agenda {}) -> For
   (now, crew, margin) = (tally.now.second, tally.crew, limits.margin_minutes * minute)
   deadline = limits.deadline_on(tally.now.date)
   (shift, back_at) = (planned_shift(tally, agenda), agenda.back_at)
-  room = if back_at is none and deadline is some(end) { shift.work_by(end.second - margin) - exposed } else { 0 }
+  room = if back_at is none and deadline is some(end) {
+    shift.work_by(end.second - margin) - exposed
+  } else {
+    0
+  }
+
   sections =
     needs.map(need => Prospect { need, fits: need.stage == :old_roof and need.work() <= room })
-  Forecast { now, crew, shift, back_at, paces, deadline, margin, exposed, sections }
+  has_plan = not agenda.lines.is_empty()
+  Forecast { now, crew, shift, back_at, has_plan, paces, deadline, margin, exposed, sections }
 }
 
 // The brief's rule: the section and all that are open can be covered, with the margin left over.
@@ -137,9 +145,17 @@ pub fn Forecast.verdict(self) -> Verdict {
     :late => @deadline is some(end) and @exposed > done_by(@shift, end.second)
     :tight => @deadline is some(end)
       and done_by(@shift, end.second - @margin) < @exposed <= done_by(@shift, end.second)
+    :work_through => @deadline is some(end) and @exposed > done_by(@shift, end.second - @margin)
     :on_break(until) => @back_at == until
     :hold | :open(_) => @back_at is none
     else => true
+  }
+
+  // Of those warnings, he's told to work through exactly when that's sooner, and by the deadline.
+  claim if result is :late | :tight | :work_through and @deadline is some(end) {
+    (result == :work_through) == any second in @shift.now..=end.second {
+      done_by(@shift, second) < @exposed <= done_by(Shift { ..@shift, pauses: [] }, second)
+    }
   }
 
   claim (result == :watertight)
@@ -148,8 +164,14 @@ pub fn Forecast.verdict(self) -> Verdict {
   if @sections.all(it => it.need.stage.has_reached(:waterproofed)) { return :watertight }
   deadline = @deadline else return :no_deadline
   covered_at = @finish(@exposed) else return :no_crew
-  if @exposed > 0 and covered_at > deadline.second { return :late }
-  if @exposed > 0 and covered_at > deadline.second - @margin { return :tight }
+  if @exposed > 0 and covered_at > deadline.second - @margin {
+    if @finish_unbroken() is some(soonest) and soonest < covered_at and soonest <= deadline.second {
+      return :work_through
+    }
+
+    return if covered_at > deadline.second { :late } else { :tight }
+  }
+
   if @back_at is some(until) { return :on_break(until) }
   :open(@biggest_fit() else return :hold)
 }
@@ -169,13 +191,16 @@ fn Forecast.biggest_fit(self) -> Size? {
 // When the crew would be through this much work, which may be past midnight.
 pub fn Forecast.finish(self, work: Int) -> Int? { @shift.finish(work) }
 
+// When what's open would be covered with no more break, though the departures still count.
+pub fn Forecast.finish_unbroken(self) -> Int? { Shift { ..@shift, pauses: [] }.finish(@exposed) }
+
 // The work that's open, or that would be if this section were opened as well.
 pub fn Forecast.exposed_with(self, index: Size) -> Int {
   need = @sections[index].need
   if need.stage == :old_roof { @exposed + need.work() } else { @exposed }
 }
 
-// The smallest crew that would cover what's open by the deadline itself.
+// The smallest crew that would cover what's open by the deadline itself, whatever the plan.
 pub fn Forecast.crew_needed(self) -> Crew? {
   seconds = (try @deadline).second - @now
   if seconds <= 0 { none } else { Crew.of(@exposed.ceil_div(seconds)) }

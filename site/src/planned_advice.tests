@@ -2,7 +2,7 @@
 import test_tabs { css, wait }
 import ./page_helpers {
   add_break, add_departure, add_lunch, advice, barn_at, click_each, open_after, panel_says,
-  set_rain, stripped_before_lunch,
+  set_rain, stripped_before_lunch, take_break, tone,
 }
 
 with test_tabs
@@ -80,4 +80,52 @@ test "a break that's skipped ahead of time isn't but is owed again the next day"
   morning = open_after(24h)
   morning.click("3 back up")
   expect advice(morning).starts_with("Open A next: A would be covered at 1:00 PM")
+}
+
+test "the crew is told to work through a break that would cost it the margin or the deadline" {
+  tab = stripped_before_lunch()
+  for (rain, planned, unbroken) in [
+    ("13:34", "29 min before", "1 h 14 min before"),
+    ("13:00", "5 min after", "40 min before"),
+    ("12:20", "45 min after", "right at"),
+  ] {
+    set_rain(tab, rain)
+    expect advice(tab)
+      == "Work through the break: A should be covered at 1:05 PM, {planned} the rain. With no more break, that would be at 12:20 PM, {unbroken} the rain."
+    expect tone(tab) == "warn"
+  }
+
+  set_rain(tab, "12:19")
+  expect advice(tab)
+    == "Get the tarps out: A should be covered at 1:05 PM, 46 min after the rain. It would take a crew of 4 to make it, if they all stay and take no break."
+}
+
+test "a rotten sheet adds to both times" {
+  tab = stripped_before_lunch()
+  set_rain(tab, "13:35")
+  tab.click("Add plywood")
+  expect advice(tab)
+    == "Work through the break: A should be covered at 1:13 PM, 22 min before the rain. With no more break, that would be at 12:28 PM, 1 h 7 min before the rain."
+}
+
+test "during a break, working through means going back up now, with those who have stayed" {
+  tab = stripped_before_lunch()
+  set_rain(tab, "13:00")
+  take_break(tab)
+  wait(20m)
+  expect advice(tab)
+    == "Work through the break: A should be covered at 1:05 PM, 5 min after the rain, if the same crew returns on time. With no more break, that would be at 12:40 PM, 20 min before the rain."
+  add_departure(tab, "12:00", "2")
+  expect advice(tab).starts_with("Work through the break: A should be covered at 1:20 PM")
+  expect advice(tab).ends_with("that would be at 12:55 PM, 5 min before the rain.")
+  add_departure(tab, "12:30", "1")
+  expect advice(tab).starts_with("Get the tarps out: A should be covered at 2:05 PM")
+}
+
+test "a break that comes after the work is no reason to work through" {
+  tab = barn_at(10, 45)
+  add_lunch(tab)
+  tab.click("Start tear-off")
+  set_rain(tab, "12:29")
+  expect advice(tab).starts_with("Cutting it close: A should be covered at 12:00 PM")
 }
