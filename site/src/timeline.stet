@@ -1,8 +1,9 @@
-// The exposed work laid end to end, against the margin and the deadline.
+// The exposed work laid end to end, against the plan, the margin and the deadline.
 import icons { Icon }
 import ./day { minute }
 import ./forecast { Forecast }
 import ./roof { letter }
+import ./shift { Pause }
 import ./words
 
 type Kind = open | rot | fits | overruns
@@ -14,12 +15,19 @@ data Stretch { kind: Kind, label: Text, start: Int, end: Int }
 pub view Timeline(outlook: Forecast, selected: Size) {
   deadline = outlook.deadline else return
 
-  if outlook.crew == 0 or outlook.verdict() == :watertight { return }
+  if outlook.shift.crew == 0 or outlook.verdict() == :watertight { return }
 
   work = stretches(outlook, candidate(outlook, selected))
   left = max(deadline.second - outlook.now, 0)
   margin_start = max(left - outlook.margin, 0)
   span = max(max(left, work.last()?.end else 0) * 26 / 25, minute)
+  pauses = outlook.shift.pauses.filter(it => it.start < outlook.now + span)
+
+  // A departure that has passed is drawn at the start, for as long as it lowers the count.
+  departures = outlook.shift.departures
+    .filter(it => it.second < outlook.now + span)
+    .filter(it => it.second > outlook.now or it.staying < outlook.shift.crew)
+    .sorted_by(it => it.second)
 
   <div class="timeline">
     <div class="track">
@@ -41,6 +49,23 @@ pub view Timeline(outlook: Forecast, selected: Size) {
           <span>{stretch.label}</span>
         </div>
       }
+      for i, pause in pauses key i {
+        <div
+          class="pause"
+          style.left="{percent(pause.start - outlook.now, span)}%"
+          style.width="{percent(min(pause.end, outlook.now + span) - pause.start, span)}%"
+        >
+          <span><Icon name={icons.coffee}/></span>
+        </div>
+      }
+      for departure in departures key departure.id {
+        <div
+          class="departure"
+          style.left="{percent(max(departure.second - outlook.now, 0), span)}%"
+        >
+          <span class="count" aria-hidden="true">"{departure.staying}"</span>
+        </div>
+      }
       <div class="line" style.left="{percent(left, span)}%"></div>
     </div>
     <div class="ends" style.width="{percent(left, span)}%">
@@ -50,12 +75,30 @@ pub view Timeline(outlook: Forecast, selected: Size) {
         {words.clock(deadline.second)}
       </b>
     </div>
+    // A mark on the track may have no room for its words.
+    if not pauses.is_empty() or not departures.is_empty() {
+      <ul class="marks">
+        for i, pause in pauses key i {
+          <li>
+            <Icon name={icons.coffee}/>
+            "Break {words.clock(pause.start)} to {words.clock(pause.end)}"
+          </li>
+        }
+        for departure in departures key departure.id {
+          <li>
+            <Icon name={icons.user_minus}/>
+            "{words.staying(departure.staying)} from {words.clock(departure.second)}"
+          </li>
+        }
+      </ul>
+    }
   </div>
 }
 
 fn percent(part: Int, whole: Int) -> F64 { (F64(part) * 1000.0 / F64(whole)).round() / 10.0 }
 
 fn candidate(outlook: Forecast, selected: Size) -> Size? {
+  if outlook.back_at is not none { return none }
   if outlook.sections[selected].need.stage == :old_roof { return selected }
   if outlook.verdict() is :open(advised) { advised } else { none }
 }
@@ -81,14 +124,37 @@ fn stretches(outlook: Forecast, next: Size?) -> List<Stretch> {
 
   var found = List<Stretch>(), done = 0
   for (kind, label, work) in loads {
-    (start, end) = (time_for(outlook, done), time_for(outlook, done + work))
-    found.push(Stretch { kind, label, start, end })
+    pieces =
+      between_pauses(outlook.shift.pauses, end_of(outlook, done), end_of(outlook, done + work))
+    longest = pieces.max_by(((start, end)) => end - start)
+    for (start, end) in pieces {
+      found.push(Stretch {
+        kind,
+        label: if longest == (start, end) { label } else { "" },
+        start: start - outlook.now,
+        end: end - outlook.now,
+      })
+    }
+
     done += work
   }
 
   found
 }
 
-fn time_for(outlook: Forecast, work: Int) -> Int {
-  (outlook.finish(work) else panic("the timeline needs a crew")) - outlook.now
+fn end_of(outlook: Forecast, work: Int) -> Int {
+  outlook.finish(work) else panic("the timeline needs a crew")
+}
+
+// The parts of a length of time that aren't in a break. The pauses are in order.
+fn between_pauses(pauses: [Pause], start: Int, end: Int) -> List<(Int, Int)> {
+  var pieces = List<(Int, Int)>(), from = start
+  for pause in pauses {
+    if pause.start >= end { break }
+    if pause.start > from { pieces.push((from, pause.start)) }
+    from = max(from, pause.end)
+  }
+
+  if from < end { pieces.push((from, end)) }
+  pieces
 }

@@ -1,4 +1,7 @@
 import test_tabs { BrowserTab, css, open_tab }
+import ./page_helpers {
+  add_break, add_departure, add_lunch, barn_at, set_rain, stripped_before_lunch, take_break,
+}
 
 with test_tabs
 
@@ -30,4 +33,52 @@ test "selecting a section that doesn't fit shows it running into the margin" {
   tab.click("Section H")
   expect tab.texts(css("[data-kind=overruns]")) == ["H, if opened"]
   expect drawn(tab, "[data-kind=overruns]", 155.0 * 1.04) == (45.0, 143.0)
+}
+
+test "breaks and departures are drawn where they fall, and the work goes around them" {
+  tab = barn_at(11, 0)
+  tab.set_reduced_motion(true)
+  add_lunch(tab)
+  add_departure(tab, "11:15", "2")
+  add_break(tab, "16:00", "15")
+  set_rain(tab, "14:00")
+  span = 180.0 * 1.04
+  expect tab.texts(css(".marks li")) == ["Break 12:00 PM to 12:45 PM", "2 stay from 11:15 AM"]
+  expect drawn(tab, ".departure", span).0 == 15.0
+  expect drawn(tab, ".pause", span) == (60.0, 105.0)
+
+  // 135 of A's 225 worker-minutes are done by noon, and two workers do the rest.
+  expect drawn(tab, ".stretch:has(+ .stretch)", span) == (0.0, 60.0)
+  expect drawn(tab, ".stretch + .stretch", span) == (105.0, 150.0)
+}
+
+test "a break that's overdue, or under way, is drawn from now" {
+  tab = stripped_before_lunch()
+  tab.set_reduced_motion(true)
+  add_break(tab, "10:00", "15")
+  set_rain(tab, "14:50")
+  marks: List<Text> = ["Break 11:50 AM to 12:05 PM", "Break 12:05 PM to 12:50 PM"]
+  expect tab.texts(css(".marks li")) == marks
+  take_break(tab)
+  expect tab.texts(css(".marks li")) == marks and tab.texts(css(".stretch")) == ["A"]
+  expect drawn(tab, ".stretch", 180.0 * 1.04) == (60.0, 90.0)
+}
+
+test "the list, the reminders and the timeline fit a phone and a laptop" {
+  width = each(360, 1280)
+  tab = barn_at(12, 10)
+  tab.resize(width, 800)
+  add_break(tab, "12:00", "175", is_daily: true)
+  add_departure(tab, "12:05", "2")
+  add_departure(tab, "16:55", "30")
+  expect not tab.overflows_horizontally(css("html"))
+  for (parent, count) in [(".entries", 3), (".reminders", 2), (".marks", 3)] {
+    expect tab.count(css("{parent} > *")) == count
+    for row in 1..=count {
+      target = css("{parent} > :nth-child({row})")
+      box = tab.bounding_box(target)
+      expect box.x >= 0.0 and box.x + box.width <= F64(width)
+      expect not tab.overflows_horizontally(target)
+    }
+  }
 }
