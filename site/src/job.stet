@@ -34,7 +34,9 @@ pub fn Job.followed_by(self, take next: Job) -> Job {
   // The diary stays behind, but a break that it took mustn't be owed again.
   var crew_plan = copy @crew_plan
   for edit pause in crew_plan.breaks {
-    if @diary.last_where(it => it.took == pause.id) is some(entry) { pause.taken_on = entry.at.date }
+    if @diary.last_where(it => it.took == pause.id) is some(entry) {
+      pause.taken_on = entry.at.date
+    }
   }
 
   Job { ..next, usual: @usual, prices: @prices, limits: @limits, crew_plan }

@@ -100,7 +100,8 @@ pub fn reopen_after(tab: BrowserTab, delay: Duration) -> BrowserTab {
   open_after(delay)
 }
 
-// Opens the barn of `start_day` later that day, with nothing open. Its sections take 75 minutes each.
+// Opens the barn of `start_day` later that day, with nothing open. Its sections take 75 minutes
+// each.
 pub fn barn_at(hours: Int, minutes: Int) -> BrowserTab {
   reopen_after(start_day(), 1h * (hours - 8) + 1m * minutes)
 }

@@ -12,6 +12,7 @@ import ./pace { Paces }
 import ./pace_rules { pace_for, same_steps }
 import ./roof { Part }
 import ./section { Lumber }
+import ./shift_rules { done_by, more_time_does_no_less, same_shift }
 import ./tally { Tally }
 
 // The page writes a tap in the diary and replays that. It gets what the tap would have made of the
@@ -43,6 +44,7 @@ pub fn rot_adds_to_estimate(
   (was, now) = (forecast(before, limits, agenda), forecast(after, limits, agenda))
   proof same_steps(before, after)
   proof same_paces(was.paces, now.paces)
+  proof same_shift(was.shift, now.shift, before, after, agenda)
   proof others_need_no_less(before, after, was.paces, index)
   proof rot_always_adds(
     before.sections[index],
@@ -69,9 +71,15 @@ pub fn advice_is_safe_to_take(before: Tally, limits: Limits, agenda: Agenda) -> 
   now = forecast(after, limits, agenda)
   proof same_steps(before, after)
   proof same_paces(was.paces, now.paces)
+  proof same_shift(was.shift, now.shift, before, after, agenda)
   proof one_section_changed(before, after, was.paces, index)
   prove now.exposed == was.exposed_with(index)
   prove now.sections[index].need.stage == :tearing_off
+  prove now.deadline is some(end) and now.exposed <= done_by(now.shift, end.second - now.margin)
+  proof if now.deadline is some(end) {
+    more_time_does_no_less(now.shift, end.second - now.margin, end.second)
+  }
+
   now.verdict() is :hold | :open(_)
 }
 

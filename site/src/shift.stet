@@ -3,7 +3,7 @@
 import ./agenda { Agenda }
 import ./crew_plan { Departure }
 import ./day { Second, minute }
-import ./shift_rules { done_by, is_planned, staying_at, working_at }
+import ./shift_rules { done_by, is_planned, staying_at, steady_work, working_at }
 import ./tally { Crew, Tally }
 
 pub data Pause { start: Int, end: Int }
@@ -55,6 +55,16 @@ fn Shift.hands_at(self, second: Int) -> Crew {
 
 // The next time that anyone stops, starts again or leaves.
 fn Shift.next_change(self, after: Int) -> Int? {
+  claim if result is some(next) { next > after }
+  claim every pause in @pauses {
+    (pause.start <= after or (result is some(next) and next <= pause.start))
+      and (pause.end <= after or (result is some(next) and next <= pause.end))
+  }
+
+  claim every departure in @departures {
+    departure.second <= after or (result is some(next) and next <= departure.second)
+  }
+
   var next: Int? = none
   for pause in @pauses {
     for edge in [pause.start, pause.end] {
@@ -75,7 +85,10 @@ pub fn Shift.work_by(self, end: Int) -> Int {
 
   var at: Int = @now, work = 0
   while at < end {
+    invariant @now <= at <= max(end, @now) and work == done_by(self, at)
+
     until = min(end, @next_change(at) else end)
+    proof steady_work(self, at, until)
     work += @hands_at(at) * (until - at)
     at = until
   }
@@ -96,11 +109,17 @@ pub fn Shift.finish(self, work: Int) -> Int? {
   if work <= 0 { return @now }
   var at: Int = @now, left = work
   while @next_change(at) is some(until) {
+    invariant at >= @now and left > 0 and left == work - done_by(self, at)
+
+    proof steady_work(self, at, until)
     possible = @hands_at(at) * (until - at)
     if possible >= left { break }
     left -= possible
     at = until
   }
 
-  at + left.ceil_div(@hands_at(at))
+  end = at + left.ceil_div(@hands_at(at))
+  proof steady_work(self, at, end)
+  proof steady_work(self, at, end - 1)
+  end
 }

@@ -235,6 +235,7 @@ pub fn Tally.apply(edit self, tap: Tap) {
 
   claim if fails { identical(self, old self) }
   claim @crew == if tap is :crew(workers) { workers } else { old @crew }
+  claim @resting == if tap == :crew(0) and old @crew > 0 { old @crew } else { old @resting }
   claim @now == old @now and @usual == old @usual
 
   // A tap does just what it says to its own section's stage and boards.
