@@ -2,6 +2,7 @@
 import time
 import ./crew_plan { Break, CrewPlan, Departure }
 import ./day { Second, Stamp, minute }
+import ./diary_rules { crew_on, stays_down }
 import ./job { Entry }
 import ./tally { Crew }
 
@@ -23,6 +24,20 @@ pub data Agenda {
 }
 
 pub fn agenda_at(now: Stamp, plan: CrewPlan, diary: [Entry]) -> Agenda {
+  // No break is forgotten, or counted twice, and they come in time order.
+  claim is_permutation(result.owed, plan.breaks.filter(it => is_owed(it, diary, now.date)))
+  claim every i in 1..result.owed.size { result.owed[i - 1].second <= result.owed[i].second }
+  claim result.departures == plan.departures.filter(it => it.date == now.date)
+
+  // The crew is on break only while nobody is counted, and within a length of the tap that took it.
+  claim if result.back_at is some(end) {
+    crew_on(diary, now.date) == 0 and now.second < end and any entry in diary {
+      entry.at.date == now.date and any pause in plan.breaks {
+        entry.took == pause.id and end == entry.at.second + 60 * pause.minutes
+      }
+    }
+  }
+
   today = now.date
   breaks = plan.breaks.filter(it => (it.only_on else today) == today)
   departures = plan.departures.filter(it => it.date == today)
@@ -37,6 +52,13 @@ pub fn agenda_at(now: Stamp, plan: CrewPlan, diary: [Entry]) -> Agenda {
   }
 }
 
+spec fn is_owed(pause: Break, diary: [Entry], today: time.Date) -> Bool {
+  (pause.only_on is none or pause.only_on == today)
+    and pause.skipped_on != today
+    and pause.taken_on != today
+    and every entry in diary { entry.at.date != today or entry.took != pause.id }
+}
+
 fn standing_of(pause: Break, diary: [Entry], today: time.Date) -> Standing {
   is_taken = pause.taken_on == today or diary.any(it => it.took == pause.id and it.at.date == today)
   if is_taken { :taken } else if pause.skipped_on == today { :skipped } else { :owed }
@@ -44,8 +66,10 @@ fn standing_of(pause: Break, diary: [Entry], today: time.Date) -> Standing {
 
 // A break lasts its length from the tap, or until anyone is counted in.
 fn end_of_break(breaks: [Break], diary: [Entry], now: Stamp) -> Int? {
-  stop = try diary.last_where(entry => entry.tap is :crew(_))
+  last_count = try diary.find_last_where(entry => entry.tap is :crew(_))
+  stop = diary[last_count]
   if stop.tap != :crew(0) or stop.at.date != now.date { return none }
+  proof stays_down(diary, last_count, now.date)
   pause = try breaks.first_where(it => stop.took == it.id)
   end = stop.at.second + pause.minutes * minute
   if now.second < end { end } else { none }

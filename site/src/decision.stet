@@ -1,5 +1,6 @@
 // What the foreman can decide about a job's roof and diary. He decides on the job as he sees it,
 // and another tab may have changed that by the time it's carried out.
+import ./crew_plan { Break }
 import ./diary_rules { progress_in }
 import ./job { Entry, Job }
 import ./roof { Part }
@@ -56,6 +57,9 @@ pub fn next_job(saved: Kept, seen: Kept, take fresh: Job) -> Job {
     result.prices == previous.prices
       and result.usual == previous.usual
       and result.limits == previous.limits
+      and result.crew_plan.departures == previous.crew_plan.departures
+      and result.crew_plan.breaks.map(it => Break { ..it, taken_on: none })
+        == previous.crew_plan.breaks.map(it => Break { ..it, taken_on: none })
   }
 
   if saved is :unreadable and seen is not :unreadable { fail Outdated.roof }

@@ -38,6 +38,15 @@ pub spec fn crew_on(diary: [Entry], today: time.Date) -> Int {
   if last.tap is :crew(workers) { workers } else { crew_on(all_but_last(diary), today) }
 }
 
+// A crew that has come down stays down until someone is counted in.
+pub proof fn stays_down(diary: [Entry], stop: Int, today: time.Date) {
+  require 0 <= stop < diary.size and diary[stop].tap == :crew(0)
+  require every later in stop + 1..diary.size { diary[later].tap is not :crew(_) }
+  claim crew_on(diary, today) == 0
+
+  if stop < diary.size - 1 { stays_down(diary[..diary.size - 1], stop, today) }
+}
+
 // The worker-seconds on the roof today, since one of its sections last finished a step.
 pub spec fn work_since_last_step(diary: [Entry], section_count: Int, now: Stamp) -> Int {
   last = diary.last() else return 0

@@ -1,18 +1,20 @@
 // The brief's promises, followed from the foreman's tap to what he's shown. The page calls none of
 // this. Each function makes the calls that the page would, and claims that the promise was kept.
-import ./agenda { Agenda }
+import ./agenda { Agenda, agenda_at }
 import ./bill { Charge, charges }
+import ./crew_plan { CrewPlan }
 import ./day { Stamp }
 import ./deadline { Limits }
 import ./diary_rules { progress_in }
 import ./estimate { rot_always_adds }
 import ./forecast { forecast, open_work, open_work_in }
 import ./job { Entry, Job }
-import ./pace { Paces }
+import ./pace { Pace, Paces }
 import ./pace_rules { pace_for, same_steps }
 import ./roof { Part }
 import ./section { Lumber }
-import ./shift_rules { done_by, more_time_does_no_less, same_shift }
+import ./shift { Shift }
+import ./shift_rules { done_by, more_time_does_no_less, same_shift, whole_crew_works }
 import ./tally { Tally }
 
 // The page writes a tap in the diary and replays that. It gets what the tap would have made of the
@@ -60,6 +62,16 @@ pub fn rot_adds_to_estimate(
     and every i, prospect in now.sections { not prospect.fits or was.sections[i].fits }
 }
 
+// No break or departure swallows that work: a board more always ends later.
+pub fn a_board_ends_later(shift: Shift, work: Size, board: Pace) -> Bool {
+  claim result
+
+  sooner = shift.finish(work) else return true
+  later = shift.finish(work + board) else return false
+  proof if later <= sooner { more_time_does_no_less(shift, later, sooner) }
+  later > sooner
+}
+
 // The section that's suggested can be opened, and doing so brings no warning.
 pub fn advice_is_safe_to_take(before: Tally, limits: Limits, agenda: Agenda) -> Bool {
   claim succeeds and result
@@ -81,6 +93,43 @@ pub fn advice_is_safe_to_take(before: Tally, limits: Limits, agenda: Agenda) -> 
   }
 
   now.verdict() is :hold | :open(_)
+}
+
+// A section fits exactly when the time that's shown for it leaves the margin, unless it's a break.
+pub fn fitting_is_finishing(tally: Tally, limits: Limits, agenda: Agenda, index: Size) -> Bool {
+  require index < tally.sections.size and tally.sections[index].stage == :old_roof
+  claim result
+
+  outlook = forecast(tally, limits, agenda)
+  fits = outlook.sections[index].fits
+  end = outlook.deadline else return not fits
+  finish = outlook.finish(outlook.exposed_with(index)) else return not fits
+  latest = end.second - outlook.margin
+  proof if finish <= latest {
+    more_time_does_no_less(outlook.shift, finish, latest)
+  } else {
+    more_time_does_no_less(outlook.shift, latest, finish - 1)
+  }
+
+  fits == (agenda.back_at is none and finish <= latest)
+}
+
+// A plan never makes a section fit that wouldn't without it, and never by itself changes the count,
+// the pace, or the boards that the bill is made from.
+pub fn plan_only_holds_back(job: Job, now: Stamp) -> ProofOnly<Bool> {
+  claim result
+
+  tally = job.tally_at(now)
+  unplanned = Job { ..job, crew_plan: CrewPlan {} }.tally_at(now)
+  planned = forecast(tally, job.limits, agenda_at(tally.now, job.crew_plan, job.diary))
+  plain = forecast(tally, job.limits, agenda_at(tally.now, CrewPlan {}, job.diary))
+  proof same_paces(planned.paces, plain.paces)
+  proof if plain.deadline is some(end) { whole_crew_works(plain.shift, end.second - plain.margin) }
+  proof_only(
+    identical(tally, unplanned)
+      and (planned.crew, planned.paces, planned.exposed) == (plain.crew, plain.paces, plain.exposed)
+      and every i, prospect in planned.sections { not prospect.fits or plain.sections[i].fits },
+  )
 }
 
 // The homeowner pays only for lumber that the foreman tapped into that very section, and for no

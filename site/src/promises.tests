@@ -59,8 +59,13 @@ test "the promises hold on any diary" (
   for (turn, addition) in planned { plan.add(now.date, at(8 + 2 * turn, 0).second, addition) }
   for agenda in [Agenda {}, agenda_at(tally.now, plan, job.diary)] {
     expect advice_is_safe_to_take(tally, job.limits, agenda)
+    outlook = forecast(tally, job.limits, agenda)
+    expect a_board_ends_later(outlook.shift, outlook.exposed, outlook.paces.board)
     for index in 0..3 {
       expect rot_adds_to_estimate(tally, job.limits, agenda, index, lumber)
+      if tally.sections[index].stage == :old_roof {
+        expect fitting_is_finishing(tally, job.limits, agenda, index)
+      }
     }
   }
 
