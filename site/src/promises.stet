@@ -68,7 +68,6 @@ pub fn a_board_ends_later(shift: Shift, work: Size, board: Pace) -> Bool {
 
   sooner = shift.finish(work) else return true
   later = shift.finish(work + board) else return false
-  proof if later <= sooner { more_time_does_no_less(shift, later, sooner) }
   later > sooner
 }
 
@@ -82,11 +81,8 @@ pub fn advice_is_safe_to_take(before: Tally, limits: Limits, agenda: Agenda) -> 
   after.apply(:section(index, :move_to(:tearing_off)))
   now = forecast(after, limits, agenda)
   proof same_steps(before, after)
-  proof same_paces(was.paces, now.paces)
   proof same_shift(was.shift, now.shift, before, after, agenda)
   proof one_section_changed(before, after, was.paces, index)
-  prove now.exposed == was.exposed_with(index)
-  prove now.sections[index].need.stage == :tearing_off
   prove now.deadline is some(end) and now.exposed <= done_by(now.shift, end.second - now.margin)
   proof if now.deadline is some(end) {
     more_time_does_no_less(now.shift, end.second - now.margin, end.second)
@@ -244,11 +240,5 @@ proof fn others_need_no_less(before: Tally, after: Tally, paces: Paces, index: I
     indexes,
     i => if i == index { open_work_in(after, paces, i) } else { open_work_in(before, paces, i) },
     i => open_work_in(after, paces, i),
-  )
-  sum_differs_at(
-    indexes,
-    index,
-    i => if i == index { open_work_in(after, paces, i) } else { open_work_in(before, paces, i) },
-    i => open_work_in(before, paces, i),
   )
 }

@@ -85,6 +85,7 @@ pub fn Shift.work_by(self, end: Int) -> Int {
 
   var at: Int = @now, work = 0
   while at < end {
+    // Each turn goes from one change to the next, and adds what the claim would a second at a time.
     invariant @now <= at <= max(end, @now) and work == done_by(self, at)
 
     until = min(end, @next_change(at) else end)
@@ -120,6 +121,5 @@ pub fn Shift.finish(self, work: Int) -> Int? {
 
   end = at + left.ceil_div(@hands_at(at))
   proof steady_work(self, at, end)
-  proof steady_work(self, at, end - 1)
   end
 }

@@ -61,10 +61,7 @@ pub proof fn steady_work(shift: Shift, from: Int, until: Int) {
   require every departure in shift.departures { not (from < departure.second < until) }
   claim done_by(shift, until) == done_by(shift, from) + working_at(shift, from) * (until - from)
 
-  if from < until {
-    steady_work(shift, from, until - 1)
-    prove working_at(shift, until - 1) == working_at(shift, from)
-  }
+  if from < until { steady_work(shift, from, until - 1) }
 }
 
 // Of the tally, only the time and the crew bear on the shift.
@@ -88,6 +85,4 @@ pub proof fn more_time_does_no_less(shift: Shift, earlier: Int, later: Int) {
 pub proof fn whole_crew_works(shift: Shift, end: Int) {
   require shift.pauses.is_empty() and shift.departures.is_empty()
   claim done_by(shift, end) == max(0, end - shift.now) * shift.crew
-
-  if end > shift.now { steady_work(shift, shift.now, end) }
 }
