@@ -1,7 +1,9 @@
 // The sample is for playing with, so nothing that's done there reaches a real job.
 import test_tabs { BrowserTab, css, open_tab }
 import ./pace { Chore }
-import ./page_helpers { click_each, enter, show_screen, start_barn, start_day }
+import ./page_helpers {
+  add_departure, add_lunch, click_each, enter, show_screen, start_barn, start_day,
+}
 import ./section { Lumber }
 
 with test_tabs
@@ -88,6 +90,9 @@ test "every control changes the sample in practice, and none changes what's save
         expect tab.texts(css(".top-bar, .roof-screen")) != before
       }
 
+      add_lunch(tab)
+      add_departure(tab, "14:00", "2")
+      click_each(tab, ["Down to 2", "Skip today", "Remove the 12:00 PM break"])
       for field in ["Rain due", "Quit or dusk"] { enter(tab, field, "19:00") }
       tab.type("Safety margin", "45 min")
       click_each(tab, ["Section C", "Add plank", "Yes, just bill it"])

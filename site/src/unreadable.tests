@@ -1,6 +1,6 @@
 // What's saved may have been written by another version of the page, and still hold a bill.
 import test_tabs { BrowserTab, css, open_tab }
-import ./page_helpers { click_each, enter, show_screen, start_barn }
+import ./page_helpers { add_lunch, click_each, enter, show_screen, start_barn }
 
 with test_tabs
 
@@ -53,7 +53,16 @@ test "a tap in a tab that hasn't heard of an unreadable job doesn't replace it" 
   expect tab.stored(:unsent, "job") == no_roof
 }
 
-type Attempt = new_job | agreed_new_job | tap | undo | remeasure | deadline | price | usual_pace
+type Attempt =
+  | new_job
+  | agreed_new_job
+  | tap
+  | undo
+  | remeasure
+  | deadline
+  | price
+  | usual_pace
+  | plan
 
 // Each brings up its form or question first, and the last step is what would save.
 test "nothing that's done to a job replaces text that has since become unreadable" {
@@ -66,7 +75,7 @@ test "nothing that's done to a job replaces text that has since become unreadabl
     :remeasure => click_each(tab, ["Job", "Change the measurements"])
     :price => show_screen(tab, "Repairs")
     :usual_pace => show_screen(tab, "Pace")
-    :tap | :undo | :deadline => {}
+    :tap | :undo | :deadline | :plan => {}
   }
 
   tab.store(:unsent, "job", no_roof, is_heard: false)
@@ -79,6 +88,7 @@ test "nothing that's done to a job replaces text that has since become unreadabl
     :deadline => tab.type("Safety margin", "45 min")
     :price => enter(tab, "Deck plank, $", "41.25")
     :usual_pace => enter(tab, "Usual minutes for Shingling", "70")
+    :plan => add_lunch(tab)
   }
 
   expect tab.stored(:unsent, "job") == no_roof
