@@ -73,11 +73,12 @@ view BoardRow(mark: Str, board: Board, is_bare: Bool, on.replace, on.strike) {
       }
       :replaced(at) => <small class="success">"replaced {words.when(at, state.now.date)}"</small>
       :struck_out => <small>"struck out"</small>
+      :moved(section, number) => <small>"moved to {words.board_mark(section, number)}"</small>
     }
     <button
       class="ghost icon"
       aria-label="Strike out {mark}"
-      disabled={board.condition == :struck_out}
+      disabled={board.is_gone()}
       on.click={on.strike()}
     >
       <Icon name={icons.x}/>

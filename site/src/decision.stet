@@ -1,7 +1,7 @@
 // What the foreman can decide about a job's roof and diary. He decides on the job as he sees it,
 // and another tab may have changed that by the time it's carried out.
 import ./crew_plan { Break }
-import ./diary_rules { progress_in }
+import ./diary_rules { can_follow }
 import ./job { Entry, Job }
 import ./roof { Part }
 import ./roof_rules { first_section }
@@ -81,9 +81,7 @@ spec fn is_as_seen(job: Job, seen: Job) -> Bool {
 
 spec fn makes_sense(job: Job, decision: Decision) -> Bool {
   match decision {
-    :record(entry) => entry.tap is not :section(index, change)
-      or (index < first_section(job.parts, job.parts.size)
-        and progress_in(job.diary, index).allows(change))
+    :record(entry) => can_follow(entry.tap, job.diary, first_section(job.parts, job.parts.size))
     :take_back(entry) => job.diary.last() == entry
     :remeasure(_, parts) => every i in 0..job.parts_in_use() {
       i < parts.size and parts[i].is_cut_like(job.parts[i])

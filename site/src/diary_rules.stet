@@ -3,6 +3,7 @@
 import time
 import ./day { Stamp }
 import ./job { Entry }
+import ./tally { Tap }
 import ./tap_rules { Progress }
 
 spec fn all_but_last(diary: [Entry]) -> [Entry] {
@@ -20,14 +21,34 @@ pub spec fn time_at(diary: [Entry], now: Stamp) -> Stamp {
   if before.date == now.date and before.second > now.second { before } else { now }
 }
 
-// A section's stage and boards follow from the taps that name it, whatever the roof measures.
-pub spec fn progress_in(diary: [Entry], section: Int) -> Progress {
+// A section's stage and boards follow from the taps that name it, and the boards that those bring.
+pub spec fn progress_in(diary: [Entry], section_count: Int, section: Int) -> Progress {
   last = diary.last() else return Progress {}
   earlier = all_but_last(diary)
-  if last.tap is :section(index, change) and index == section {
-    progress_in(earlier, section).after(change, time_at(earlier, last.at))
-  } else {
-    progress_in(earlier, section)
+  before = progress_in(earlier, section_count, section)
+  match last.tap {
+    :section(index, change) if index == section => before.after(change, time_at(earlier, last.at))
+    :move_board(from, b, to) if from != to and max(from, to) < section_count => {
+      source = progress_in(earlier, section_count, from)
+      target = progress_in(earlier, section_count, to)
+      if not source.allows_move(b, target) { return before }
+      if section == from { return source.after_giving(b, to, target) }
+      if section == to { target.after_taking(b, source) } else { before }
+    }
+    else => before
+  }
+}
+
+// Whether a tap makes sense as the diary's next.
+pub spec fn can_follow(tap: Tap, diary: [Entry], section_count: Int) -> Bool {
+  match tap {
+    :crew(_) => true
+    :section(index, change) =>
+      index < section_count and progress_in(diary, section_count, index).allows(change)
+    :move_board(from, b, to) => from != to
+      and max(from, to) < section_count
+      and progress_in(diary, section_count, from)
+        .allows_move(b, progress_in(diary, section_count, to))
   }
 }
 
@@ -56,7 +77,7 @@ pub spec fn work_since_last_step(diary: [Entry], section_count: Int, now: Stamp)
   is_finish = last.tap is :section(index, :move_to(stage))
     and stage != :tearing_off
     and index < section_count
-    and progress_in(earlier, index).allows(:move_to(stage))
+    and progress_in(earlier, section_count, index).allows(:move_to(stage))
 
   before = if is_finish { 0 } else { work_since_last_step(earlier, section_count, last.at) }
   before + seconds * crew_on(diary, now.date)

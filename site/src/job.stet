@@ -5,7 +5,7 @@ import ./bill { Prices }
 import ./crew_plan { CrewPlan }
 import ./day { Stamp }
 import ./deadline { Limits }
-import ./diary_rules { crew_on, progress_in, time_at, work_since_last_step }
+import ./diary_rules { can_follow, crew_on, progress_in, time_at, work_since_last_step }
 import ./pace { Paces }
 import ./replay { after_taps, replayed }
 import ./roof { Part }
@@ -79,17 +79,14 @@ spec fn is_replay_of(tally: Tally, diary: [Entry], now: Stamp) -> Bool {
   tally.now == time_at(diary, now)
     and tally.crew == crew_on(diary, now.date)
     and tally.since_last_step == work_since_last_step(diary, tally.sections.size, now)
-    and every i, section in tally.sections { progress_of(section) == progress_in(diary, i) }
+    and every i, section in tally.sections {
+      progress_of(section) == progress_in(diary, tally.sections.size, i)
+    }
 }
 
 // Fails if the tap makes no sense now, as when it has already been made.
 pub fn Job.record(edit self, entry: Entry) {
-  claim succeeds == match entry.tap {
-    :crew(_) => true
-    :section(index, change) =>
-      index < roof.lay_out(@parts).facets.size and progress_in(old @diary, index).allows(change)
-  }
-
+  claim succeeds == can_follow(entry.tap, old @diary, roof.lay_out(@parts).facets.size)
   claim if fails { identical(self, old self) } else { @diary == old @diary + [entry] }
   claim identical(self, Job { ..old self, diary: @diary })
 
@@ -121,7 +118,9 @@ pub fn Job.parts_in_use(self) -> Size {
     invariant first == first_section(@parts, at) and 0 <= count <= at
     invariant count == at or not is_tapped_from(@diary, first)
 
-    if @diary.any(entry => entry.tap is :section(index, _) and index >= first) { count += 1 }
+    if @diary.any(entry => last_section_named(entry.tap) is some(index) and index >= first) {
+      count += 1
+    }
 
     first += part.section_count()
   }
@@ -129,8 +128,19 @@ pub fn Job.parts_in_use(self) -> Size {
   count
 }
 
+fn last_section_named(tap: Tap) -> Size? {
+  match tap {
+    :crew(_) => none
+    :section(index, _) => index
+    :move_board(from, _, to) => max(from, to)
+  }
+}
+
 spec fn is_tapped_from(diary: [Entry], first: Int) -> Bool {
-  any entry in diary { entry.tap is :section(index, _) and index >= first }
+  any entry in diary {
+    (entry.tap is :section(index, _) and index >= first)
+      or (entry.tap is :move_board(from, _, to) and (from >= first or to >= first))
+  }
 }
 
 pub data CutAnew {}

@@ -7,7 +7,14 @@ import ./tally { Change, Tap }
 
 type Small = Int where 0 <= it <= 3
 type Minutes = Int where -20 <= it <= 60
-type Action = count_in(Small) | advance(Small) | any_change(Small, Change) | next_day | day_before
+
+type Action =
+  | count_in(Small)
+  | advance(Small)
+  | any_change(Small, Change)
+  | move_board(Small, Small, Small)
+  | next_day
+  | day_before
 
 // That many waits stay within a day.
 type Events = List<(Minutes, Action)> where it.size <= 15
@@ -31,6 +38,7 @@ fn job_after(events: [(Minutes, Action)]) -> (Job, Stamp) {
       :count_in(workers) => :crew(workers)
       :next_day | :day_before => :crew(3)
       :any_change(index, change) => :section(index, change)
+      :move_board(from, board, to) => :move_board(from, board, to)
       :advance(index) => {
         next = job.tally_at(now).sections.get(index)?.stage.next()
         :section(index, :move_to(next else :shingled))
@@ -69,5 +77,11 @@ test "the promises hold on any diary" (
     }
   }
 
-  expect remeasuring_keeps_boards(job, [Part { ..job.parts[0], width: 12 }, added], now)
+  // The page refuses a move that names a section that isn't there, which a new part would add.
+  diary = job.diary.filter(it => it.tap is not :move_board(from, _, to) or max(from, to) < 3)
+  expect remeasuring_keeps_boards(
+    Job { ..job, diary },
+    [Part { ..job.parts[0], width: 12 }, added],
+    now,
+  )
 }

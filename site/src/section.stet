@@ -13,8 +13,8 @@ pub table Lumber | label: Str {
 
 Lumber is Json
 
-// A board that was marked by mistake is struck out, so that the others keep their numbers.
-pub type Condition = rotten | replaced(Stamp) | struck_out
+// A board that's struck out or moved leaves its row behind, so that the others keep their numbers.
+pub type Condition = rotten | replaced(Stamp) | struck_out | moved(section: Size, board: Size)
 
 pub data Board { lumber: Lumber, condition: Condition }
 
@@ -25,9 +25,15 @@ pub fn Board.is_rotten(self) -> Bool {
 }
 
 pub fn Board.is_replaced(self) -> Bool {
-  claim result == (@condition is not :rotten | :struck_out)
+  claim result == (@condition is not :rotten | :struck_out | :moved(_, _))
 
   @condition is :replaced(_)
+}
+
+pub fn Board.is_gone(self) -> Bool {
+  claim result == (@condition is not :rotten | :replaced(_))
+
+  @condition is :struck_out | :moved(_, _)
 }
 
 pub fn Board.was_replaced_later_that_day(self, start: Stamp) -> Bool {
@@ -127,12 +133,25 @@ pub fn Section.add_replaced_board(edit self, lumber: Lumber, now: Stamp) {
 }
 
 pub fn Section.strike_board(edit self, index: Size) {
-  claim succeeds == (index < old @boards.size and old @boards[index].condition != :struck_out)
+  claim succeeds == (index < old @boards.size and not old @boards[index].is_gone())
   claim if fails { identical(self, old self) } else { @boards[index].condition == :struck_out }
   claim @boards.size == old @boards.size
   claim every i, before in old @boards { i == index or @boards[i] == before }
   claim @stage == old @stage
 
-  if index >= @boards.size or @boards[index].condition == :struck_out { fail Refusal.no_such_board }
+  if index >= @boards.size or @boards[index].is_gone() { fail Refusal.no_such_board }
   @boards[index].condition = :struck_out
+}
+
+// `section` and `board` say where it has gone.
+pub fn Section.mark_moved(edit self, index: Size, section: Size, board: Size) {
+  require index < @boards.size
+  claim @boards == old @boards.with_item_at(index, Board {
+    ..old @boards[index],
+    condition: :moved(section, board),
+  })
+
+  claim @stage == old @stage
+
+  @boards[index].condition = :moved(section, board)
 }

@@ -17,7 +17,10 @@ pub type Change =
   | add_replaced_board(lumber: Lumber)
   | strike_board(board: Size)
 
-pub type Tap = crew(workers: Crew) | section(index: Size, change: Change)
+pub type Tap =
+  | crew(workers: Crew)
+  | section(index: Size, change: Change)
+  | move_board(from: Size, board: Size, to: Size)
 
 Change is Json
 Tap is Json
@@ -231,6 +234,9 @@ pub fn Tally.apply(edit self, tap: Tap) {
     :crew(_) => true
     :section(index, change) =>
       index < old @sections.size and progress_of(old @sections[index]).allows(change)
+    :move_board(from, b, to) => from != to
+      and max(from, to) < old @sections.size
+      and progress_of(old @sections[from]).allows_move(b, progress_of(old @sections[to]))
   }
 
   claim if fails { identical(self, old self) }
@@ -244,23 +250,35 @@ pub fn Tally.apply(edit self, tap: Tap) {
       and @sections[index].area == old @sections[index].area
   }
 
+  // A move does just what it says to its two sections.
+  claim if succeeds and tap is :move_board(from, b, to) {
+    (source, target) = (progress_of(old @sections[from]), progress_of(old @sections[to]))
+    progress_of(@sections[from]) == source.after_giving(b, to, target)
+      and progress_of(@sections[to]) == target.after_taking(b, source)
+      and @sections[from].area == old @sections[from].area
+      and @sections[to].area == old @sections[to].area
+  }
+
   // The homeowner gets one more board on the bill for each that the tap says went in.
   claim if succeeds and tap is :section(index, change) {
     billable_count(@sections[index])
       == billable_count(old @sections[index]) + boards_billed_by(change, old @sections[index])
   }
 
-  // A tap reaches only the section that it names, so no board can land on another.
+  // A tap reaches only the sections that it names, so no board can land on another.
   claim @sections.size == old @sections.size
   claim every i, before in old @sections {
-    (tap is :section(index, _) and index == i) or @sections[i] == before
+    (tap is :section(index, _) and index == i)
+      or (tap is :move_board(from, _, to) and (from == i or to == i))
+      or @sections[i] == before
   }
 
-  // A board that's on the bill stays there, just as it was, unless it's struck out.
+  // A board that's on the bill stays there, just as it was, unless it's struck out or moved.
   claim every i, before in old @sections {
     every b, board in before.boards {
       not board.is_replaced()
         or tap == :section(i, :strike_board(b))
+        or (tap is :move_board(from, moved, _) and from == i and moved == b)
         or @sections[i].boards.get(b) == board
     }
   }
@@ -268,8 +286,8 @@ pub fn Tally.apply(edit self, tap: Tap) {
   // A step's stopwatch starts from nothing, and no tap adds to one or changes whether it's shared.
   // Finishing a step starts every section's credit over, and so does rot that undoes one.
   spec is_finish = succeeds and tap is :section(_, :move_to(stage)) and stage != :tearing_off
-  spec is_undone =
-    succeeds and tap is :section(index, :mark_rot(_)) and old @sections[index].stage == :repaired
+  spec rot_in = section_given_rot(tap, old @sections)
+  spec is_undone = succeeds and rot_in is some(index) and old @sections[index].stage == :repaired
   claim @since_last_step == if is_finish { 0 } else { old @since_last_step }
   claim every i, before in old @stopwatches {
     @stopwatches[i]
@@ -349,14 +367,21 @@ pub fn Tally.apply(edit self, tap: Tap) {
   claim every i, before in old @sections {
     @patched.has(i)
       == (old @patched.has(i)
-        or (tap is :section(index, :mark_rot(_))
-          and index == i
-          and before.stage is :repaired | :waterproofed | :shingled))
+        or (succeeds and rot_in == i and before.stage is :repaired | :waterproofed | :shingled))
   }
 
   match tap {
     :crew(workers) => @set_crew(workers)
     :section(index, change) => @change_section(index, change)
+    :move_board(from, board, to) => @move_board(from, board, to)
+  }
+}
+
+spec fn section_given_rot(tap: Tap, sections: [Section]) -> Int? {
+  match tap {
+    :section(index, :mark_rot(_)) => index
+    :move_board(from, b, to) if sections.get(from)?.boards.get(b)?.condition is some(:rotten) => to
+    else => none
   }
 }
 
@@ -444,12 +469,7 @@ fn Tally.change_section(edit self, index: Size, change: Change) {
       if stage != :tearing_off { @finish_step(index) }
       @stopwatches[index] = Stopwatch { spent: 0, began: @now.second }
     }
-    :mark_rot(lumber) => {
-      if section.stage.has_reached(:repaired) { @patched.add(index) }
-      undoes_waterproofing = section.stage == :repaired
-      section.mark_rot(lumber)
-      if undoes_waterproofing { @start_credit_over() }
-    }
+    :mark_rot(lumber) => @mark_rot(index, lumber)
     :replace_board(board) => {
       section.replace_board(board, @now)
       proof same_steps(old self, self)
@@ -460,6 +480,28 @@ fn Tally.change_section(edit self, index: Size, change: Change) {
     :add_replaced_board(lumber) => section.add_replaced_board(lumber, @now)
     :strike_board(board) => section.strike_board(board)
   }
+}
+
+fn Tally.mark_rot(edit self, index: Size, lumber: Lumber) {
+  edit section = @sections[index]
+  if section.stage.has_reached(:repaired) { @patched.add(index) }
+  undoes_waterproofing = section.stage == :repaired
+  section.mark_rot(lumber)
+  if undoes_waterproofing { @start_credit_over() }
+}
+
+// A move isn't work, so it times nothing, and leaves the timings that were made.
+fn Tally.move_board(edit self, from: Size, number: Size, to: Size) {
+  if from == to or max(from, to) >= @sections.size { fail Refusal.no_such_section }
+  board = @sections[from].boards.get(number) else fail Refusal.no_such_board
+  new_number = @sections[to].boards.size
+  match board.condition {
+    :rotten => @mark_rot(to, board.lumber)
+    :replaced(at) => @sections[to].add_replaced_board(board.lumber, at)
+    :struck_out | :moved(_, _) => fail Refusal.no_such_board
+  }
+
+  @sections[from].mark_moved(number, to, new_number)
 }
 
 // A deck check isn't timed here, since it counts only when it's tapped.

@@ -258,6 +258,7 @@ type Action =
   | finish(Small)
   | find_rot(Small)
   | put_board_in(Small)
+  | move_last_board(Small, Small)
 
 // Each event is a wait and an action. That many waits still end before midnight.
 type Day = List<(Minutes, Action)> where it.size <= 23
@@ -270,6 +271,11 @@ fn taps_for(action: Action, tally: Tally) -> List<Tap> {
       section = tally.sections[index]
       if section.stage == :old_roof { return [] }
       [:section(index, :mark_rot(:plank)), :section(index, :replace_board(section.boards.size))]
+    }
+    :move_last_board(from, to) => {
+      board = tally.sections[from].boards.find_last_where(it => not it.is_gone()) else return []
+      if from == to or tally.sections[to].stage == :old_roof { return [] }
+      [:move_board(from, board, to)]
     }
     :advance(index) => [
       :section(index, :move_to(tally.sections[index].stage.next() else return [])),
@@ -360,6 +366,15 @@ fn Logbook.replace_board(edit self, before: Tally, index: Size, is_same_second: 
   @standing[index] = Timing { chore: :board, amount: @boards[index], work, is_shared }
 }
 
+// A board that's in counts toward the repair where it now is, if it went in after that began.
+fn Logbook.move_board(edit self, before: Tally, from: Size, board: Size, to: Size) {
+  :replaced(went_in) = before.sections[from].boards[board].condition else return
+  for (index, change) in [(from, -1), (to, 1)] {
+    is_timed = before.sections[index].stage == :stripped and not before.patched.has(index)
+    if is_timed and went_in.second > before.stopwatches[index].began { @boards[index] += change }
+  }
+}
+
 test "each step is timed as a logbook of the whole day would time it" (day: Day) {
   var tally = morning([100, 150, 90, 200], 3), log = Logbook {}
   for (minutes, action) in day {
@@ -373,6 +388,7 @@ test "each step is timed as a logbook of the whole day would time it" (day: Day)
         log.replace_board(before, index, tally.now.second == tally.stopwatches[index].began)
       }
 
+      if tap is :move_board(from, board, to) { log.move_board(before, from, board, to) }
       :section(index, :move_to(stage)) = tap else continue
       if stage is :stripped | :repaired | :waterproofed and not tally.patched.has(index) {
         (work, is_shared) = log.time_step(index, stage)

@@ -20,7 +20,7 @@ pub spec fn Progress.allows(self, change: Change) -> Bool {
       and b < @boards.size
       and @boards[b].condition == :rotten
     :add_replaced_board(_) => @stage != :old_roof
-    :strike_board(b) => b < @boards.size and @boards[b].condition != :struck_out
+    :strike_board(b) => b < @boards.size and @boards[b].condition is :rotten | :replaced(_)
   }
 }
 
@@ -56,4 +56,27 @@ pub spec fn Progress.after(self, change: Change, now: Stamp) -> Progress {
       boards: @boards.with_item_at(b, Board { ..@boards[b], condition: :struck_out }),
     }
   }
+}
+
+// Rot can be in any section, but no board has gone in under an old roof.
+pub spec fn Progress.allows_move(self, b: Int, target: Progress) -> Bool {
+  board = @boards.get(b) else return false
+  board.condition == :rotten or (board.condition is :replaced(_) and target.stage != :old_roof)
+}
+
+// The row that's left behind names the next mark in `target`, which is section `to`.
+pub spec fn Progress.after_giving(self, b: Int, to: Size, target: Progress) -> Progress {
+  board = @boards.get(b) else return self
+  mark = Size.of(target.boards.size) else return self
+  Progress {
+    ..self,
+    boards: @boards.with_item_at(b, Board { ..board, condition: :moved(to, mark) }),
+  }
+}
+
+// The board arrives just as it was, and rot is never left under a deck that has passed.
+pub spec fn Progress.after_taking(self, b: Int, source: Progress) -> Progress {
+  board = source.boards.get(b) else return self
+  is_reopened = board.condition == :rotten and @stage is :repaired | :waterproofed | :shingled
+  Progress { stage: if is_reopened { :stripped } else { @stage }, boards: @boards + [board] }
 }

@@ -49,6 +49,7 @@ pub fn describe(tap: Tap) -> Text {
     :crew(0) => "Everyone off the roof"
     :crew(workers) => "{workers} on the roof"
     :section(index, change) => describe_change(index, change)
+    :move_board(from, board, to) => "Board {board_mark(from, board)} moved to section {letter(to)}"
   }
 }
 
