@@ -3,6 +3,7 @@ import icons { Icon }
 import unicode
 import widgets/dialog
 import ./job { Job }
+import ./move_question { Move, MoveQuestion, ask_to_move }
 import ./roof { letter }
 import ./section { Board, Lumber, Section }
 import ./state
@@ -13,6 +14,7 @@ data Question { lumber: Lumber, seen: Job }
 
 pub view Boards(index: Size, section: Section) {
   var question: Question? = none
+  var moving: Move? = none
 
   fn add(lumber: Lumber) {
     if section.stage.has_reached(:repaired) {
@@ -41,6 +43,7 @@ pub view Boards(index: Size, section: Section) {
           board={board}
           is_bare={section.stage.is_open()}
           on.replace={state.record(:section(index, :replace_board(number)))}
+          on.move={@moving = ask_to_move(index, number)}
           on.strike={state.record(:section(index, :strike_board(number)))}
         />
       }
@@ -56,11 +59,12 @@ pub view Boards(index: Size, section: Section) {
       }
     />
   }
+  if @moving is some(moving) { <MoveQuestion move={moving} on.close={@moving = none}/> }
 }
 
-// A row stays when it's struck out, so that a double tap can't strike the next one too.
-view BoardRow(mark: Str, board: Board, is_bare: Bool, on.replace, on.strike) {
-  <li class.struck={board.condition == :struck_out}>
+// A row stays when it's struck out or moved, so that a double tap can't strike the next one too.
+view BoardRow(mark: Str, board: Board, is_bare: Bool, on.replace, on.move, on.strike) {
+  <li class.gone={board.is_gone()}>
     <b>{mark}</b>
     <span>{board.lumber.label}</span>
     match board.condition {
@@ -74,6 +78,9 @@ view BoardRow(mark: Str, board: Board, is_bare: Bool, on.replace, on.strike) {
       :replaced(at) => <small class="success">"replaced {words.when(at, state.now.date)}"</small>
       :struck_out => <small>"struck out"</small>
       :moved(section, number) => <small>"moved to {words.board_mark(section, number)}"</small>
+    }
+    if not board.is_gone() {
+      <button class="move" aria-label="Move {mark}" on.click={on.move()}>"Move"</button>
     }
     <button
       class="ghost icon"

@@ -10,10 +10,10 @@ test "boards are found, replaced and struck out in the selected section" {
   tab.click("Replace A2")
   tab.double_click("Strike out A3")
   expect tab.texts(css(".boards li")) == [
-    "A1 Deck plank replaced 2:06 PM",
-    "A2 Deck plank replaced 2:10 PM",
+    "A1 Deck plank replaced 2:06 PM Move",
+    "A2 Deck plank replaced 2:10 PM Move",
     "A3 Plywood sheet struck out",
-    "A4 Fascia board Replace",
+    "A4 Fascia board Replace Move",
   ]
   expect tab.texts(css(".rot")) == ["1 rot"]
 }
@@ -22,7 +22,7 @@ test "rot that's seen from the attic counts against opening its section" {
   tab = open_tab("/")
   tab.click("Section B")
   tab.click("Add plywood")
-  expect tab.texts(css(".boards li")) == ["B1 Plywood sheet rotten"]
+  expect tab.texts(css(".boards li")) == ["B1 Plywood sheet rotten Move"]
   expect tab.texts(css(".outlook")) == ["It fits. Opened now, all is covered again at 4:15 PM."]
   tab.click("Add plywood")
   expect tab.texts(css(".outlook"))
@@ -37,7 +37,7 @@ test "a board that was missed is either billed or reopens its section" {
     tab.click(answer)
   }
 
-  expect tab.texts(css(".boards li")) == ["C1 Deck plank replaced 2:10 PM"]
+  expect tab.texts(css(".boards li")) == ["C1 Deck plank replaced 2:10 PM Move"]
   expect tab.texts(css(".tag.open b")) == ["A"]
   tab.click("Add plywood")
   tab.click("No, reopen the section")
@@ -80,7 +80,7 @@ test "Replace and Strike out change the board that they name, and no other" {
 
   before = tab.texts(css(".boards li"))
   for (button, numbers, outcome) in [
-    ("Replace", [2, 4, 5], "replaced 9:30 AM"),
+    ("Replace", [2, 4, 5], "replaced 9:30 AM Move"),
     ("Strike out", [2, 3, 4, 5], "struck out"),
   ] {
     for number in numbers {

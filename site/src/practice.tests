@@ -90,6 +90,8 @@ test "every control changes the sample in practice, and none changes what's save
         expect tab.texts(css(".top-bar, .roof-screen")) != before
       }
 
+      click_each(tab, ["Move A2", "B House front 2"])
+      expect tab.is_visible("moved to B1")
       add_lunch(tab)
       add_departure(tab, "14:00", "2")
       click_each(tab, ["Down to 2", "Skip today", "Remove the 12:00 PM break"])
