@@ -3,4 +3,7 @@ input { width: 5rem }
 .today .badge { justify-self: start }
 ul { margin: 0; font-size: .9rem }
 
+/* The heading leaves the same room for a badge as the figures under it do. */
+.box :global(thead th:nth-child(2) > *) { margin-inline-end: 6.6rem }
+
 @media (width < 40rem) { .today { grid-template-columns: 6rem } }

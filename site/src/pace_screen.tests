@@ -73,3 +73,17 @@ test "boards that went in during the tear-off don't make the others look fast" {
   tab.click("Pace and diary")
   expect tab.texts(css("tbody tr"))[2] == "Replacing boards 24.0 min 2 boards"
 }
+
+// In a narrower window each row is a card, with headings of its own.
+test "the heading Today is over its figures, with or without their badges" {
+  tab = open_tab("/")
+  if each(false, true) { start_barn(tab) }
+  tab.click("Pace and diary")
+  for width in [800, 900, 1280] {
+    tab.resize(width, 800)
+    heading = tab.bounding_box(css("thead th > *", text: "Today"))
+    figures = tab.bounding_boxes(css(".today b"))
+    expect figures.size == 5
+    expect figures.all(it => (it.x + it.width - heading.x - heading.width).abs() < 1.0)
+  }
+}
