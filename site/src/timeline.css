@@ -14,12 +14,13 @@
 }
 
 /* A label is left out when its stretch is too narrow for it. */
-.margin, .stretch, .pause { container-type: inline-size }
-@container (width < 3.2rem) { .margin span { display: none } }
+.margin-label, .stretch, .pause { container-type: inline-size }
+@container (width < 3.2rem) { .margin-label span { display: none } }
 @container (width < 1.4rem) { :is([data-kind=rot], .pause) span { display: none } }
 @container (width < 5.6rem) { :is([data-kind=fits], [data-kind=overruns]) span { width: 1ch; overflow: hidden; font-family: monospace } }
 
-.track > .margin { background: repeating-linear-gradient(135deg, #fff3 0 5px, #fff1 5px 10px); font-weight: 500 }
+.track > .margin { background: repeating-linear-gradient(135deg, #fff3 0 5px, #fff1 5px 10px) }
+.track > .margin-label { font-weight: 500 }
 .beyond { right: 0; border-radius: 0 .5rem .5rem 0; background: repeating-linear-gradient(105deg, #0007 0 5px, #9cd0ff66 5px 6.5px) }
 .track > .line { inset-block: -.25rem; width: 3px; border-radius: 2px; background: white; translate: -1px }
 

@@ -3,7 +3,6 @@ import icons { Icon }
 import ./day { minute }
 import ./forecast { Forecast }
 import ./roof { letter }
-import ./shift { Pause }
 import ./words
 
 type Kind = open | rot | fits | overruns
@@ -29,12 +28,22 @@ pub view Timeline(outlook: Forecast, selected: Size) {
     .filter(it => it.second > outlook.now or it.staying < outlook.shift.crew)
     .sorted_by(it => it.second)
 
+  taken = work.map(it => (it.start, it.end))
+    + pauses.map(it => (it.start - outlook.now, it.end - outlook.now))
+    + departures.map(it => (it.second - outlook.now, it.second - outlook.now))
+  (clear_start, clear_end) = widest_gap(taken, margin_start, left)
+
   <div class="timeline">
     <div class="track">
       <div
         class="margin"
         style.left="{percent(margin_start, span)}%"
         style.width="{percent(left - margin_start, span)}%"
+      ></div>
+      <div
+        class="margin-label"
+        style.left="{percent(clear_start, span)}%"
+        style.width="{percent(clear_end - clear_start, span)}%"
       >
         <span>"margin"</span>
       </div>
@@ -122,10 +131,10 @@ fn stretches(outlook: Forecast, next: Size?) -> List<Stretch> {
     )
   }
 
+  pauses = outlook.shift.pauses.map(it => (it.start, it.end))
   var found = List<Stretch>(), done = 0
   for (kind, label, work) in loads {
-    pieces =
-      between_pauses(outlook.shift.pauses, end_of(outlook, done), end_of(outlook, done + work))
+    pieces = gaps(pauses, end_of(outlook, done), end_of(outlook, done + work))
     longest = pieces.max_by(((start, end)) => end - start)
     for (start, end) in pieces {
       found.push(Stretch {
@@ -146,13 +155,17 @@ fn end_of(outlook: Forecast, work: Int) -> Int {
   outlook.finish(work) else panic("the timeline needs a crew")
 }
 
-// The parts of a length of time that aren't in a break. The pauses are in order.
-fn between_pauses(pauses: [Pause], start: Int, end: Int) -> List<(Int, Int)> {
+fn widest_gap(taken: [(Int, Int)], start: Int, end: Int) -> (Int, Int) {
+  gaps(taken.sorted(), start, end).max_by(((from, to)) => to - from) else (end, end)
+}
+
+// The parts of a length of time that aren't taken. Those that are must be in order.
+fn gaps(taken: [(Int, Int)], start: Int, end: Int) -> List<(Int, Int)> {
   var pieces = List<(Int, Int)>(), from = start
-  for pause in pauses {
-    if pause.start >= end { break }
-    if pause.start > from { pieces.push((from, pause.start)) }
-    from = max(from, pause.end)
+  for (taken_from, taken_to) in taken {
+    if taken_from >= end { break }
+    if taken_from > from { pieces.push((from, taken_from)) }
+    from = max(from, taken_to)
   }
 
   if from < end { pieces.push((from, end)) }

@@ -82,3 +82,43 @@ test "the list, the reminders and the timeline fit a phone and a laptop" {
     }
   }
 }
+
+// Whether the word shows. If it does, it has to be whole, in the margin and clear of all else.
+fn shows_margin(tab: BrowserTab) -> Bool {
+  target = css(".margin-label span")
+  if not tab.is_visible(target) { return false }
+  (word, margin) = (tab.bounding_box(target), tab.bounding_box(css(".track .margin")))
+  expect margin.x <= word.x and word.x + word.width <= margin.x + margin.width
+  expect not tab.overflows_horizontally(css(".margin-label"))
+  others = tab.bounding_boxes(css(".stretch, .pause, .departure, .line"))
+  expect others.filter(other => other.overlaps(word)) == []
+  true
+}
+
+test "the word margin moves aside for a bar, or is left out" {
+  tab = open_tab("/")
+  tab.set_reduced_motion(true)
+  tab.resize(1280, 800)
+  expect shows_margin(tab)
+  tab.click("Section H")
+  expect shows_margin(tab)
+  tab.resize(360, 800)
+  expect not shows_margin(tab)
+  tab.resize(1280, 800)
+  tab.click("Add plank")
+  expect not shows_margin(tab)
+}
+
+test "the word margin keeps clear of a break and a departure" {
+  tab = barn_at(11, 0)
+  tab.set_reduced_motion(true)
+  tab.resize(1280, 800)
+  set_rain(tab, "14:00")
+  tab.type("Safety margin", "1 h")
+  add_break(tab, "13:25", "10")
+  expect shows_margin(tab)
+  add_departure(tab, "13:12", "2")
+  expect shows_margin(tab)
+  add_break(tab, "13:00", "60")
+  expect not shows_margin(tab)
+}
