@@ -43,6 +43,8 @@ pub fn charges(sections: [Section], prices: Prices) -> List<Charge> {
   // The homeowner never pays for a board that didn't go in, or at another board's price.
   claim every charge in result { is_earned(charge, sections, prices) }
   claim total(result) == sections.sum(section => section.boards.sum(board => cost(board, prices)))
+  claim result.size
+    == sections.sum(section => section.boards.count(board => board.condition is :replaced(_)))
 
   var found = List<Charge>()
   for s, section in sections {

@@ -1,7 +1,7 @@
 // What the foreman can decide about a job's roof and diary. He decides on the job as he sees it,
 // and another tab may have changed that by the time it's carried out.
 import ./crew_plan { Break }
-import ./diary_rules { can_follow }
+import ./diary_rules { can_follow, moves_stay_within }
 import ./job { Entry, Job }
 import ./roof { Part }
 import ./roof_rules { first_section }
@@ -28,6 +28,9 @@ pub fn carry_out(edit job: Job, seen: Job, decision: Decision) {
   // On the job that he saw, whatever makes sense is done.
   claim if is_as_seen(old job, seen) { succeeds == makes_sense(old job, decision) }
   claim decision is :remeasure(_, _) or identical(job, Job { ..old job, diary: job.diary })
+
+  // No decision leaves a move in the diary that names a section that isn't on the roof.
+  claim if moves_stay_on_roof(old job) { moves_stay_on_roof(job) }
 
   check_unchanged(job, seen)
   match decision {
@@ -77,6 +80,10 @@ fn check_unchanged(job: Job, seen: Job) {
 
 spec fn is_as_seen(job: Job, seen: Job) -> Bool {
   job.title == seen.title and job.parts == seen.parts and job.diary == seen.diary
+}
+
+pub spec fn moves_stay_on_roof(job: Job) -> Bool {
+  moves_stay_within(job.diary, first_section(job.parts, job.parts.size))
 }
 
 spec fn makes_sense(job: Job, decision: Decision) -> Bool {

@@ -52,6 +52,13 @@ pub spec fn can_follow(tap: Tap, diary: [Entry], section_count: Int) -> Bool {
   }
 }
 
+// Only a diary that was edited by hand can move a board to or from a section that isn't there.
+pub spec fn moves_stay_within(diary: [Entry], section_count: Int) -> Bool {
+  every entry in diary {
+    entry.tap is not :move_board(from, _, to) or max(from, to) < section_count
+  }
+}
+
 // The crew that was last counted in, if that was today.
 pub spec fn crew_on(diary: [Entry], today: time.Date) -> Int {
   last = diary.last() else return 0

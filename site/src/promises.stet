@@ -1,11 +1,12 @@
 // The brief's promises, followed from the foreman's tap to what he's shown. The page calls none of
 // this. Each function makes the calls that the page would, and claims that the promise was kept.
 import ./agenda { Agenda, agenda_at }
-import ./bill { Charge, charges }
+import ./bill { Charge, Prices, charges, total }
 import ./crew_plan { CrewPlan }
 import ./day { Stamp }
 import ./deadline { Limits }
-import ./diary_rules { progress_in }
+import ./decision { moves_stay_on_roof }
+import ./diary_rules { moves_stay_within, progress_in }
 import ./estimate { rot_always_adds }
 import ./forecast { forecast, open_work, open_work_in }
 import ./job { Entry, Job }
@@ -181,14 +182,51 @@ spec fn lumber_added(diary: [Entry], section_count: Int, section: Int) -> [Lumbe
   }
 }
 
+// A move never changes the bill's total, or how many boards are on it.
+pub fn moving_keeps_bill(before: Tally, prices: Prices, from: Size, board: Size, to: Size) -> Bool {
+  claim if succeeds { result }
+
+  var after = copy before
+  after.apply(:move_board(from, board, to))
+  prove after.sections
+    == before.sections.with_item_at(from, after.sections[from]).with_item_at(to, after.sections[to])
+  (was, now) = (charges(before.sections, prices), charges(after.sections, prices))
+  total(now) == total(was) and now.size == was.size
+}
+
+// A move never by itself changes today's pace, or any timing that it's learned from.
+pub fn moving_keeps_pace(before: Tally, from: Size, board: Size, to: Size) -> Bool {
+  claim if succeeds { result }
+
+  var after = copy before
+  after.apply(:move_board(from, board, to))
+  (was, now) = (before.paces(), after.paces())
+  proof same_steps(before, after)
+  proof same_paces(was, now)
+  now == was and after.evidence() == before.evidence()
+}
+
 // New measurements lose no board, move none and bill none anew.
 pub fn remeasuring_keeps_boards(job: Job, parts: List<Part>, now: Stamp) -> Bool {
   require not parts.is_empty()
-  claim if succeeds { result }
+  claim if succeeds and moves_stay_on_roof(job) { result }
 
   var measured = copy job
   measured.remeasure(parts)
   (before, after) = (job.tally_at(now).sections, measured.tally_at(now).sections)
+  proof if moves_stay_on_roof(job) {
+    prove moves_stay_within(job.diary, after.size)
+    prove every i in 0..before.size {
+      progress_in(job.diary, before.size, i) == progress_in(job.diary, after.size, i)
+    } by {
+      same_on_either_roof(job.diary, before.size, after.size, i)
+    }
+
+    prove every i, section in before { i < after.size or section.boards.is_empty() } by {
+      untapped_is_empty(job.diary, after.size, i)
+    }
+  }
+
   every i, section in before {
     if i < after.size {
       after[i].boards == section.boards and after[i].stage == section.stage
@@ -207,6 +245,30 @@ proof fn boards_come_from_taps(diary: [Entry], section_count: Int, section: Int,
 
   if not diary.is_empty() {
     boards_come_from_taps(diary[..diary.size - 1], section_count, section, board)
+  }
+}
+
+proof fn same_on_either_roof(diary: [Entry], one_count: Int, other_count: Int, section: Int) {
+  require moves_stay_within(diary, one_count) and moves_stay_within(diary, other_count)
+  claim progress_in(diary, one_count, section) == progress_in(diary, other_count, section)
+
+  if diary.last() is some(last) {
+    earlier = diary[..diary.size - 1]
+    same_on_either_roof(earlier, one_count, other_count, section)
+    if last.tap is :move_board(from, _, to) {
+      same_on_either_roof(earlier, one_count, other_count, from)
+      same_on_either_roof(earlier, one_count, other_count, to)
+    }
+  }
+}
+
+proof fn untapped_is_empty(diary: [Entry], section_count: Int, section: Int) {
+  claim section < section_count
+    or (any entry in diary { entry.tap is :section(index, _) and index == section })
+    or progress_in(diary, section_count, section).boards.is_empty()
+
+  if not diary.is_empty() {
+    untapped_is_empty(diary[..diary.size - 1], section_count, section)
   }
 }
 

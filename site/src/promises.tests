@@ -77,6 +77,18 @@ test "the promises hold on any diary" (
     }
   }
 
+  for from, section in tally.sections {
+    to = (from + 1) % 3
+    for number, board in section.boards {
+      if board.is_gone() or (board.is_replaced() and tally.sections[to].stage == :old_roof) {
+        continue
+      }
+
+      expect moving_keeps_bill(tally, job.prices, from, number, to)
+      expect moving_keeps_pace(tally, from, number, to)
+    }
+  }
+
   // The page refuses a move that names a section that isn't there, which a new part would add.
   diary = job.diary.filter(it => it.tap is not :move_board(from, _, to) or max(from, to) < 3)
   expect remeasuring_keeps_boards(
