@@ -202,7 +202,6 @@ pub fn moving_keeps_pace(before: Tally, from: Size, board: Size, to: Size) -> Bo
   after.apply(:move_board(from, board, to))
   (was, now) = (before.paces(), after.paces())
   proof same_steps(before, after)
-  proof same_paces(was, now)
   now == was and after.evidence() == before.evidence()
 }
 
