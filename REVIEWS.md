@@ -58,3 +58,57 @@ These two were accepted in an earlier ticket, and still hold.
    10:15. With rain at 12:30 PM it's "Open B next". Tap Waterproofed, and it's "Don't open any more".
 7. **So does a slow tear-off beside a waiting section.** A is stripped in 45 minutes, and B in 90. With
    rain at 1:00 PM it's "Open C next", covered at 12:30 PM. At B's rate it's 1:15 PM.
+
+## 2027-01-09, second review, of 21683cd
+
+I drove the released site in Chromium, where the review above hadn't looked. Its two bugs are still open.
+
+These held up: bills printed to PDF, one of them over three sheets from a phone in dark mode; prices
+typed in seven locales; half-typed times, and typing while the clock ticks; a held Enter; double taps on
+the reminders; a window 320 wide, and the form on a phone that's on its side; midnight, summer time and
+a change of zone; storage that's denied; a browser that's killed just after a tap; a tab that's frozen
+or returned to with Back; a smaller job started in another tab; and a job saved by an earlier build.
+I found no wrong bill, no panic, and no suggestion that breaks a proved rule.
+
+Two tabs that tap in the same instant lose one of the taps, with no notice. At 20 ms apart both count,
+so I don't call that a bug.
+
+### Bug
+
+**The banner promises time for more rotten boards than there is.**
+- *Input:* the barn with its slopes cut in 1, so two sections of 600 sq ft. A is started at 8:00 and
+  Stripped at 9:30. At 9:45, with rain at 1:50 PM, it's "Open B next", covered at 1:00 PM, and "There's
+  time for 2 more rotten boards." Start B's tear-off, and mark one plank in A. The clock hasn't moved.
+- *Right:* one board leaves the margin whole, or else the banner doesn't promise two. README.md says
+  that the banner gives how many more boards there's time for, and A's deck is the one being checked.
+- *Seen:* "Cutting it close", covered at 1:23 PM, 27 minutes before the rain. That board added 23
+  minutes, where the promise allowed 8. Two planks in B do fit, at 1:16 PM.
+- It also happens on the usual barn. A is started at 8:00 and Stripped at 8:45. At 8:53, with rain at
+  11:10 AM, there's "time for 1 more rotten board". Mark one in A, and it's "Don't open any more".
+
+### For the owner to decide
+
+These could hurt, though none breaks a rule in README.md. All but the sixth were seen on the barn, as
+it's given above. The first four make the advice too hopeful.
+
+1. **Earlier steps water down a slow one.** A and B are each covered at the usual pace, one after the
+   other. C's tear-off takes 90 minutes, twice the usual, and it's waterproofed at 12:30. With rain at
+   2:30 PM it's "Open D next", covered at 2:00 PM. At C's rate it's 2:30 PM, with no margin. The pace
+   screen says "A slow step counts at once".
+2. **A late tap makes the crew look fast.** A is torn off from 8:00 to 8:45, but Start tear-off isn't
+   tapped until 8:25. Stripping shows 30.0 min. A is waterproofed at 9:15, and with rain at 10:45 AM
+   it's "Open B next". With the tap on time it's "Don't open any more". A tap's time can't be corrected.
+3. **A slow roof is forgotten overnight.** A takes 2 h 30 min to cover, twice the usual. At 8:00 the next
+   morning, with rain at 9:45 AM, it's "Open B next", covered at 9:15 AM. At A's rate it's 10:30 AM.
+4. **Tomorrow's rain is dropped without a word.** At 8:00 PM, with the crew down, enter rain at 9:00 AM.
+   At 8:00 the next morning the field is empty, and it's "Open B next", covered at 9:15 AM.
+5. **On a phone, a slow second tap on a section can bill boards.** By touch at 390 by 800, A is stripped
+   and has two rotten planks. From the top of the page, tap A's tag twice, 0.6 s apart. The page scrolls
+   in between, so the second tap is on Repaired, and bills $77.00. At 360 by 640 it marks a rotten
+   sheet. Undo takes either back, if it's noticed. Taps up to 0.45 s apart did no harm.
+6. **A tap on the garage fixes how the house is cut.** Set up the house and garage as they're offered,
+   and mark a plank in the garage's E. The house can no longer be cut into smaller sections, and the
+   form says "Work has begun" on it, though it has no tap.
+7. **A tab that's left open from before an update can erase the plan.** Keep a tab open on the build of
+   bd105c2, which had no plans. Add a daily lunch in a tab of today's build, and mark a board in the old
+   one. Lunch is gone from both, with no notice, and a reload doesn't bring it back.
