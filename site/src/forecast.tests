@@ -1,3 +1,4 @@
+import ./day { Stamp }
 import ./helpers { at, morning, move }
 import ./tally { Change }
 
@@ -105,4 +106,49 @@ test "rot always puts the finish later" (steps: List<(Minutes, Small, Small)>, i
   tally.apply(:section(index, :mark_rot(:plywood)))
   after = outlook(tally, 14, 0)
   expect after.exposed_with(index) >= before.exposed_with(index) + before.paces.board
+}
+
+// Marks boards in these sections in every way, and counts how many it takes at the least before
+// the advised section no longer fits.
+fn fewest_to_spoil(tally: Tally, limits: Limits, advised: Size, sections: [Size]) -> Int {
+  if not forecast(tally, limits).sections[advised].fits { return 0 }
+  var counts = List<Int>()
+  for i, index in sections {
+    var marked = copy tally
+    marked.apply(:section(index, :mark_rot(:plank)))
+    counts.push(1 + fewest_to_spoil(marked, limits, advised, sections[i..]))
+  }
+
+  counts.min() else panic("the advised section is one of them")
+}
+
+type Slack = Int where 0 <= it <= 70
+
+test "the spare boards are the most that can be marked, however they fall" (
+  stages: (Small, Small, Small),
+  steps: List<(Minutes, Small, Small)>,
+  waited: Minutes,
+  slack: Slack,
+) {
+  set_time_limit(120s)
+
+  // Several sections start out open, which few drawn mornings would reach by themselves.
+  var taps = List<(Minutes, Small, Small)>()
+  for index, count in [stages.0, stages.1, stages.2] {
+    for _ in 0..count { taps.push((10, index, 1)) }
+  }
+
+  for taken in 0..=min(steps.size, 4) {
+    var tally = any_morning(taps + steps[..taken])
+    tally.run_until(Stamp { ..tally.now, second: tally.now.second + waited * minute })
+    roomy = outlook(tally, 23, 59)
+    finish = roomy.finish(roomy.exposed_with(3)) else panic("the crew is up")
+    limits = Limits { quitting: Second.of(finish + (30 + slack) * minute) }
+    ahead = forecast(tally, limits)
+    :open(advised) = ahead.verdict() else continue
+    indexes: List<Size> = [0, 1, 2, 3]
+    named = indexes.filter(i => i == advised or tally.sections[i].stage.is_open())
+    expect ahead.spare_boards(ahead.exposed_with(advised))
+      == fewest_to_spoil(tally, limits, advised, named) - 1
+  }
 }

@@ -92,6 +92,29 @@ pub fn advice_is_safe_to_take(before: Tally, limits: Limits, agenda: Agenda) -> 
   now.verdict() is :hold | :open(_)
 }
 
+// The foreman can mark as many boards as the banner has time for, in any of the sections that it
+// names, and the one that's suggested still fits.
+pub fn spare_boards_fit(
+  before: Tally,
+  limits: Limits,
+  agenda: Agenda,
+  marks: [(Size, Lumber)],
+) -> Bool {
+  claim succeeds and result
+
+  was = forecast(before, limits, agenda)
+  :open(advised) = was.verdict() else return true
+  if marks.size > was.spare_boards(was.exposed_with(advised)) { return true }
+  var after = copy before
+  for (index, lumber) in marks {
+    section = before.sections.get(index) else return true
+    if index != advised and not section.stage.is_open() { return true }
+    after.apply(:section(index, :mark_rot(lumber)))
+  }
+
+  forecast(after, limits, agenda).sections[advised].fits
+}
+
 // A section fits exactly when the time that's shown for it leaves the margin, unless it's a break.
 pub fn fitting_is_finishing(tally: Tally, limits: Limits, agenda: Agenda, index: Size) -> Bool {
   require index < tally.sections.size and tally.sections[index].stage == :old_roof

@@ -71,6 +71,7 @@ test "the promises hold on any diary" (
     expect a_board_ends_later(outlook.shift, outlook.exposed, outlook.paces.board)
     for index in 0..3 {
       expect rot_adds_to_estimate(tally, job.limits, agenda, index, lumber)
+      expect spare_boards_fit(tally, job.limits, agenda, [(index, lumber), (0, lumber)])
       if tally.sections[index].stage == :old_roof {
         expect fitting_is_finishing(tally, job.limits, agenda, index)
       }
