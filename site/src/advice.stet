@@ -83,7 +83,7 @@ fn opening(outlook: Forecast, index: Size) -> Text {
   sections = words.subject(letters(outlook, stage => stage.is_open()) + [letter(index)])
   work = outlook.exposed_with(index)
   room = match outlook.spare_boards(work) {
-    0 => "One more rotten board would cut into your margin."
+    0 => "One more rotten board could cut into your margin."
     boards => "There's time for {boards.with_noun("more rotten board", "more rotten boards")}."
   }
 

@@ -12,7 +12,7 @@ test "the advice tightens as the rain comes closer" {
     == "Open B next: A and B would be covered at 4:06 PM, 39 min before the rain. There's time for 1 more rotten board."
   enter(tab, "Rain due", "16:15")
   expect advice(tab)
-    == "Open I next: A and I would be covered at 3:45 PM, 30 min before the rain. One more rotten board would cut into your margin."
+    == "Open I next: A and I would be covered at 3:45 PM, 30 min before the rain. One more rotten board could cut into your margin."
   enter(tab, "Rain due", "16:14")
   expect advice(tab)
     == "Don't open any more: A should be covered at 2:55 PM, 1 h 19 min before the rain. No other section fits."

@@ -3,8 +3,16 @@ import ./pace { Chore, Paces }
 import ./section { Board, Lumber, Section }
 import ./stage { Stage }
 
-// Both parts are in worker-seconds.
-pub data Need { stage: Stage, steps: Size, rot: Size }
+// The amounts are in worker-seconds.
+pub data Need {
+  stage: Stage,
+  steps: Size,
+  rot: Size,
+  // What has come off `steps` for the step that's under way.
+  credit: Size,
+  // The deck check, which a repaired section needs again if rot reopens it.
+  deck_check: Size,
+}
 
 pub fn Need.work(self) -> Int { @steps + @rot }
 
@@ -20,7 +28,7 @@ fn chores_left(stage: Stage) -> List<Chore> {
 
 // `headway` is the work that has gone into the step that's under way.
 pub fn need(section: Section, headway: Size, paces: Paces) -> Need {
-  claim result.stage == section.stage and result.work() == work_left(section, headway, paces)
+  claim is_need_of(result, section, headway, paces)
 
   // Every rotten board counts in full, however long the crew has been at it.
   claim result.rot == section.boards.count(board => board.condition == :rotten) * paces.board
@@ -33,10 +41,13 @@ pub fn need(section: Section, headway: Size, paces: Paces) -> Need {
   claim (result.work() == 0) == (section.stage is :waterproofed | :shingled)
 
   steps = chores_left(section.stage).map(chore => paces.work_for(chore, section.area))
+  earned = credit(section, steps.first() else 0, headway)
   Need {
     stage: section.stage,
-    steps: steps.sum() - credit(section, steps.first() else 0, headway),
+    steps: steps.sum() - earned,
     rot: section.rotten_count() * paces.board,
+    credit: earned,
+    deck_check: paces.work_for(:deck, section.area),
   }
 }
 
@@ -46,6 +57,13 @@ fn credit(section: Section, current_step: Int, headway: Size) -> Int {
   is_on_boards = section.stage == :stripped and not section.boards.is_empty()
   if not section.stage.is_open() or is_on_boards { return 0 }
   min(headway, current_step * 3 / 4)
+}
+
+pub spec fn is_need_of(need: Need, section: Section, headway: Int, paces: Paces) -> Bool {
+  need.stage == section.stage
+    and need.work() == work_left(section, headway, paces)
+    and need.credit == work_left(section, 0, paces) - work_left(section, headway, paces)
+    and need.deck_check == work_at(paces.deck, section)
 }
 
 // The estimate as the claims see it. It's kept apart from the code, so that each checks the other.

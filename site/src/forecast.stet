@@ -2,11 +2,12 @@
 import ./agenda { Agenda }
 import ./day { Second, minute }
 import ./deadline { Deadline, Limits }
-import ./estimate { Need, work_left }
+import ./estimate { Need, is_need_of, work_left }
 import ./pace { Paces }
 import ./pace_rules { are_learned_from }
 import ./shift { Shift, planned_shift }
 import ./shift_rules { done_by, is_planned }
+import ./spare_boards { boards_within }
 import ./tally { Crew, Tally }
 
 pub type Verdict =
@@ -53,7 +54,7 @@ pub fn forecast(tally: Tally, limits: Limits, agenda: Agenda = Agenda {}) -> For
   }
 
   claim every i, prospect in result.sections {
-    prospect.need.work() == work_left(tally.sections[i], tally.stopwatches[i].headway, result.paces)
+    is_need_of(prospect.need, tally.sections[i], tally.stopwatches[i].headway, result.paces)
   }
 
   // Whatever the paces, no roof is opened with nobody on it, or once the rain or the dark is due.
@@ -207,7 +208,26 @@ pub fn Forecast.crew_needed(self) -> Crew? {
 }
 
 // How many more rotten boards could turn up, on top of this much work, without using the margin.
+// They may fall anywhere in the open sections, or in one that's yet to be opened.
 pub fn Forecast.spare_boards(self, work: Int) -> Int {
   deadline = @deadline else return 0
-  max(0, @shift.work_by(deadline.second - @margin) - work) / @paces.board
+  room = @shift.work_by(deadline.second - @margin) - work
+  boards_within(room - @credit_at_risk(), @paces.board, @setbacks())
 }
+
+// One board in a repaired section starts every section's credit over.
+pub fn Forecast.credit_at_risk(self) -> Int {
+  if @has_repaired_section() { @sections.sum(it => it.need.credit) } else { 0 }
+}
+
+// What each section's first board would cost, besides its own work and that credit.
+pub fn Forecast.setbacks(self) -> List<Size> {
+  is_credit_counted = @has_repaired_section()
+  @sections.map(it => match it.need.stage {
+    :repaired => it.need.deck_check
+    :stripped if not is_credit_counted => it.need.credit
+    else => 0
+  })
+}
+
+fn Forecast.has_repaired_section(self) -> Bool { @sections.any(it => it.need.stage == :repaired) }
