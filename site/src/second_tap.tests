@@ -6,7 +6,8 @@ import ./day { Stamp }
 import ./helpers { at }
 import ./job { Entry, Job }
 import ./page_helpers { add_departure, click_each, listed, part_field }
-import ./roof { Part }
+import ./roof { Part, letter }
+import ./stage { Stage }
 import ./tally { Change }
 
 with test_tabs
@@ -178,4 +179,43 @@ test "a second tap on a plan's Remove doesn't take the next entry" {
   wait(1s)
   tap_at(tab, place, :mouse)
   expect listed(tab) == []
+}
+
+type Width = Int where 320 <= it <= 1000
+type Height = Int where 480 <= it <= 900
+type Small = Int where 0 <= it <= 3
+type Delay = Int where 0 <= it < 1500
+
+// Both ways at once, that's within 20 pixels.
+type Miss = Int where -14 <= it <= 14
+
+test "whatever has slid under a section's spot, a quick second tap there does nothing" (
+  size: (Width, Height),
+  hand: Hand,
+  index: Small,
+  stages: Small,
+  delay: Delay,
+  miss: (Miss, Miss),
+) {
+  set_time_limit(120s)
+  var job = barn_with_rot()
+  for stage in Stage.all[1..=stages] {
+    if index > 0 {
+      job.diary.push(Entry { at: today_at(8, 50), tap: :section(index, :move_to(stage)) })
+    }
+  }
+
+  tab = open_in_window(job, size.0, size.1, hand)
+  tab.set_frame_rate(4)
+  tag = "Section {letter(index)}"
+  tab.hover(tag)
+  place = middle_of(tab, tag)
+  tap_at(tab, place, hand)
+  expect tab.texts(css(".panel .letter")) == [letter(index)]
+  before = (saved(tab), tab.screen())
+  wait(Duration.from_ms(delay))
+  y = min(place.y + F64(miss.1), F64(size.1 - 1))
+  tap_at(tab, Place { x: place.x + F64(miss.0), y }, hand)
+  expect (saved(tab), tab.screen()) == before
+  expect tab.count(css("input:focus, select:focus")) == 0
 }
