@@ -41,6 +41,9 @@ fn expect_each_selects_its_section(tab: BrowserTab, count: Size) {
   for index in 0..count {
     tab.click(css(".tag b", text: letter(index)))
     expect tab.texts(css(".panel .letter")) == [letter(index)]
+
+    // The next tag may be on the same spot of the screen.
+    wait(1500ms)
   }
 }
 

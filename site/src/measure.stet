@@ -6,6 +6,7 @@ import widgets/dialog
 import ./diagram { Drawing, Surface }
 import ./pace { square }
 import ./roof { Part, Shape, Side, letter, max_strips }
+import ./second_tap
 
 pub data Measurements { title: Text, parts: List<Part> }
 
@@ -124,7 +125,10 @@ view PartFields(edit part: Part, position: Size, is_in_use: Bool, on.remove) {
         class="ghost"
         disabled={is_in_use}
         aria-label="Remove part {position + 1}"
-        on.click={on.remove()}
+        on.click={
+          second_tap.hold_spot()
+          on.remove()
+        }
       >
         "Remove"
       </button>

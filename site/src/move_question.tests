@@ -1,7 +1,8 @@
 import test_tabs { BrowserTab, css, open_tab, wait }
 import ./job { Job }
 import ./page_helpers {
-  advice, click_each, open_after, open_job, pace_shown, panel_says, reopen_after, show_screen, tap,
+  advice, click_each, open_after, open_job, pace_shown, panel_says, reopen_after, select,
+  show_screen, tap,
 }
 import ./roof { Part }
 
@@ -39,7 +40,7 @@ fn move(tab: BrowserTab, mark: Str, section: Str) {
 }
 
 fn rows(tab: BrowserTab, section: Str) -> List<Text> {
-  tab.click("Section {section}")
+  select(tab, section)
   tab.texts(css(".boards li"))
 }
 
@@ -47,7 +48,7 @@ fn both_rows(tab: BrowserTab) -> List<Text> { rows(tab, "B") + rows(tab, "A") }
 
 fn minutes_to_cover(tab: BrowserTab) -> List<Text> {
   ["A", "B"].map(section => {
-    tab.click("Section {section}")
+    select(tab, section)
     Text(panel_says(tab).replace("Open to the sky. About ", "").replace(" min to cover.", ""))
   })
 }

@@ -49,8 +49,11 @@ pub fn start_day() -> BrowserTab {
   tab
 }
 
+// This uses a key, since a tap would be dropped if the section had been tapped a moment ago.
+pub fn select(tab: BrowserTab, section: Str) { tab.press_in("Section {section}", "enter") }
+
 pub fn tap(tab: BrowserTab, section: Str, button: Str) {
-  tab.click("Section {section}")
+  select(tab, section)
   tab.click(button)
 }
 

@@ -6,6 +6,7 @@ import widgets/dialog
 import ./agenda { Line }
 import ./crew_plan { Addition, BreakMinutes, Staying }
 import ./day { hour }
+import ./second_tap
 import ./state
 import ./words
 
@@ -57,7 +58,10 @@ view Row(line: Line) {
     <button
       class="ghost icon"
       aria-label="Remove {name}"
-      on.click={state.remove_from_plan(line.id())}
+      on.click={
+        second_tap.hold_spot()
+        state.remove_from_plan(line.id())
+      }
     >
       <Icon name={icons.x}/>
     </button>

@@ -1,4 +1,4 @@
-import test_tabs { BrowserTab, css, open_tab }
+import test_tabs { BrowserTab, css, open_tab, wait }
 import ./page_helpers {
   add_break, add_departure, click_each, listed, open_after, open_at_eight, start_day,
 }
@@ -122,6 +122,7 @@ test "a tab that's out of date loses no entry, and doesn't remove a later one" {
   newer = tab.stored(:unsent, "job")
   tab.store(:unsent, "job", older)
   tab.store(:unsent, "job", newer, is_heard: false)
+  wait(2s)
   tab.click("Remove the 12:00 PM break")
   expect listed(tab) == ["1:00 PM 30 min break"]
 }

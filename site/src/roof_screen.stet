@@ -5,6 +5,7 @@ import ./diagram { Diagram }
 import ./last_tap { LastTap }
 import ./panel { Panel }
 import ./reminders { Reminders }
+import ./second_tap
 import ./state
 import ./timeline { Timeline }
 
@@ -16,8 +17,9 @@ pub view RoofScreen(edit tapped: Size) {
     restart if running
 
     @tapped = index
+    second_tap.hold_spot()
 
-    // Scrolling at once would bring a stage's button under the second half of a double tap.
+    // Scrolling at once would bring a stage's button under a double tap that strays from that spot.
     await sleep(400ms)
     if Window.matches_media("(width < 56rem)") { Window.scroll_into_view("panel") }
   }

@@ -219,3 +219,62 @@ test "whatever has slid under a section's spot, a quick second tap there does no
   expect (saved(tab), tab.screen()) == before
   expect tab.count(css("input:focus, select:focus")) == 0
 }
+
+fn selected(tab: BrowserTab) -> Text { tab.texts(css(".panel .letter")).join("") }
+
+// The place is on A, just short of B, and the page doesn't scroll in a window this wide.
+fn tap_beside_b() -> (BrowserTab, Place) {
+  tab = open_in_window(barn_with_rot(), 1280, 900, :mouse)
+  a = tab.bounding_box(css(".surface[data-stage=stripped]"))
+  place = Place { x: (a.x + a.width).floor() - 10.0, y: (a.y + 30.0).floor() }
+  tap_at(tab, place, :mouse)
+  (tab, place)
+}
+
+test "the spot is held for 20 pixels round, and for a second and a half" {
+  (delay, pixels, section) = each((0ms, 21.0, "B"), (1490ms, 20.0, "A"), (1510ms, 20.0, "B"))
+  (tab, place) = tap_beside_b()
+  wait(delay)
+  tap_at(tab, Place { ..place, x: place.x + pixels }, :mouse)
+  expect selected(tab) == section
+}
+
+test "a tap elsewhere doesn't free the spot, and one that's dropped doesn't hold it longer" {
+  (tab, place) = tap_beside_b()
+  tab.click("Section C")
+  for section in ["C", "A"] {
+    wait(1s)
+    tap_at(tab, place, :mouse)
+    expect selected(tab) == section
+  }
+}
+
+test "the keys work at once after a dropped tap, and hold no spot themselves" {
+  tab = open_in_window(barn_with_rot(), 1280, 900, :mouse)
+  tab.double_click("Section B")
+  for (section, key) in [("A", "enter"), ("B", "space")] {
+    tab.press_in("Section {section}", key)
+    expect selected(tab) == section
+  }
+
+  wait(2s)
+  tab.click("Add plank")
+  tab.press_in("Section A", "enter")
+  tab.click("Add plank")
+  expect tab.texts(css(".tag .rot")) == ["3 rot", "1 rot"]
+}
+
+test "a second tap doesn't reach a field that has slid under Remove" {
+  tab = open_in_window(Job { title: "Two parts", parts: four_parts[..2] }, 360, 640)
+  click_each(tab, ["Job", "Change the measurements"])
+  tab.scroll_by(css("dialog"), 0.0, 1000.0)
+  wait(300ms)
+  button = tab.bounding_box("Remove part 2")
+  place = Place { x: button.x + button.width / 2.0, y: button.y + 2.0 }
+  tap_at(tab, place)
+  for (delay, focused) in [(600ms, 0), (1s, 1)] {
+    wait(delay)
+    tap_at(tab, place)
+    expect tab.count(css("input:focus")) == focused
+  }
+}
