@@ -1,4 +1,5 @@
-import test_tabs { css, open_tab }
+import test_tabs { BrowserTab, css, open_tab }
+import ./page_helpers { advice, barn_at, enter, reopen_after, take_break }
 
 with test_tabs
 
@@ -15,4 +16,41 @@ test "a time whose hour is rubbed out and typed again keeps its minutes" {
   tab.focus("Rain due")
   for key in ["backspace", "3"] { tab.press(key) }
   expect tab.texts(css(".ends b")) == ["3:45 PM"]
+}
+
+const passed = "That time has passed today. Enter tomorrow's rain in the morning."
+
+fn rain_notes(tab: BrowserTab) -> List<Text> { tab.texts(css(".times .alert")) }
+
+test "rain that's entered in the evening for the next morning gets a note" {
+  tab = barn_at(20, 0)
+  take_break(tab)
+  enter(tab, "Rain due", "09:00")
+  expect rain_notes(tab) == [passed]
+  tab.reload()
+  expect rain_notes(tab) == [passed]
+  enter(tab, "Rain due", "21:00")
+  expect rain_notes(tab) == []
+  enter(tab, "Rain due", "09:00")
+  tab.click("Clear Rain due")
+  expect rain_notes(tab) == []
+  enter(tab, "Rain due", "09:00")
+  morning = reopen_after(tab, 12h)
+  expect morning.value("Rain due") == "" and rain_notes(morning) == []
+}
+
+test "with the crew up, rain that was due gets the note and still stops the tear-off" {
+  tab = barn_at(14, 10)
+  enter(tab, "Rain due", "14:00")
+  expect rain_notes(tab) == [passed]
+  expect advice(tab).starts_with("Don't open any more")
+}
+
+test "the note is just under the rain's field, and fits a small phone" {
+  tab = open_tab("/")
+  tab.resize(360, 640)
+  enter(tab, "Rain due", "09:00")
+  (field, note) = (tab.bounding_box("Rain due"), tab.bounding_box(css(".times .alert")))
+  expect note.x == field.x and 0.0 <= note.y - field.y - field.height < 16.0
+  expect not tab.overflows_horizontally(css("html, .times, .times .alert"))
 }
