@@ -1,4 +1,4 @@
-import test_tabs { BrowserTab, css, open_tab }
+import test_tabs { BrowserTab, css, open_tab, wait }
 import ./page_helpers { advice, barn_at, enter, reopen_after, take_break }
 
 with test_tabs
@@ -53,4 +53,24 @@ test "the note is just under the rain's field, and fits a small phone" {
   (field, note) = (tab.bounding_box("Rain due"), tab.bounding_box(css(".times .alert")))
   expect note.x == field.x and 0.0 <= note.y - field.y - field.height < 16.0
   expect not tab.overflows_horizontally(css("html, .times, .times .alert"))
+}
+
+// The sample is at 2:10 PM.
+test "the note shows just when the rain's time has come, whatever the banner is about" {
+  tab = open_tab("/")
+  if each(false, true) { take_break(tab) }
+  enter(tab, "Quit or dusk", each("", "08:00", "17:00"))
+  for (rain, has_come) in [("00:00", true), ("14:11", false), ("14:10", true), ("23:59", false)] {
+    enter(tab, "Rain due", rain)
+    expect rain_notes(tab).has(passed) == has_come
+  }
+}
+
+test "the note comes by itself as the time passes" {
+  tab = barn_at(14, 10)
+  enter(tab, "Rain due", "14:11")
+  wait(50s)
+  expect rain_notes(tab) == []
+  wait(15s)
+  expect rain_notes(tab) == [passed]
 }
