@@ -11,6 +11,7 @@
 .time label { gap: .15rem }
 .time input { width: 100%; min-width: 0 }
 .time .link { position: absolute; top: 0; right: 0; color: var(--muted-foreground); font-size: .8rem }
+.times .alert { grid-column: 1 / -1; margin-top: -.35rem; padding: .4rem .8rem; font-size: .9rem }
 
 .margin { display: grid; grid-template-columns: repeat(2, minmax(0, 1fr)); align-items: center; gap: .75rem }
 .margin > * { grid-area: auto }

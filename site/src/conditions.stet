@@ -12,16 +12,18 @@ const margins: List<MarginMinutes> = [0, 15, 30, 45, 60, 90, 120]
 
 pub view Conditions() {
   live limits = state.job.limits
+  live rain = @limits.rain_on(state.now.date)
 
   <section class="box conditions" id="conditions" aria-label="Crew and deadline">
     <Crew/>
     <div class="times">
-      <TimeField
-        label="Rain due"
-        second={@limits.rain_on(state.now.date)}
-        on.set={set_rain(value)}
-      />
+      <TimeField label="Rain due" second={@rain} on.set={set_rain(value)}/>
       <TimeField label="Quit or dusk" second={@limits.quitting} on.set={set_quitting(value)}/>
+      if @rain is some(due) and due <= state.outlook.now {
+        <p class="alert warning" role="alert">
+          "That time has passed today. Enter tomorrow's rain in the morning."
+        </p>
+      }
     </div>
     <label class="margin">
       <span>"Safety margin"</span>
