@@ -1,7 +1,7 @@
-import test_tabs { BrowserTab, css, open_tab, wait }
+import test_tabs { BoundingBox, BrowserTab, css, open_tab, wait }
 import ./helpers { at }
 import ./job { Entry, Job }
-import ./page_helpers { click_each, enter, open_job, part_field, show_screen, start_barn }
+import ./page_helpers { click_each, enter, open_job, part_field, show_screen, start_barn, tap }
 import ./roof { Part }
 import ./tally { Change }
 
@@ -65,6 +65,47 @@ test "every section of a small garage that's cut in six has a letter to read and
   expect tab.texts(css(".drawing .tag b")) == ["A", "B", "C", "D"]
   expect tab.texts(css(".below .where"))[5..7] == ["Garage right 6", "Garage left 1"]
   expect not tab.overflows_horizontally(css("html"))
+}
+
+fn is_within(inner: BoundingBox, outer: BoundingBox) -> Bool {
+  outer.x <= inner.x
+    and inner.x + inner.width <= outer.x + outer.width
+    and outer.y <= inner.y
+    and inner.y + inner.height <= outer.y + outer.height
+}
+
+// Each count is on the page, and touches its own tag but no other tag or count.
+fn expect_counts_clear(tab: BrowserTab) {
+  (tags, page) = (tab.bounding_boxes(css(".tag")), tab.bounding_box(css("html")))
+  owners = tab.bounding_boxes(css(".tag:has(.rot)"))
+  for i, count in tab.bounding_boxes(css(".tag .rot")) {
+    expect tags.filter(tag => tag.overlaps(count)) == [owners[i]]
+    expect is_within(count, page)
+  }
+
+  expect_apart(tab, ".tag .rot")
+}
+
+test "every count of rot can be read on a hip that's cut in six" {
+  set_time_limit(120s)
+  tab = open_tab("/")
+  tab.resize(each(390, 360, 1280), 800)
+  tab.click("Set up my roof")
+  tab.type(part_field(1, "shape"), "Hip")
+  tab.type(part_field(1, "strips"), "6")
+  click_each(tab, ["Add a garage, porch or wing", "Start the job"])
+  for _ in 0..2 { tap(tab, "B", "Add plank") }
+  expect tab.texts(css(".tag:has(.rot)")) == ["B 2 rot"]
+  expect_apart(tab, ".tag")
+  expect_counts_clear(tab)
+  expect_each_selects_its_section(tab, 16)
+
+  for index in 0..16 { tap(tab, letter(index), "Add plank") }
+  expect tab.texts(css(".tag")).sorted()
+    == List.filled_by(16, i => "{letter(i)} {if i == 1 { 3 } else { 1 }} rot")
+  expect_apart(tab, ".tag")
+  expect_counts_clear(tab)
+  expect_each_selects_its_section(tab, 16)
 }
 
 type Parts = List<Part> where 1 <= it.size <= 3
