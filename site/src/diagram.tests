@@ -111,17 +111,20 @@ test "every count of rot can be read on a hip that's cut in six" {
 type Parts = List<Part> where 1 <= it.size <= 3
 type Width = Int where 320 <= it <= 1400
 
-// Every `nth` section is open, with one board billed and one rotten, which makes its tag bigger.
+// Every `nth` section is open, with one board billed and some rotten, which makes its tag bigger.
 type Nth = Int where 1 <= it <= 4
+type Rotten = Int where 1 <= it <= 12
 
-test "on any roof and in any window, no letter is covered or shrunk" (
+test "on any roof and in any window, no letter or count is covered, and no letter shrunk" (
   parts: Parts,
   width: Width,
   nth: Nth,
+  rotten: Rotten,
 ) {
   set_time_limit(120s)
   count = roof.lay_out(parts).facets.size
-  changes = [Change.move_to(:tearing_off), :add_replaced_board(:plank), :mark_rot(:plank)]
+  var changes: List<Change> = [:move_to(:tearing_off), :add_replaced_board(:plank)]
+  changes.grow_by(rotten, :mark_rot(:plank))
   var job = Job { title: "Any roof", parts: parts.map(part => Part { ..part, name: "Roof" }) }
   for index in 0..count by nth {
     job.diary.extend(changes.map(change => Entry { at: at(8, 0), tap: :section(index, change) }))
@@ -130,6 +133,7 @@ test "on any roof and in any window, no letter is covered or shrunk" (
   tab = open_job(job)
   tab.resize(width, 800)
   expect_apart(tab, ".tag")
+  expect_counts_clear(tab)
   expect tab.bounding_boxes(css(".tag b")).all(box => box.height >= 15.5)
   expect_each_selects_its_section(tab, count)
 
