@@ -1,21 +1,21 @@
 // Which of a drawing's labels have no room on it, and so go below it.
 import ./roof { Bounds }
 
-// Where a label falls on the screen. Each is drawn over those before it, and so is its badge.
-pub data Label { index: Size, body: Bounds, badge: Bounds? }
+// Where a label falls on the screen, with all that it shows. Each is drawn over those before it.
+pub data Label { index: Size, body: Bounds }
 
 // If one of a pile stayed, it would lie over the others' sections and take their taps. So all go.
 pub fn crowded(labels: [Label]) -> Set<Size> {
   // Nothing that stays is over a label that stays.
   claim every i, upper in labels {
     every lower in labels[..i] {
-      result.has(upper.index) or result.has(lower.index) or not covers(upper, lower)
+      result.has(upper.index) or result.has(lower.index) or not meet(upper.body, lower.body)
     }
   }
 
   // If nothing is covered, every label stays.
   claim result.is_empty() or any i, upper in labels {
-    any lower in labels[..i] { covers(upper, lower) }
+    any lower in labels[..i] { meet(upper.body, lower.body) }
   }
 
   var moved = Set<Size>()
@@ -24,17 +24,11 @@ pub fn crowded(labels: [Label]) -> Set<Size> {
       if overlap(upper.body, lower.body) {
         moved.add(lower.index)
         moved.add(upper.index)
-      } else if upper.badge is some(badge) and overlap(badge, lower.body) {
-        moved.add(upper.index)
       }
     }
   }
 
   moved
-}
-
-spec fn covers(upper: Label, lower: Label) -> Bool {
-  meet(upper.body, lower.body) or (upper.badge is some(badge) and meet(badge, lower.body))
 }
 
 // Two boxes meet if each begins before the other ends, both across and down.

@@ -54,9 +54,12 @@ polygon { vector-effect: non-scaling-stroke; stroke-linejoin: round }
   pointer-events: none;
 }
 
+/* The selected tag's ring goes under its neighbors. */
+.pin:has([aria-pressed=false]) { z-index: 1 }
+
 .pin.moved { visibility: hidden; overflow: clip }
 
-/* The space above is for a tag that overhangs the drawing, and that between rows for a badge. */
+/* The space above is for a tag that overhangs the drawing. */
 .below { margin-block: 1.25rem .5rem; text-align: center }
 
 .below ul {
@@ -80,7 +83,6 @@ polygon { vector-effect: non-scaling-stroke; stroke-linejoin: round }
 
 .tag {
   display: grid;
-  position: relative;
   flex: none;
   place-items: center;
   gap: 0;
@@ -103,13 +105,10 @@ polygon { vector-effect: non-scaling-stroke; stroke-linejoin: round }
 .tag.advised { background: var(--go); color: white }
 .tag[aria-pressed=true] { box-shadow: 0 0 0 3px white, 0 0 0 5px #1d1b19 }
 
+/* The count is inside its tag, so it has room wherever the tag does. */
 .rot {
-  position: absolute;
-  top: -.8rem;
-  left: calc(100% - .9rem);
-  padding: .15rem .4rem;
-  border: 1.5px solid white;
-  border-radius: 1rem;
+  padding: .1rem .3rem;
+  border-radius: .45rem;
   background: var(--rot);
   color: white;
   font-size: .72rem;
@@ -134,6 +133,7 @@ polygon { vector-effect: non-scaling-stroke; stroke-linejoin: round }
 @media (width < 40rem) {
   .tag { min-width: 2rem; min-height: 2rem; padding: .1rem }
   .tag small { display: none }
+  .rot { padding-inline: .1rem }
 }
 
 @container (width < 5.75rem) { .tag small { display: none } }
@@ -141,7 +141,10 @@ polygon { vector-effect: non-scaling-stroke; stroke-linejoin: round }
 @container (width < 2.4rem) {
   .tag { min-width: 85cqw; padding: 0; border-radius: .3rem }
   .tag b { font-size: .9rem }
+  .rot { padding-inline: .1rem; border-radius: .3rem }
 
   /* The ring stops short of the next tag. */
   .tag[aria-pressed=true] { box-shadow: 0 0 0 min(3px, 9cqw) white, 0 0 0 min(5px, 15cqw) #1d1b19 }
 }
+
+@container (width < 2rem) { .rot { width: min-content; white-space: normal } }

@@ -85,8 +85,7 @@ fn measure_labels(drawing: HTMLElement) -> List<Label> {
   var labels = List<Label>()
   for index, pin in drawing.query_selector_all(".pin") {
     body = pin.first_element_child else continue
-    badge = pin.query_selector(".rot").map(it => bounds_of(it))
-    labels.push(Label { index, body: bounds_of(body), badge })
+    labels.push(Label { index, body: bounds_of(body) })
   }
 
   labels

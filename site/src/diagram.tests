@@ -74,13 +74,13 @@ fn is_within(inner: BoundingBox, outer: BoundingBox) -> Bool {
     and inner.y + inner.height <= outer.y + outer.height
 }
 
-// Each count is on the page, and touches its own tag but no other tag or count.
+// Each count is on the page, and inside its own tag, and touches no other tag or count.
 fn expect_counts_clear(tab: BrowserTab) {
   (tags, page) = (tab.bounding_boxes(css(".tag")), tab.bounding_box(css("html")))
   owners = tab.bounding_boxes(css(".tag:has(.rot)"))
   for i, count in tab.bounding_boxes(css(".tag .rot")) {
     expect tags.filter(tag => tag.overlaps(count)) == [owners[i]]
-    expect is_within(count, page)
+    expect is_within(count, owners[i]) and is_within(count, page)
   }
 
   expect_apart(tab, ".tag .rot")
