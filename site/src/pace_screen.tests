@@ -1,5 +1,5 @@
-import test_tabs { css, open_tab, wait }
-import ./page_helpers { advice, enter, open_at_eight, start_barn }
+import test_tabs { BrowserTab, css, open_tab, wait }
+import ./page_helpers { advice, enter, open_at_eight, start_barn, start_day, strip }
 
 with test_tabs
 
@@ -86,4 +86,24 @@ test "the heading Today is over its figures, with or without their badges" {
     expect figures.size == 5
     expect figures.all(it => (it.x + it.width - heading.x - heading.width).abs() < 1.0)
   }
+}
+
+fn expect_usual_in_view(tab: BrowserTab, width: Int) {
+  tab.resize(width, 800)
+  card = tab.bounding_box(css(".box:has(table)"))
+  usual = tab.bounding_boxes(css("tbody input"))
+  expect usual.size == 5
+  for field in usual {
+    expect card.x < field.x and field.x + field.width < card.x + card.width
+  }
+
+  expect not tab.overflows_horizontally(css("html, .box:has(table), .box :has(table)"))
+}
+
+test "the usual paces are inside the card, and nothing scrolls sideways" {
+  is_barn = each(false, true)
+  tab = if is_barn { start_day() } else { open_tab("/") }
+  if is_barn { strip(tab, "A", 60m) }
+  tab.click("Pace and diary")
+  for width in [360, 880, 896, 900, 932, 960, 1000, 1280] { expect_usual_in_view(tab, width) }
 }
