@@ -1,5 +1,7 @@
 import test_tabs { BrowserTab, css, open_tab, wait }
-import ./page_helpers { advice, enter, open_at_eight, start_barn, start_day, strip }
+import ./page_helpers {
+  advice, click_each, enter, open_at_eight, part_field, reopen_after, start_barn, start_day, strip,
+}
 
 with test_tabs
 
@@ -106,4 +108,20 @@ test "the usual paces are inside the card, and nothing scrolls sideways" {
   if is_barn { strip(tab, "A", 60m) }
   tab.click("Pace and diary")
   for width in [360, 880, 896, 900, 932, 960, 1000, 1280] { expect_usual_in_view(tab, width) }
+}
+
+// The widest figures come from a huge roof, or from a long day against a very quick usual pace.
+test "the usual paces are in view at any width, however wide the other figures are" {
+  set_time_limit(120s)
+  (feet, usual) = each(("24", "45"), ("1", "1"), ("500", "1000"), ("500", "1"))
+  morning = open_at_eight()
+  morning.click("Set up my roof")
+  for field in ["width", "depth"] { morning.type(part_field(1, field), feet) }
+  morning.click("Start the job")
+  for _ in 0..30 { morning.click("A worker joins") }
+  click_each(morning, ["Start tear-off", "Open it anyway"])
+  tab = reopen_after(morning, 12h)
+  click_each(tab, ["Stripped", "Pace and diary"])
+  enter(tab, "Usual minutes for Stripping", usual)
+  for width in 360..=1320 by 8 { expect_usual_in_view(tab, width) }
 }
