@@ -20,7 +20,17 @@ pub fn crowded(labels: [Label]) -> Set<Size> {
 
   var moved = Set<Size>()
   for i, upper in labels {
-    for lower in labels[..i] {
+    invariant every j, later in labels[..i] {
+      every lower in labels[..j] { moved.has(later.index) or not meet(later.body, lower.body) }
+    }
+
+    spec before = moved
+    for done, lower in labels[..i] {
+      invariant every index in before { moved.has(index) }
+      invariant every other in labels[..done] {
+        moved.has(upper.index) or not meet(upper.body, other.body)
+      }
+
       if overlap(upper.body, lower.body) {
         moved.add(lower.index)
         moved.add(upper.index)
