@@ -20,10 +20,6 @@ pub fn crowded(labels: [Label]) -> Set<Size> {
 
   var moved = Set<Size>()
   for i, upper in labels {
-    invariant every j, later in labels[..i] {
-      every lower in labels[..j] { moved.has(later.index) or not meet(later.body, lower.body) }
-    }
-
     spec before = moved
     for done, lower in labels[..i] {
       invariant every index in before { moved.has(index) }

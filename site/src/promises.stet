@@ -142,6 +142,7 @@ pub fn spare_boards_fit(
     )
   }
 
+  // The work has grown by no more than the worst case, and there was time for that.
   spec worst = work_added(counts, was.paces.board, setbacks) + was.credit_at_risk()
   prove now.exposed + added <= was.exposed + worst
   prove was.deadline is some(end)
@@ -151,62 +152,6 @@ pub fn spare_boards_fit(
     and now.exposed + work_left(after.sections[advised], 0, was.paces)
       <= done_by(now.shift, end.second - now.margin)
   now.sections[advised].fits
-}
-
-// `counts` has the rotten boards that each section has gained.
-spec fn is_marked(before: Tally, after: Tally, counts: [Size]) -> Bool {
-  can_reopen = any section in before.sections { section.stage == :repaired }
-  (after.now, after.crew, after.resting) == (before.now, before.crew, before.resting)
-    and after.usual == before.usual
-    and counts.size == before.sections.size == after.sections.size
-    and every i, count in counts {
-      (was, now) = (before.sections[i], after.sections[i])
-      (had, has) = (before.stopwatches[i].headway, after.stopwatches[i].headway)
-      now.area == was.area
-        and now.stage == (if count > 0 and was.stage == :repaired { :stripped } else { was.stage })
-        and now.boards.size == was.boards.size + count
-        and now.boards.count(it => it.condition == :rotten)
-          == was.boards.count(it => it.condition == :rotten) + count
-        and (has == had or (can_reopen and has == 0 and counts.sum() > 0))
-    }
-}
-
-proof fn marks_add_no_more(
-  before: Tally,
-  after: Tally,
-  was: Forecast,
-  counts: [Size],
-  setbacks: [Size],
-  advised: Int,
-  end: Int,
-) {
-  require is_marked(before, after, counts) and 0 <= end <= counts.size
-  require counts.size == was.sections.size == setbacks.size
-  require 0 <= advised < counts.size and before.sections[advised].stage == :old_roof
-  require every i, count in counts {
-    count == 0 or i == advised or before.sections[i].stage.is_open()
-  }
-
-  require every i, it in was.sections {
-    is_need_of(it.need, before.sections[i], before.stopwatches[i].headway, was.paces)
-  }
-
-  spec can_reopen = any section in before.sections { section.stage == :repaired }
-
-  require every i, it in was.sections {
-    (it.need.stage != :repaired or setbacks[i] == it.need.deck_check)
-      and (it.need.stage != :stripped or can_reopen or setbacks[i] == it.need.credit)
-  }
-
-  claim range_list(0, end).sum(i => open_work_in(after, was.paces, i))
-      + (if advised < end { counts[advised] * was.paces.board } else { 0 })
-    <= range_list(0, end).sum(i => open_work_in(before, was.paces, i))
-      + range_list(0, end).sum(i => work_in(counts[i], was.paces.board, setbacks[i]))
-      + (if can_reopen { was.sections[..end].sum(it => it.need.credit) } else { 0 })
-
-  if end > 0 {
-    marks_add_no_more(before, after, was, counts, setbacks, advised, end - 1)
-  }
 }
 
 // A section fits exactly when the time that's shown for it leaves the margin, unless it's a break.
@@ -429,4 +374,61 @@ proof fn others_need_no_less(before: Tally, after: Tally, paces: Paces, index: I
     i => if i == index { open_work_in(after, paces, i) } else { open_work_in(before, paces, i) },
     i => open_work_in(after, paces, i),
   )
+}
+
+// `counts` has the rotten boards that each section has gained.
+spec fn is_marked(before: Tally, after: Tally, counts: [Size]) -> Bool {
+  can_reopen = any section in before.sections { section.stage == :repaired }
+  (after.now, after.crew, after.resting) == (before.now, before.crew, before.resting)
+    and after.usual == before.usual
+    and counts.size == before.sections.size == after.sections.size
+    and every i, count in counts {
+      (was, now) = (before.sections[i], after.sections[i])
+      (had, has) = (before.stopwatches[i].headway, after.stopwatches[i].headway)
+      now.area == was.area
+        and now.stage == (if count > 0 and was.stage == :repaired { :stripped } else { was.stage })
+        and now.boards.size == was.boards.size + count
+        and now.boards.count(it => it.condition == :rotten)
+          == was.boards.count(it => it.condition == :rotten) + count
+        and (has == had or (can_reopen and has == 0 and counts.sum() > 0))
+    }
+}
+
+// Over the first `end` sections, the marks add no more work than the forecast allowed for them.
+proof fn marks_add_no_more(
+  before: Tally,
+  after: Tally,
+  was: Forecast,
+  counts: [Size],
+  setbacks: [Size],
+  advised: Int,
+  end: Int,
+) {
+  require is_marked(before, after, counts) and 0 <= end <= counts.size
+  require counts.size == was.sections.size == setbacks.size
+  require 0 <= advised < counts.size and before.sections[advised].stage == :old_roof
+  require every i, count in counts {
+    count == 0 or i == advised or before.sections[i].stage.is_open()
+  }
+
+  require every i, it in was.sections {
+    is_need_of(it.need, before.sections[i], before.stopwatches[i].headway, was.paces)
+  }
+
+  spec can_reopen = any section in before.sections { section.stage == :repaired }
+
+  require every i, it in was.sections {
+    (it.need.stage != :repaired or setbacks[i] == it.need.deck_check)
+      and (it.need.stage != :stripped or can_reopen or setbacks[i] == it.need.credit)
+  }
+
+  claim range_list(0, end).sum(i => open_work_in(after, was.paces, i))
+      + (if advised < end { counts[advised] * was.paces.board } else { 0 })
+    <= range_list(0, end).sum(i => open_work_in(before, was.paces, i))
+      + range_list(0, end).sum(i => work_in(counts[i], was.paces.board, setbacks[i]))
+      + (if can_reopen { was.sections[..end].sum(it => it.need.credit) } else { 0 })
+
+  if end > 0 {
+    marks_add_no_more(before, after, was, counts, setbacks, advised, end - 1)
+  }
 }

@@ -15,6 +15,7 @@ pub fn boards_within(room: Int, board: Pace, setbacks: [Size]) -> Int {
     invariant count == 0 or left >= 0
 
     if left < board + setback {
+      // Boards that fit at their worst fit anywhere.
       proof if count > 0 { worst_case_fits(count, room, board, setbacks, worst_first) }
       return count
     }
@@ -52,7 +53,7 @@ proof fn worst_case_fits(boards: Int, room: Int, board: Pace, setbacks: [Size], 
   require boards * board + sorted[..min(boards, sorted.size)].sum() <= room
   claim always_fit(boards, room, board, setbacks)
 
-  // No board is set back more than the first that's left out, but for what the worst have over it.
+  // Each setback is at most `level` and its excess over that, and only the worst have an excess.
   level = sorted.get(boards) else 0
   worst = min(boards, sorted.size)
   permutation_sum(sorted, setbacks, setback => max(0, setback - level))
