@@ -1,5 +1,9 @@
 # Reviews
 
+Each review is of the commit that it names. The three bugs below have since been fixed, and so have the
+second review's findings 4 and 5, within the limits in README.md. The owner accepts the other findings
+as limits.
+
 ## 2027-01-09, of 945c9d0
 
 I drove the released site in Chromium with a mouse, touches and keys, in windows 360 to 1280 wide.
