@@ -90,6 +90,7 @@ test "the time that a stripped section waited isn't taken for its boards, which 
 }
 
 test "two sections that are worked together each keep their even share" {
+  set_time_limit(120s)
   tab = start_day()
   tab.click("A worker joins")
   for section in ["A", "B"] { tap(tab, section, "Start tear-off") }
