@@ -1,6 +1,7 @@
 import test_tabs { css, open_tab, wait }
 import ./page_helpers {
-  advice, enter, open_after, open_at_eight, part_field, show_screen, start_barn,
+  advice, click_each, enter, name_and_total, open_after, open_at_eight, part_field, show_screen,
+  start_barn,
 }
 
 with test_tabs
@@ -87,9 +88,9 @@ test "without a signal the page opens again, and goes on taking taps" {
   tab.click("Start tear-off")
   tab.set_network(:offline, optional: true)
   tab.reload()
-  for target in ["Add plank", "Replace A1"] { tab.click(target) }
+  click_each(tab, ["Add plank", "Replace A1"])
   tab.reload()
-  expect tab.texts(css("h1, .badge")) == ["The barn", "$38.50"]
+  expect name_and_total(tab) == ["The barn", "$38.50"]
 }
 
 test "a tap that can't be saved says so" {
@@ -133,13 +134,13 @@ test "the crew's prices and usual paces go on to its next job" {
   start_barn(tab)
   settings = [("Pace", "Usual minutes for Shingling", "70"), ("Repairs", "Deck plank, $", "41.25")]
   for (screen, field, text) in settings {
-    tab.click(css("[role=tab]", showing: screen))
+    show_screen(tab, screen)
     enter(tab, field, text)
   }
 
-  for target in ["Job", "Start a new job", "Start the job", "Replace it"] { tab.click(target) }
+  click_each(tab, ["Job", "Start a new job", "Start the job", "Replace it"])
   for (screen, field, text) in settings {
-    tab.click(css("[role=tab]", showing: screen))
+    show_screen(tab, screen)
     expect tab.value(field) == text
   }
 }
@@ -177,10 +178,10 @@ test "measurements can be corrected during the job, and the estimate follows" {
 test "a board that was taken back isn't put back on another section once the roof is recut" {
   tab = open_at_eight()
   start_barn(tab)
-  for target in ["Section C", "Add plank", "Undo"] { tab.click(target) }
+  click_each(tab, ["Section C", "Add plank", "Undo"])
 
   // C was the back of the house, and is now the end of its front.
-  for target in ["Job", "Change the measurements"] { tab.click(target) }
+  click_each(tab, ["Job", "Change the measurements"])
   tab.type(part_field(1, "strips"), "3")
   tab.click("Save")
   tab.click("Put it back")
@@ -190,12 +191,12 @@ test "a board that was taken back isn't put back on another section once the roo
 
 test "a board that was taken back isn't put back on the next job's roof" {
   tab = open_tab("/")
-  for target in ["Set up my roof", "Start the job", "Add plank", "Undo", "Job", "Start a new job"] {
-    tab.click(target)
-  }
+  click_each(tab, [
+    "Set up my roof", "Start the job", "Add plank", "Undo", "Job", "Start a new job",
+  ])
 
   tab.type("Address or job name", "Next door")
-  for target in ["Start the job", "Replace it", "Put it back"] { tab.click(target) }
+  click_each(tab, ["Start the job", "Replace it", "Put it back"])
   expect tab.texts(css(".tag .rot")) == []
   expect tab.is_visible("The roof has changed since, so tap it again.")
 }
@@ -223,7 +224,7 @@ test "every screen fits a small phone" {
   tab = open_tab("/")
   tab.resize(340, 700)
   for screen in ["Pace", "Repairs", "Roof"] {
-    tab.click(css("[role=tab]", showing: screen))
+    show_screen(tab, screen)
     expect not tab.overflows_horizontally(css("html"))
   }
 

@@ -1,5 +1,5 @@
 import test_tabs { css, open_tab }
-import ./page_helpers { advice, enter }
+import ./page_helpers { advice, click_each, enter }
 
 with test_tabs
 
@@ -60,7 +60,7 @@ test "workers who come, go or take a break change the advice" {
 
 test "with nothing open and no time to open more, the crew is sent to shingle" {
   tab = open_tab("/")
-  for stage in ["Repaired", "Waterproofed"] { tab.click(stage) }
+  click_each(tab, ["Repaired", "Waterproofed"])
   enter(tab, "Rain due", "15:00")
   expect advice(tab)
     == "Don't open any more: Nothing is open. No other section fits, so shingle A and E."
@@ -78,10 +78,10 @@ test "the banner's color goes with its advice" {
 
 test "a sentence that would begin with the letter I begins with Section I" {
   tab = open_tab("/")
-  for stage in ["Repaired", "Waterproofed"] { tab.click(stage) }
+  click_each(tab, ["Repaired", "Waterproofed"])
   enter(tab, "Rain due", "15:35")
   expect advice(tab).starts_with("Open I next: Section I would be covered at ")
-  for target in ["Section I", "Start tear-off", "Stripped"] { tab.click(target) }
+  click_each(tab, ["Section I", "Start tear-off", "Stripped"])
   expect tab.texts(css(".last-tap p")) == ["2:10 PM Section I stripped"]
   expect advice(tab).starts_with("Don't open any more: Section I should be covered at ")
   enter(tab, "Rain due", "16:15")

@@ -1,20 +1,20 @@
 import test_tabs { BrowserTab, css, open_tab }
 import ./helpers { at }
 import ./job { Entry, Job }
-import ./page_helpers { enter, open_job, start_barn }
+import ./page_helpers {
+  bill_rows, click_each, enter, open_job, running_total, show_screen, start_barn,
+}
 import ./roof { Part }
 import ./tally { Tap }
 
 with test_tabs
 
-fn show_bill(tab: BrowserTab) { tab.click(css("[role=tab]", showing: "Repairs")) }
-
 fn total_shown(tab: BrowserTab) -> Text { tab.texts(css(".total")).join("") }
 
 test "the bill lists each replaced board under its section" {
   tab = open_tab("/")
-  show_bill(tab)
-  expect tab.texts(css("tbody tr:has(td, th)")) == [
+  show_screen(tab, "Repairs")
+  expect tab.texts(css(bill_rows)) == [
     "A: House front 1 1 $38.50",
     "A1 Deck plank Mar 1, 2:06 PM $38.50",
     "D: House back 2 2 $190.00",
@@ -32,18 +32,18 @@ test "the bill lists each replaced board under its section" {
 test "a board is billed once, however it's tapped, undone and tapped again" {
   tab = open_tab("/")
   tab.double_click("Replace A2")
-  expect tab.texts(css(".badge")) == ["$331.00"]
-  for target in ["Repaired", "Undo", "Repaired", "Waterproofed"] { tab.click(target) }
-  expect tab.texts(css(".badge")) == ["$426.00"]
+  expect running_total(tab) == "$331.00"
+  click_each(tab, ["Repaired", "Undo", "Repaired", "Waterproofed"])
+  expect running_total(tab) == "$426.00"
   tab.click("Strike out A1")
-  show_bill(tab)
+  show_screen(tab, "Repairs")
   expect total_shown(tab) == "Total for 5 boards $387.50"
   expect tab.count(css(".to-come")) == 0
 }
 
 test "a new price changes the bill, and a senseless one doesn't" {
   tab = open_tab("/")
-  show_bill(tab)
+  show_screen(tab, "Repairs")
   for price in ["100.25", "-5", "", "lots"] {
     enter(tab, "Plywood sheet, $", price)
     expect total_shown(tab) == "Total for 4 boards $303.00"
@@ -52,7 +52,7 @@ test "a new price changes the bill, and a senseless one doesn't" {
 
 test "the bill can be copied into a message" {
   tab = open_tab("/")
-  show_bill(tab)
+  show_screen(tab, "Repairs")
   tab.click("Copy as a message")
   expect tab.copied() == """
     Extra repairs at 14 Alder Lane
@@ -67,7 +67,7 @@ test "the bill can be copied into a message" {
 test "a new job has nothing to bill" {
   tab = open_tab("/")
   start_barn(tab)
-  show_bill(tab)
+  show_screen(tab, "Repairs")
   expect tab.is_visible("No boards have been replaced.")
   expect total_shown(tab) == "Total for 0 boards $0.00"
   tab.set_printing(true)
@@ -76,7 +76,7 @@ test "a new job has nothing to bill" {
 
 test "the printed page is the bill, without the controls or a toast" {
   tab = open_tab("/")
-  show_bill(tab)
+  show_screen(tab, "Repairs")
   tab.click("Copy as a message")
   on_screen = tab.texts(css(".paper"))
   extras = [css(".top-bar"), css(".sample-bar"), "Print the bill", "Plywood sheet, $", "Copied."]
@@ -97,7 +97,7 @@ fn open_long_bill(planks: Int) -> BrowserTab {
   diary = taps.map(tap => Entry { at: at(8, 0), tap })
   job = Job { title: "The mill", parts: [Part { name: "Mill", width: 60, depth: 40 }], diary }
   tab = open_job(job)
-  show_bill(tab)
+  show_screen(tab, "Repairs")
   tab
 }
 
@@ -147,7 +147,7 @@ test "however the bill has been read, each board is printed once" (
 
 test "a section that's folded is printed in full, and stays folded on the screen" {
   tab = open_tab("/")
-  show_bill(tab)
+  show_screen(tab, "Repairs")
   tab.click(css("tbody button", showing: "D: House back 2"))
   folded: List<Text> = [
     "A: House front 1 1 $38.50",
@@ -156,9 +156,9 @@ test "a section that's folded is printed in full, and stays folded on the screen
     "E: House left 1 $64.00",
     "E1 Fascia board Mar 1, 10:33 AM $64.00",
   ]
-  expect tab.texts(css("tbody tr:has(td, th)")) == folded
+  expect tab.texts(css(bill_rows)) == folded
   tab.set_printing(true)
-  expect tab.texts(css("tbody tr:has(td, th)")) == [
+  expect tab.texts(css(bill_rows)) == [
     "A: House front 1 1 $38.50",
     "A1 Deck plank Mar 1, 2:06 PM $38.50",
     "D: House back 2 2 $190.00",
@@ -169,5 +169,5 @@ test "a section that's folded is printed in full, and stays folded on the screen
   ]
   expect total_shown(tab) == "Total for 4 boards $292.50"
   tab.set_printing(false)
-  expect tab.texts(css("tbody tr:has(td, th)")) == folded
+  expect tab.texts(css(bill_rows)) == folded
 }

@@ -1,5 +1,5 @@
 import test_tabs { BrowserTab, css, open_tab }
-import ./page_helpers { click_each, show_screen, start_day, strip, tap }
+import ./page_helpers { bill_rows, click_each, read_screen, running_total, start_day, strip, tap }
 import ./section { Lumber }
 
 with test_tabs
@@ -44,27 +44,22 @@ test "a board that was missed is either billed or reopens its section" {
   expect tab.texts(css(".tag.open")) == ["A Stripped 2 rot", "C Stripped 1 rot"]
 }
 
-fn total(tab: BrowserTab) -> Text { tab.texts(css(".top-bar .badge")).join("") }
-
 // The bill's headings and boards, without their times and prices.
 fn billed(tab: BrowserTab) -> List<Text> {
-  show_screen(tab, "Repairs")
-  rows = tab.texts(css(".on-screen tbody tr:has(td, th)"))
-  show_screen(tab, "Roof")
-  rows.map(row => row.cut(':').0.cut_text(" Mar ").0)
+  read_screen(tab, "Repairs", bill_rows).map(row => row.cut(':').0.cut_text(" Mar ").0)
 }
 
 test "each board is billed as it was named and tapped" {
   tab = start_day()
   strip(tab, "A", 45m)
   click_each(tab, ["Add plywood", "Add fascia", "Replace A2"])
-  expect total(tab) == "$64.00"
+  expect running_total(tab) == "$64.00"
   tab.click("Repaired")
-  expect total(tab) == "$159.00"
+  expect running_total(tab) == "$159.00"
   click_each(tab, ["Add fascia", "Yes, just bill it"])
-  expect total(tab) == "$223.00"
+  expect running_total(tab) == "$223.00"
   click_each(tab, ["Add plywood", "No, reopen the section", "Repaired"])
-  expect total(tab) == "$318.00"
+  expect running_total(tab) == "$318.00"
   expect billed(tab)
     == ["A", "A1 Plywood sheet", "A2 Fascia board", "A3 Fascia board", "A4 Plywood sheet"]
 }
@@ -108,5 +103,5 @@ test "a board is billed as the lumber that was tapped, whenever it's found" {
   click_each(tab, [add, "No, reopen the section", "Repaired", "Waterproofed", "Shingled"])
   click_each(tab, [add, "Yes, just bill it"])
   expect billed(tab) == [Text("C")] + [1, 2, 3, 4, 5, 6].map(number => "C{number} {lumber.label}")
-  expect total(tab) == six_cost
+  expect running_total(tab) == six_cost
 }

@@ -1,8 +1,8 @@
 import test_tabs { BrowserTab, css, open_tab, wait }
 import ./job { Job }
 import ./page_helpers {
-  advice, click_each, open_after, open_job, pace_shown, panel_says, reopen_after, select,
-  show_screen, tap,
+  advice, bill_rows, click_each, diary, open_after, open_job, pace_shown, panel_says, read_screen,
+  reopen_after, running_total, select, show_screen, tap,
 }
 import ./roof { Part }
 
@@ -53,19 +53,6 @@ fn minutes_to_cover(tab: BrowserTab) -> List<Text> {
   })
 }
 
-fn total(tab: BrowserTab) -> Text { tab.texts(css(".top-bar .badge")).join("") }
-
-fn read_screen(tab: BrowserTab, screen: Str, selector: Str) -> List<Text> {
-  show_screen(tab, screen)
-  texts = tab.texts(css(selector))
-  show_screen(tab, "Roof")
-  texts
-}
-
-fn diary(tab: BrowserTab) -> List<Text> { read_screen(tab, "Pace", ".diary .what") }
-
-const bill_rows = "tbody tr:has(td, th)"
-
 const after_moving_a2: List<Text> = [
   "B1 Deck plank Replace Move",
   "B2 Deck plank Replace Move",
@@ -91,7 +78,7 @@ test "a rotten board takes the next mark in its new section, and its work goes w
     expect tab.texts(css(".tag.open")) == ["A Stripped 2 rot", "B Stripped 2 rot"]
     expect minutes_to_cover(tab) == ["46", "46"]
     expect advice(tab).starts_with("Open C next: A, B, and C would be covered at 12:17 PM")
-    expect total(tab) == "$0.00"
+    expect running_total(tab) == "$0.00"
     expect diary(tab) == [Text("Board A2 moved to section B")] + before
     tab.reload()
   }
@@ -112,7 +99,7 @@ test "Repaired bills a moved board in its new section, and not in its old one" {
     "B1 Deck plank Mar 1, 9:30 AM $38.50",
     "B2 Deck plank Mar 1, 9:30 AM $38.50",
   ]
-  expect total(tab) == "$236.00"
+  expect running_total(tab) == "$236.00"
 }
 
 test "a replaced board keeps its time and its timing, and is billed under its new mark" {
@@ -177,16 +164,16 @@ test "a board that was billed yesterday moves between finished sections" {
     click_each(first_day, [section, "Repaired", "Waterproofed", "Shingled"])
   }
 
-  expect total(first_day) == "$236.00"
+  expect running_total(first_day) == "$236.00"
   tab = reopen_after(first_day, 23h)
   move(tab, "A1", "B")
   expect read_screen(tab, "Repairs", "tbody tr:has(button)")
     == ["A: House front 1 2 $102.50", "B: House front 2 2 $133.50"]
-  expect total(tab) == "$236.00"
+  expect running_total(tab) == "$236.00"
   expect rows(tab, "B")[1] == "B2 Plywood sheet replaced Mar 1, 9:30 AM Move"
   expect panel_says(tab) == "Finished."
   tab.click("Strike out B2")
-  expect total(tab) == "$141.00"
+  expect running_total(tab) == "$141.00"
 }
 
 test "the choice says when rot would reopen a section, and Undo closes it again" {
@@ -196,7 +183,7 @@ test "the choice says when rot would reopen a section, and Undo closes it again"
     == ["B House front 2 Goes back to stripped", "C House back 1", "D House back 2"]
   tab.click(choice("B"))
   expect tab.texts(css(".tag.open")) == ["A Stripped 2 rot", "B Stripped 1 rot"]
-  expect total(tab) == "$38.50"
+  expect running_total(tab) == "$38.50"
   tab.click("Undo")
   expect tab.texts(css(".tag.open")) == ["A Stripped 3 rot"]
 }

@@ -48,7 +48,7 @@ test "catching up on taps finishes the roof, and teaches nothing" {
   start_barn(tab)
   for section in ["A", "B", "C", "D"] {
     tab.click("Section {section}")
-    for stage in ["Start tear-off", "Stripped", "Repaired", "Waterproofed"] { tab.click(stage) }
+    click_each(tab, ["Start tear-off", "Stripped", "Repaired", "Waterproofed"])
   }
 
   tab.click("Shingled")
@@ -67,7 +67,7 @@ test "boards that went in during the tear-off don't make the others look fast" {
 
   // At the usual pace, three take 8 minutes for a board, 45 to strip A and 10 to check its deck.
   wait(16m)
-  for target in ["Replace A1", "Replace A2"] { tab.click(target) }
+  click_each(tab, ["Replace A1", "Replace A2"])
   wait(45m)
   tab.click("Stripped")
   wait(26m)

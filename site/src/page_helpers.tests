@@ -63,19 +63,37 @@ pub fn strip(tab: BrowserTab, section: Str, time: Duration) {
   tab.click("Stripped")
 }
 
-// Today's minutes for one kind of work, as the pace screen shows them.
-pub fn pace_shown(tab: BrowserTab, work: Str) -> Text {
-  tab.click("Pace and diary")
-  row = tab.texts(css("tbody tr")).first_where(it => it.starts_with(work)) else panic("no such row")
-  tab.click("Roof")
-  row[work.size..].trim().cut(' ').0
-}
-
 pub fn click_each(tab: BrowserTab, targets: [Str]) {
   for target in targets { tab.click(target) }
 }
 
 pub fn show_screen(tab: BrowserTab, name: Str) { tab.click(css("[role=tab]", showing: name)) }
+
+// Reads something on another screen, and comes back to the roof.
+pub fn read_screen(tab: BrowserTab, screen: Str, selector: Str) -> List<Text> {
+  show_screen(tab, screen)
+  texts = tab.texts(css(selector))
+  show_screen(tab, "Roof")
+  texts
+}
+
+// Today's minutes for one kind of work, as the pace screen shows them.
+pub fn pace_shown(tab: BrowserTab, work: Str) -> Text {
+  rows = read_screen(tab, "Pace", "tbody tr")
+  row = rows.first_where(it => it.starts_with(work)) else panic("no such row")
+  row[work.size..].trim().cut(' ').0
+}
+
+// The diary's lines, the newest first.
+pub fn diary(tab: BrowserTab) -> List<Text> { read_screen(tab, "Pace", ".diary .what") }
+
+// This selects the bill's headings and boards.
+pub const bill_rows = "tbody tr:has(td, th)"
+
+// The bill's total, as it's shown beside "Repairs" on every screen.
+pub fn running_total(tab: BrowserTab) -> Text { tab.texts(css(".top-bar .badge")).join("") }
+
+pub fn name_and_total(tab: BrowserTab) -> List<Text> { tab.texts(css("h1")) + [running_total(tab)] }
 
 // A time is typed as in "13:30".
 pub fn add_break(tab: BrowserTab, time: Str, minutes: Str, is_daily: Bool = false) {

@@ -1,4 +1,5 @@
 import test_tabs { css, open_tab }
+import ./page_helpers { click_each, running_total }
 
 with test_tabs
 
@@ -47,15 +48,15 @@ test "a tap that was taken back can be put back, at the time that it was made" {
   tab = open_tab("/")
   tab.click("Undo")
   expect tab.is_visible("Took back: Board A1 replaced")
-  expect tab.texts(css(".badge")) == ["$254.00"]
+  expect running_total(tab) == "$254.00"
   tab.click("Put it back")
   expect tab.texts(css(".last-tap p")) == ["2:06 PM Board A1 replaced"]
-  expect tab.texts(css(".badge")) == ["$292.50"]
+  expect running_total(tab) == "$292.50"
 }
 
 test "a tap isn't put back on top of later ones" {
   tab = open_tab("/")
-  for target in ["Undo", "Replace A1", "Put it back"] { tab.click(target) }
+  click_each(tab, ["Undo", "Replace A1", "Put it back"])
   expect tab.is_visible("The diary has changed since, so tap it again.")
-  expect tab.texts(css(".badge")) == ["$292.50"]
+  expect running_total(tab) == "$292.50"
 }

@@ -2,7 +2,8 @@
 import test_tabs { BrowserTab, css, open_tab }
 import ./pace { Chore }
 import ./page_helpers {
-  add_departure, add_lunch, click_each, enter, show_screen, start_barn, start_day,
+  add_departure, add_lunch, click_each, enter, name_and_total, running_total, show_screen,
+  start_barn, start_day,
 }
 import ./section { Lumber }
 
@@ -101,13 +102,13 @@ test "every control changes the sample in practice, and none changes what's save
       click_each(tab, ["Job", "Change the measurements"])
       tab.type("Address or job name", "Only practice")
       tab.click("Save")
-      expect tab.texts(css("h1, .badge")) == ["Only practice", "$331.00"]
+      expect name_and_total(tab) == ["Only practice", "$331.00"]
       for (screen, field) in settings() {
         show_screen(tab, screen)
         enter(tab, field, "7")
       }
 
-      expect tab.texts(css(".top-bar .badge")) == ["$35.00"]
+      expect running_total(tab) == "$35.00"
       tab.click("Back to my job")
     },
   )

@@ -5,7 +5,7 @@ import time
 import ./day { Stamp }
 import ./helpers { at }
 import ./job { Entry, Job }
-import ./page_helpers { add_departure, click_each, listed, part_field }
+import ./page_helpers { add_departure, click_each, listed, part_field, running_total }
 import ./roof { Part, letter }
 import ./stage { Stage }
 import ./tally { Change }
@@ -82,12 +82,12 @@ test "a second tap where a section was only leaves it selected" {
   tap_at(tab, place)
   wait(each(150ms, 600ms, 1400ms))
   tap_at(tab, place)
-  expect tab.texts(css(".panel .letter, .step.primary, [role=tab] .badge"))
-    == ["$0.00", "A", "Repaired bills 2 more boards"]
+  expect tab.texts(css(".panel .letter, .step.primary")) == ["A", "Repaired bills 2 more boards"]
+  expect running_total(tab) == "$0.00"
   expect saved(tab) == before
   wait(2s)
   tab.tap("Repaired")
-  expect tab.texts(css("[role=tab] .badge")) == ["$77.00"]
+  expect running_total(tab) == "$77.00"
 }
 
 test "two taps on Plank, just after one on a section, mark two boards" {

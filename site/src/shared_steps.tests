@@ -1,6 +1,6 @@
 // The pace and the advice on days when several sections are open at once.
 import test_tabs { BrowserTab, css, wait }
-import ./page_helpers { advice, enter, pace_shown, start_day, strip, tap }
+import ./page_helpers { advice, bill_rows, enter, pace_shown, show_screen, start_day, strip, tap }
 
 with test_tabs
 
@@ -80,8 +80,8 @@ test "the time that a stripped section waited isn't taken for its boards, which 
   tab.click("Repaired")
   expect pace_shown(tab, "Replacing boards") == "30.0"
   expect advice(tab).starts_with("Open D next: A, B, C, and D would be covered at 1:20 PM")
-  tab.click(css("[role=tab]", showing: "Repairs"))
-  expect tab.texts(css("tbody tr:has(td, th)")) == [
+  show_screen(tab, "Repairs")
+  expect tab.texts(css(bill_rows)) == [
     "A: House front 1 2 $190.00",
     "A1 Plywood sheet Mar 2, 10:45 AM $95.00",
     "A2 Plywood sheet Mar 2, 10:45 AM $95.00",

@@ -1,6 +1,6 @@
 // A form, a question or a whole tab can be left showing a job that another tab has since changed.
 import test_tabs { BrowserTab, css, open_tab, wait }
-import ./page_helpers { click_each, enter, part_field, show_screen, start_barn }
+import ./page_helpers { click_each, enter, name_and_total, part_field, show_screen, start_barn }
 
 with test_tabs
 
@@ -16,8 +16,6 @@ fn start_next_door(tab: BrowserTab) {
   click_each(tab, ["Start the job", "Replace it"])
   click_each(tab, ["A worker joins", "A worker joins", "Start tear-off"])
 }
-
-fn name_and_total(tab: BrowserTab) -> List<Text> { tab.texts(css("h1, .badge")) }
 
 test "removing a part doesn't move a board that was billed there meanwhile" {
   (first, second) = (open_barn(), open_tab("/"))
