@@ -1,8 +1,7 @@
 // A foreman who keeps the day's breaks in his head, where the page works them out from the diary.
 import ./crew_plan { BreakMinutes }
-import ./helpers { at }
+import ./helpers { at, shed }
 import ./job { Job }
-import ./roof { Part }
 
 type Few = Int where 0 <= it <= 3
 type Wait = Int where 0 <= it <= 30
@@ -50,10 +49,6 @@ fn Memory.note(edit self, action: Action, now: Int) {
     :count_in(workers) => (@crew, @under_way) = (workers, none)
     :new_job => (@crew, @under_way) = (0, none)
   }
-}
-
-fn shed() -> Job {
-  Job { title: "", parts: [Part { name: "Shed", width: 20, depth: 20 }] }
 }
 
 fn carry_out(edit job: Job, action: Action, minutes_in: Int) {

@@ -1,7 +1,7 @@
 import test_tabs { css, open_tab, wait }
 import ./page_helpers {
-  advice, click_each, enter, name_and_total, open_after, open_at_eight, part_field, show_screen,
-  start_barn,
+  advice, click_each, enter, name_and_total, open_after, open_at_eight, open_barn, panel_says,
+  part_field, reopen_after, set_rain, show_screen, start_barn,
 }
 
 with test_tabs
@@ -23,7 +23,7 @@ test "a foreman's own job runs on the real clock, and is still there after a rel
 test "the advice is withdrawn as time passes, with no tap at all" {
   tab = open_at_eight()
   start_barn(tab)
-  enter(tab, "Rain due", "10:00")
+  set_rain(tab, "10:00")
   wait(15m)
   expect advice(tab).starts_with("Open A next")
   wait(10s)
@@ -33,7 +33,7 @@ test "the advice is withdrawn as time passes, with no tap at all" {
 test "the clock is read afresh at a tap, and when the phone comes out of a pocket" {
   tab = open_at_eight()
   start_barn(tab)
-  enter(tab, "Rain due", "10:00")
+  set_rain(tab, "10:00")
   tab.click("Section D")
   wait(15m + 5s)
   expect advice(tab).starts_with("Open A next")
@@ -50,10 +50,9 @@ test "the clock is read afresh at a tap, and when the phone comes out of a pocke
 test "the next morning the roof is as it was left, but the crew and the rain are gone" {
   tab = open_at_eight()
   start_barn(tab)
-  enter(tab, "Rain due", "11:00")
+  set_rain(tab, "11:00")
   tab.click("Start tear-off")
-  tab.close()
-  morning = open_after(23h)
+  morning = reopen_after(tab, 23h)
   expect advice(morning).starts_with("Nobody is on the roof: A is open.")
   expect (morning.value("Rain due"), morning.value("Quit or dusk")) == ("", "12:00")
   expect morning.texts(css(".last-tap p")) == ["Mar 2, 8:00 AM Tear-off started on A"]
@@ -70,7 +69,7 @@ test "times are those of the device's own zone" {
 test "two tabs work on one job, and an answer that comes too late records nothing" {
   first = open_at_eight()
   start_barn(first)
-  enter(first, "Rain due", "08:30")
+  set_rain(first, "08:30")
   second = open_after(0s)
   for tab in [first, second] { tab.click("Start tear-off") }
   for tab in [first, second] { tab.click("Open it anyway") }
@@ -130,8 +129,7 @@ test "a new job replaces the old one only after a question" {
 }
 
 test "the crew's prices and usual paces go on to its next job" {
-  tab = open_tab("/")
-  start_barn(tab)
+  tab = open_barn()
   settings = [("Pace", "Usual minutes for Shingling", "70"), ("Repairs", "Deck plank, $", "41.25")]
   for (screen, field, text) in settings {
     show_screen(tab, screen)
@@ -172,7 +170,7 @@ test "measurements can be corrected during the job, and the estimate follows" {
   tab.click("Add a garage, porch or wing")
   tab.click("Save")
   expect tab.count(css(".tag")) == 6
-  expect tab.texts(css(".outlook")) == ["Open to the sky. About 1 h 30 min to cover."]
+  expect panel_says(tab) == "Open to the sky. About 1 h 30 min to cover."
 }
 
 test "a board that was taken back isn't put back on another section once the roof is recut" {

@@ -1,5 +1,5 @@
 import test_tabs { css, open_tab }
-import ./page_helpers { advice, click_each, enter }
+import ./page_helpers { advice, click_each, set_rain, tone }
 
 with test_tabs
 
@@ -10,20 +10,20 @@ test "the advice tightens as the rain comes closer" {
   tab = open_tab("/")
   expect advice(tab)
     == "Open B next: A and B would be covered at 4:06 PM, 39 min before the rain. There's time for 1 more rotten board."
-  enter(tab, "Rain due", "16:15")
+  set_rain(tab, "16:15")
   expect advice(tab)
     == "Open I next: A and I would be covered at 3:45 PM, 30 min before the rain. One more rotten board could cut into your margin."
-  enter(tab, "Rain due", "16:14")
+  set_rain(tab, "16:14")
   expect advice(tab)
     == "Don't open any more: A should be covered at 2:55 PM, 1 h 19 min before the rain. No other section fits."
   expect tab.count(css(".fits, .advised")) == 0
-  enter(tab, "Rain due", "14:55")
+  set_rain(tab, "14:55")
   expect advice(tab)
     == "Cutting it close: A should be covered at 2:55 PM, right at the rain. That's inside your margin, so open nothing more."
-  enter(tab, "Rain due", "14:40")
+  set_rain(tab, "14:40")
   expect advice(tab)
     == "Get the tarps out: A should be covered at 2:55 PM, 15 min after the rain. It would take a crew of 5 to make it."
-  enter(tab, "Rain due", "14:00")
+  set_rain(tab, "14:00")
   expect advice(tab).ends_with("55 min after the rain. It's too late for more hands to help.")
 }
 
@@ -34,7 +34,7 @@ test "without rain the deadline is quitting time, and without either there's no 
     == "Open G next: A and G would be covered at 4:33 PM, 57 min before quitting time. There's time for 3 more rotten boards."
   tab.click("Clear Quit or dusk")
   expect advice(tab) == "Set a deadline: A is open. Enter quitting time, or when the rain is due."
-  expect tab.attribute(css(".banner"), "data-tone") == "warn"
+  expect tone(tab) == "warn"
 }
 
 test "the margin decides what fits" {
@@ -61,30 +61,32 @@ test "workers who come, go or take a break change the advice" {
 test "with nothing open and no time to open more, the crew is sent to shingle" {
   tab = open_tab("/")
   click_each(tab, ["Repaired", "Waterproofed"])
-  enter(tab, "Rain due", "15:00")
+  set_rain(tab, "15:00")
   expect advice(tab)
     == "Don't open any more: Nothing is open. No other section fits, so shingle A and E."
-  enter(tab, "Rain due", "14:00")
+  set_rain(tab, "14:00")
   expect advice(tab).ends_with("The rain was due at 2:00 PM. If it's holding off, change the time.")
 }
 
 test "the banner's color goes with its advice" {
   tab = open_tab("/")
-  for (rain, tone) in [("16:45", "go"), ("16:00", "hold"), ("15:00", "warn"), ("14:30", "danger")] {
-    enter(tab, "Rain due", rain)
-    expect tab.attribute(css(".banner"), "data-tone") == tone
+  for (rain, color) in [
+    ("16:45", "go"), ("16:00", "hold"), ("15:00", "warn"), ("14:30", "danger"),
+  ] {
+    set_rain(tab, rain)
+    expect tone(tab) == color
   }
 }
 
 test "a sentence that would begin with the letter I begins with Section I" {
   tab = open_tab("/")
   click_each(tab, ["Repaired", "Waterproofed"])
-  enter(tab, "Rain due", "15:35")
+  set_rain(tab, "15:35")
   expect advice(tab).starts_with("Open I next: Section I would be covered at ")
   click_each(tab, ["Section I", "Start tear-off", "Stripped"])
   expect tab.texts(css(".last-tap p")) == ["2:10 PM Section I stripped"]
   expect advice(tab).starts_with("Don't open any more: Section I should be covered at ")
-  enter(tab, "Rain due", "16:15")
+  set_rain(tab, "16:15")
   expect advice(tab).starts_with("Open B next: Section I and B would be covered at ")
   tab.click("Break")
   expect advice(tab).starts_with("Nobody is on the roof: Section I is open.")

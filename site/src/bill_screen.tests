@@ -2,7 +2,7 @@ import test_tabs { BrowserTab, css, open_tab }
 import ./helpers { at }
 import ./job { Entry, Job }
 import ./page_helpers {
-  bill_rows, click_each, enter, open_job, running_total, show_screen, start_barn,
+  bill_rows, click_each, enter, open_barn, open_job, running_total, show_screen,
 }
 import ./roof { Part }
 import ./tally { Tap }
@@ -65,8 +65,7 @@ test "the bill can be copied into a message" {
 }
 
 test "a new job has nothing to bill" {
-  tab = open_tab("/")
-  start_barn(tab)
+  tab = open_barn()
   show_screen(tab, "Repairs")
   expect tab.is_visible("No boards have been replaced.")
   expect total_shown(tab) == "Total for 0 boards $0.00"

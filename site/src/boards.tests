@@ -1,5 +1,7 @@
 import test_tabs { BrowserTab, css, open_tab }
-import ./page_helpers { bill_rows, click_each, read_screen, running_total, start_day, strip, tap }
+import ./page_helpers {
+  bill_rows, click_each, panel_says, read_screen, running_total, start_day, strip, tap,
+}
 import ./section { Lumber }
 
 with test_tabs
@@ -23,10 +25,10 @@ test "rot that's seen from the attic counts against opening its section" {
   tab.click("Section B")
   tab.click("Add plywood")
   expect tab.texts(css(".boards li")) == ["B1 Plywood sheet rotten Move"]
-  expect tab.texts(css(".outlook")) == ["It fits. Opened now, all is covered again at 4:15 PM."]
+  expect panel_says(tab) == "It fits. Opened now, all is covered again at 4:15 PM."
   tab.click("Add plywood")
-  expect tab.texts(css(".outlook"))
-    == ["It doesn't fit. Opened now, all is covered again at 4:24 PM, inside your margin."]
+  expect panel_says(tab)
+    == "It doesn't fit. Opened now, all is covered again at 4:24 PM, inside your margin."
 }
 
 test "a board that was missed is either billed or reopens its section" {

@@ -1,7 +1,9 @@
 import test_tabs { BoundingBox, BrowserTab, css, open_tab, wait }
 import ./helpers { at }
 import ./job { Entry, Job }
-import ./page_helpers { click_each, enter, open_job, part_field, show_screen, start_barn, tap }
+import ./page_helpers {
+  click_each, enter, open_job, panel_says, part_field, show_screen, start_barn, tap,
+}
 import ./roof { Part }
 import ./tally { Change }
 
@@ -27,7 +29,7 @@ test "a tap anywhere on a section selects it" {
   tab = open_tab("/")
   tab.click(css(".surface[data-stage=waterproofed]"))
   expect tab.texts(css(".tag[aria-pressed=true] b")) == ["E"]
-  expect tab.texts(css(".outlook")) == ["Watertight. About 1 h 10 min to shingle."]
+  expect panel_says(tab) == "Watertight. About 1 h 10 min to shingle."
 }
 
 fn expect_apart(tab: BrowserTab, labels: Str) {

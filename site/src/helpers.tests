@@ -1,6 +1,8 @@
 import time
 import ./day { Stamp, hour, minute }
+import ./job { Job }
 import ./pace { Paces }
+import ./roof { Part }
 import ./section { SquareFeet }
 import ./stage { Stage }
 import ./tally { Crew, Tally }
@@ -24,4 +26,9 @@ pub fn move(edit tally: Tally, index: Size, stage: Stage, now: Stamp) {
     next = tally.sections[index].stage.next() else panic("the stage comes later")
     tally.apply(:section(index, :move_to(next)))
   }
+}
+
+// A job with no taps, on a roof of two sections of 200 square feet.
+pub fn shed() -> Job {
+  Job { title: "", parts: [Part { name: "Shed", width: 20, depth: 20, pitch: 0 }] }
 }

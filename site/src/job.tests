@@ -1,9 +1,5 @@
-import ./helpers { at }
+import ./helpers { at, shed }
 import ./tally { Change }
-
-fn shed() -> Job {
-  Job { title: "", parts: [Part { name: "Shed", width: 20, depth: 20, pitch: 0 }] }
-}
 
 fn entry(hours: Int, change: Change) -> Entry {
   Entry { at: at(hours, 0), tap: :section(0, change) }

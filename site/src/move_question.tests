@@ -27,7 +27,7 @@ const saved_barn = `{"job":{"title":"The barn","parts":[{"name":"House","shape":
 
 // It's 9:30, and A and B have just been stripped. A has a rotten sheet, plank and fascia board, and
 // B has a plank.
-fn open_barn() -> BrowserTab {
+fn open_saved_barn() -> BrowserTab {
   tab = open_after(30m)
   tab.store(:unsent, "job", saved_barn)
   tab
@@ -63,7 +63,7 @@ const after_moving_a2: List<Text> = [
 
 test "a rotten board takes the next mark in its new section, and its work goes with it" {
   set_time_limit(120s)
-  tab = open_barn()
+  tab = open_saved_barn()
   expect minutes_to_cover(tab) == ["54", "38"]
   expect advice(tab).starts_with("Open C next: A, B, and C would be covered at 12:17 PM")
   before = diary(tab)
@@ -88,7 +88,7 @@ test "a rotten board takes the next mark in its new section, and its work goes w
 }
 
 test "Repaired bills a moved board in its new section, and not in its old one" {
-  tab = open_barn()
+  tab = open_saved_barn()
   move(tab, "A2", "B")
   for section in ["A", "B"] { tap(tab, section, "Repaired") }
   expect read_screen(tab, "Repairs", bill_rows) == [
@@ -104,7 +104,7 @@ test "Repaired bills a moved board in its new section, and not in its old one" {
 
 test "a replaced board keeps its time and its timing, and is billed under its new mark" {
   set_time_limit(120s)
-  tab = reopen_after(open_barn(), 40m)
+  tab = reopen_after(open_saved_barn(), 40m)
   tab.click("Replace A1")
   for is_moved in [false, true] {
     if is_moved {
@@ -134,7 +134,7 @@ test "a replaced board keeps its time and its timing, and is billed under its ne
 
 test "a board can be moved back, and each move is one Undo" {
   set_time_limit(120s)
-  tab = open_barn()
+  tab = open_saved_barn()
   at_first = both_rows(tab)
   move(tab, "A2", "B")
   tab.click("Section B")
@@ -159,7 +159,7 @@ test "a board can be moved back, and each move is one Undo" {
 
 test "a board that was billed yesterday moves between finished sections" {
   set_time_limit(120s)
-  first_day = open_barn()
+  first_day = open_saved_barn()
   for section in ["Section A", "Section B"] {
     click_each(first_day, [section, "Repaired", "Waterproofed", "Shingled"])
   }
@@ -177,7 +177,7 @@ test "a board that was billed yesterday moves between finished sections" {
 }
 
 test "the choice says when rot would reopen a section, and Undo closes it again" {
-  tab = open_barn()
+  tab = open_saved_barn()
   click_each(tab, ["Section B", "Repaired", "Waterproofed", "Section A", "Move A2"])
   expect tab.texts(css(".choices button"))
     == ["B House front 2 Goes back to stripped", "C House back 1", "D House back 2"]
@@ -189,8 +189,8 @@ test "the choice says when rot would reopen a section, and Undo closes it again"
 }
 
 test "the question says so when a board has nowhere to go" {
-  shed = Part { name: "Shed", shape: :shed, width: 20, depth: 10 }
-  tab = open_job(Job { title: "", parts: [shed] })
+  one_slope = Part { name: "Shed", shape: :shed, width: 20, depth: 10 }
+  tab = open_job(Job { title: "", parts: [one_slope] })
   click_each(tab, ["Add plank", "Move A1"])
   expect tab.texts(css(".question p, .choices button")) == ["This roof has no other section."]
   click_each(tab, ["Cancel", "Start tear-off", "Open it anyway", "Replace A1", "Move A1"])
@@ -199,7 +199,7 @@ test "the question says so when a board has nowhere to go" {
 }
 
 test "Cancel moves nothing, and a board that's struck out has no Move" {
-  tab = open_barn()
+  tab = open_saved_barn()
   click_each(tab, ["Move A2", "Cancel", "Move A2"])
   tab.press("escape")
   expect tab.stored(:unsent, "job") == saved_barn
@@ -209,7 +209,7 @@ test "Cancel moves nothing, and a board that's struck out has no Move" {
 
 test "a double tap on Move only asks, and one on a choice only moves that board" {
   set_time_limit(120s)
-  tab = open_barn()
+  tab = open_saved_barn()
   tab.resize(each(360, 1280), 740)
   before = diary(tab)
   tab.double_click("Move A2")
@@ -222,7 +222,7 @@ test "a double tap on Move only asks, and one on a choice only moves that board"
 }
 
 test "a move is refused if another tab changed the job while he was choosing" {
-  (first, second) = (open_barn(), open_tab("/"))
+  (first, second) = (open_saved_barn(), open_tab("/"))
   first.click("Move A2")
   second.click(each("Strike out A2", "Add plank"))
   first.click(choice("B"))
@@ -232,7 +232,7 @@ test "a move is refused if another tab changed the job while he was choosing" {
 
 test "each kind of row can be read on a phone and a laptop" {
   width = each(360, 1280)
-  first_day = open_barn()
+  first_day = open_saved_barn()
   first_day.click("Replace A3")
   tab = reopen_after(first_day, 24h)
   tab.resize(width, 740)

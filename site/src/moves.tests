@@ -1,7 +1,7 @@
 // Moving a board, as the tally and the job see it.
 import ./bill { Prices, charges, total }
 import ./day { Stamp, minute }
-import ./helpers { at, morning, move }
+import ./helpers { at, morning, move, shed }
 import ./job { CutAnew, Entry, Job }
 import ./pace { Paces, Timing }
 import ./roof { Part }
@@ -72,7 +72,7 @@ test "a timing that was made stands, and later ones go by where the board now is
 }
 
 test "a part that a board was moved to can't be removed or cut anew" {
-  part = Part { name: "Shed", width: 20, depth: 20 }
+  part = shed().parts[0]
   var job = Job { title: "", parts: [part, part] }
   job.record(Entry { at: at(8, 0), tap: :section(0, :mark_rot(:plank)) })
   job.record(Entry { at: at(8, 0), tap: :move_board(0, 0, 2) })

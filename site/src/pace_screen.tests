@@ -1,6 +1,7 @@
 import test_tabs { BrowserTab, css, open_tab, wait }
 import ./page_helpers {
-  advice, click_each, enter, open_at_eight, part_field, reopen_after, start_barn, start_day, strip,
+  advice, click_each, enter, open_at_eight, open_barn, part_field, reopen_after, start_barn,
+  start_day, strip,
 }
 
 with test_tabs
@@ -33,8 +34,7 @@ test "the screen says how steps count when several sections are open" {
 }
 
 test "the usual pace sets the first estimate of the day" {
-  tab = open_tab("/")
-  start_barn(tab)
+  tab = open_barn()
   tab.click("Pace and diary")
   for minutes in ["60", "0", ""] { enter(tab, "Usual minutes for Stripping", minutes) }
   expect tab.texts(css("tbody tr"))[0] == "Stripping 60.0 min Not yet"
@@ -44,8 +44,7 @@ test "the usual pace sets the first estimate of the day" {
 }
 
 test "catching up on taps finishes the roof, and teaches nothing" {
-  tab = open_tab("/")
-  start_barn(tab)
+  tab = open_barn()
   for section in ["A", "B", "C", "D"] {
     tab.click("Section {section}")
     click_each(tab, ["Start tear-off", "Stripped", "Repaired", "Waterproofed"])

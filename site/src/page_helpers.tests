@@ -13,8 +13,12 @@ pub fn open_after(delay: Duration, zone: Str = "UTC") -> BrowserTab {
 
 pub fn open_at_eight() -> BrowserTab { open_after(23h) }
 
-pub fn open_job(job: Job) -> BrowserTab {
-  tab = open_tab("/")
+// Opens the page on a saved job, in a window of this width and height.
+pub fn open_job(job: Job, window: (Int, Int) = (1280, 800), is_touch: Bool = false) -> BrowserTab {
+  tab = open_blank_tab()
+  if is_touch { tab.add_touch_screen() }
+  tab.resize(window.0, window.1)
+  tab.visit("/")
   tab.store(:unsent, "job", `{"job":` + json.encode(job) + "}")
   tab
 }
@@ -37,6 +41,13 @@ pub fn start_barn(tab: BrowserTab) {
   tab.click("Start the job")
   for _ in 0..3 { tab.click("A worker joins") }
   enter(tab, "Quit or dusk", "12:00")
+}
+
+// It's 9:00, and the barn has just been set up.
+pub fn open_barn() -> BrowserTab {
+  tab = open_tab("/")
+  start_barn(tab)
+  tab
 }
 
 pub fn advice(tab: BrowserTab) -> Text { tab.texts(css(".banner h2, .reasons > p")).join(": ") }

@@ -1,5 +1,5 @@
 import test_tabs { css, open_tab }
-import ./page_helpers { click_each, running_total }
+import ./page_helpers { click_each, panel_says, running_total }
 
 with test_tabs
 
@@ -12,7 +12,7 @@ test "a section is tapped through its stages, one at a time" {
     expect tab.texts(css(".tag[aria-pressed=true]")) == ["A {stage}"]
   }
 
-  expect tab.texts(css(".outlook")) == ["Finished."]
+  expect panel_says(tab) == "Finished."
   expect tab.count(css(".edge.open")) == 0
 }
 
@@ -27,7 +27,7 @@ test "a double tap moves a section only one stage, and Undo moves it back" {
 test "a section that fits is opened without a question" {
   tab = open_tab("/")
   tab.click("Section B")
-  expect tab.texts(css(".outlook")) == ["It fits. Opened now, all is covered again at 4:06 PM."]
+  expect panel_says(tab) == "It fits. Opened now, all is covered again at 4:06 PM."
   tab.click("Start tear-off")
   expect tab.texts(css(".tag.open b")) == ["A", "B"]
 }

@@ -1,6 +1,6 @@
 import test_tabs { BrowserTab, css, open_tab, wait }
 import ./page_helpers {
-  add_break, add_departure, click_each, listed, open_after, open_at_eight, start_day,
+  add_break, add_departure, click_each, listed, open_at_eight, reopen_after, start_day,
 }
 
 with test_tabs
@@ -51,8 +51,7 @@ test "the sample starts with no entries, and its own never reach the foreman's j
 test "only a break for every day is there the next day, and a new job keeps it" {
   tab = start_day()
   enter_full_plan(tab)
-  tab.close()
-  morning = open_after(24h)
+  morning = reopen_after(tab, 24h)
   expect listed(morning) == ["12:00 PM 45 min break Every day"]
   click_each(morning, ["Job", "Start a new job", "Start the job", "Replace it"])
   expect listed(morning) == ["12:00 PM 45 min break Every day"]

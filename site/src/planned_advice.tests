@@ -1,7 +1,7 @@
 // The advice follows the plan. Each time here was worked out by hand.
 import test_tabs { css, wait }
 import ./page_helpers {
-  add_break, add_departure, add_lunch, advice, barn_at, click_each, open_after, panel_says,
+  add_break, add_departure, add_lunch, advice, barn_at, click_each, panel_says, reopen_after,
   set_rain, stripped_before_lunch, take_break, tone,
 }
 
@@ -76,8 +76,7 @@ test "a break that's skipped ahead of time isn't but is owed again the next day"
   expect advice(tab).starts_with("Open A next: A would be covered at 12:15 PM")
   add_break(tab, "15:00", "15")
   add_departure(tab, "11:30", "1")
-  tab.close()
-  morning = open_after(24h)
+  morning = reopen_after(tab, 24h)
   morning.click("3 back up")
   expect advice(morning).starts_with("Open A next: A would be covered at 1:00 PM")
 }

@@ -1,11 +1,11 @@
 // A second tap, on whatever has slid under the finger since the first.
 import json { Json }
-import test_tabs { BrowserTab, css, open_blank_tab, wait }
+import test_tabs { BrowserTab, css, wait }
 import time
 import ./day { Stamp }
 import ./helpers { at }
 import ./job { Entry, Job }
-import ./page_helpers { add_departure, click_each, listed, part_field, running_total }
+import ./page_helpers { add_departure, click_each, listed, open_job, part_field, running_total }
 import ./roof { Part, letter }
 import ./stage { Stage }
 import ./tally { Change }
@@ -36,18 +36,6 @@ fn tap_at(tab: BrowserTab, place: Place, hand: Hand = :finger) {
   }
 }
 
-data Stored { job: Job }
-Stored is Json
-
-fn open_in_window(job: Job, width: Int, height: Int, hand: Hand = :finger) -> BrowserTab {
-  tab = open_blank_tab()
-  if hand == :finger { tab.add_touch_screen() }
-  tab.resize(width, height)
-  tab.visit("/")
-  tab.store(:unsent, "job", json.encode(Stored { job }))
-  tab
-}
-
 // A test begins at 9:00 AM on this day.
 fn today_at(hours: Int, minutes: Int) -> Stamp {
   Stamp { ..at(hours, minutes), date: time.Date { year: 2027, month: 3, day: 1 } }
@@ -75,8 +63,8 @@ fn barn_with_rot() -> Job {
 fn saved(tab: BrowserTab) -> Text? { tab.stored(:unsent, "job") }
 
 test "a second tap where a section was only leaves it selected" {
-  (width, height) = each((390, 800), (360, 640))
-  tab = open_in_window(barn_with_rot(), width, height)
+  window = each((390, 800), (360, 640))
+  tab = open_job(barn_with_rot(), window, is_touch: true)
   before = saved(tab)
   place = middle_of(tab, "Section A")
   tap_at(tab, place)
@@ -91,8 +79,8 @@ test "a second tap where a section was only leaves it selected" {
 }
 
 test "two taps on Plank, just after one on a section, mark two boards" {
-  (width, height) = each((390, 800), (360, 640))
-  tab = open_in_window(barn_with_rot(), width, height)
+  window = each((390, 800), (360, 640))
+  tab = open_job(barn_with_rot(), window, is_touch: true)
   tap_at(tab, middle_of(tab, "Section A"))
   wait(700ms)
   plank = middle_of(tab, "Add plank")
@@ -109,7 +97,8 @@ const four_parts: List<Part> = [
 
 // Brings up the form with those parts, either for the saved job or for a first one.
 fn open_form(is_new: Bool, width: Int, height: Int, hand: Hand) -> BrowserTab {
-  tab = open_in_window(Job { title: "Four parts", parts: four_parts }, width, height, hand)
+  job = Job { title: "Four parts", parts: four_parts }
+  tab = open_job(job, (width, height), is_touch: hand == :finger)
   if not is_new {
     click_each(tab, ["Job", "Change the measurements"])
     return tab
@@ -139,6 +128,9 @@ fn scroll_form(tab: BrowserTab, target: Str, above_bottom: F64) {
   wait(300ms)
 }
 
+data Stored { job: Job }
+Stored is Json
+
 fn saved_parts(tab: BrowserTab) -> List<Part> {
   json.decode<Stored>(saved(tab) else panic("a job is saved")).job.parts
 }
@@ -167,7 +159,7 @@ test "a second tap on a part's Remove doesn't take the next part" {
 }
 
 test "a second tap on a plan's Remove doesn't take the next entry" {
-  tab = open_in_window(barn_with_rot(), 1280, 900, :mouse)
+  tab = open_job(barn_with_rot(), window: (1280, 900))
   for (clock, staying) in [("15:00", "2"), ("16:00", "1")] { add_departure(tab, clock, staying) }
   place = middle_of(tab, "Remove the 3:00 PM departure")
   for _ in 0..2 {
@@ -205,7 +197,7 @@ test "whatever has slid under a section's spot, a quick second tap there does no
     }
   }
 
-  tab = open_in_window(job, size.0, size.1, hand)
+  tab = open_job(job, window: (size.0, size.1), is_touch: hand == :finger)
   tab.set_frame_rate(4)
   tag = "Section {letter(index)}"
   tab.hover(tag)
@@ -224,7 +216,7 @@ fn selected(tab: BrowserTab) -> Text { tab.texts(css(".panel .letter")).join("")
 
 // The place is on A, just short of B, and the page doesn't scroll in a window this wide.
 fn tap_beside_b() -> (BrowserTab, Place) {
-  tab = open_in_window(barn_with_rot(), 1280, 900, :mouse)
+  tab = open_job(barn_with_rot(), window: (1280, 900))
   a = tab.bounding_box(css(".surface[data-stage=stripped]"))
   place = Place { x: (a.x + a.width).floor() - 10.0, y: (a.y + 30.0).floor() }
   tap_at(tab, place, :mouse)
@@ -250,7 +242,7 @@ test "a tap elsewhere doesn't free the spot, and one that's dropped doesn't hold
 }
 
 test "the keys work at once after a dropped tap, and hold no spot themselves" {
-  tab = open_in_window(barn_with_rot(), 1280, 900, :mouse)
+  tab = open_job(barn_with_rot(), window: (1280, 900))
   tab.double_click("Section B")
   for (section, key) in [("A", "enter"), ("B", "space")] {
     tab.press_in("Section {section}", key)
@@ -265,7 +257,8 @@ test "the keys work at once after a dropped tap, and hold no spot themselves" {
 }
 
 test "a second tap doesn't reach a field that has slid under Remove" {
-  tab = open_in_window(Job { title: "Two parts", parts: four_parts[..2] }, 360, 640)
+  job = Job { title: "Two parts", parts: four_parts[..2] }
+  tab = open_job(job, window: (360, 640), is_touch: true)
   click_each(tab, ["Job", "Change the measurements"])
   tab.scroll_by(css("dialog"), 0.0, 1000.0)
   wait(300ms)

@@ -1,6 +1,8 @@
 // The pace and the advice on days when several sections are open at once.
 import test_tabs { BrowserTab, css, wait }
-import ./page_helpers { advice, bill_rows, enter, pace_shown, show_screen, start_day, strip, tap }
+import ./page_helpers {
+  advice, bill_rows, pace_shown, set_rain, show_screen, start_day, strip, tap,
+}
 
 with test_tabs
 
@@ -15,11 +17,11 @@ test "sections that are stripped in turn leave the next one judged at the usual 
   tab = strip_three()
   expect pace_shown(tab, "Stripping") == "45.0"
   for rain in ["13:20", "13:29"] {
-    enter(tab, "Rain due", rain)
+    set_rain(tab, rain)
     expect advice(tab).starts_with("Don't open any more: A, B, and C should be covered at 11:45 AM")
   }
 
-  enter(tab, "Rain due", "13:30")
+  set_rain(tab, "13:30")
   expect advice(tab).starts_with("Open D next: A, B, C, and D would be covered at 1:00 PM")
 }
 
@@ -64,7 +66,7 @@ test "a shared step that's left out is no reason to lower the usual pace" {
 test "the time that a stripped section waited isn't taken for its deck check" {
   set_time_limit(120s)
   tab = strip_three()
-  enter(tab, "Rain due", "12:30")
+  set_rain(tab, "12:30")
   wait(10m)
   tap(tab, "A", "Repaired")
   if each(false, true) { tab.reload() }
@@ -108,7 +110,7 @@ test "time that went into boards isn't also credited to a section that waits" {
   strip(tab, "A", 45m)
   for _ in 0..6 { tab.click("Add plank") }
   tap(tab, "B", "Start tear-off")
-  enter(tab, "Rain due", "12:45")
+  set_rain(tab, "12:45")
 
   // Everyone is on A's boards, at exactly the usual pace. With C, they'd be done at 12:33.
   for board in 1..=6 {

@@ -1,6 +1,6 @@
 // The pace and the advice while a repair is still under way.
 import test_tabs { BrowserTab, css, wait }
-import ./page_helpers { advice, enter, pace_shown, show_screen, start_day, strip, tap }
+import ./page_helpers { advice, pace_shown, set_rain, show_screen, start_day, strip, tap }
 
 with test_tabs
 
@@ -17,7 +17,7 @@ fn board_pace(tab: BrowserTab) -> Text { pace_shown(tab, "Replacing boards") }
 test "each slow board slows the pace as it's replaced, and withdraws the advice" {
   set_time_limit(120s)
   tab = find_rot(6)
-  enter(tab, "Rain due", "13:00")
+  set_rain(tab, "13:00")
 
   // Three workers put in 90 minutes for each board, and the deck check explains 30 of the total.
   for (mark, minutes) in [("A1", "60.0"), ("A2", "75.0"), ("A3", "80.0")] {
@@ -28,11 +28,11 @@ test "each slow board slows the pace as it's replaced, and withdraws the advice"
 
   for _ in 0..2 {
     for rain in ["13:00", "13:49"] {
-      enter(tab, "Rain due", rain)
+      set_rain(tab, rain)
       expect advice(tab).starts_with("Don't open any more: A should be covered at 12:05 PM")
     }
 
-    enter(tab, "Rain due", "13:50")
+    set_rain(tab, "13:50")
     expect advice(tab).starts_with("Open B next: A and B would be covered at 1:20 PM")
     expect board_pace(tab) == "80.0"
     tab.reload()
@@ -42,7 +42,7 @@ test "each slow board slows the pace as it's replaced, and withdraws the advice"
 test "the last board's timing stands through a wait and more rot, until Repaired replaces it" {
   set_time_limit(120s)
   tab = find_rot(6)
-  enter(tab, "Rain due", "13:00")
+  set_rain(tab, "13:00")
   for mark in ["A1", "A2", "A3"] {
     wait(30m)
     tab.click("Replace {mark}")

@@ -1,7 +1,7 @@
 // Which break a stop takes, and what the page says during it.
 import test_tabs { BrowserTab, css, wait }
 import ./page_helpers {
-  add_break, add_departure, add_lunch, advice, barn_at, click_each, counted, listed, open_after,
+  add_break, add_departure, add_lunch, advice, barn_at, click_each, counted, listed, reopen_after,
   set_rain, stripped_before_lunch, take_break, tone,
 }
 
@@ -144,8 +144,7 @@ test "a daily break that was taken stays so on a new job, and is owed again the 
   }
 
   expect listed(tab) == ["12:00 PM 45 min break Every day Taken"]
-  tab.close()
-  morning = open_after(23h)
+  morning = reopen_after(tab, 23h)
   expect listed(morning) == ["12:00 PM 45 min break Every day"]
   expect advice(morning).starts_with("Nobody is on the roof")
 }

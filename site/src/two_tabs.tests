@@ -1,14 +1,8 @@
 // A form, a question or a whole tab can be left showing a job that another tab has since changed.
 import test_tabs { BrowserTab, css, open_tab, wait }
-import ./page_helpers { click_each, enter, name_and_total, part_field, show_screen, start_barn }
+import ./page_helpers { click_each, enter, name_and_total, open_barn, part_field, show_screen }
 
 with test_tabs
-
-fn open_barn() -> BrowserTab {
-  tab = open_tab("/")
-  start_barn(tab)
-  tab
-}
 
 fn start_next_door(tab: BrowserTab) {
   click_each(tab, ["Job", "Start a new job"])

@@ -1,6 +1,6 @@
 // What's saved may have been written by another version of the page, and still hold a bill.
 import test_tabs { BrowserTab, css, open_tab }
-import ./page_helpers { add_lunch, click_each, enter, show_screen, start_barn }
+import ./page_helpers { add_lunch, click_each, enter, open_barn, show_screen, start_barn }
 
 with test_tabs
 
@@ -46,8 +46,7 @@ test "with nothing saved, there's no question" {
 }
 
 test "a tap in a tab that hasn't heard of an unreadable job doesn't replace it" {
-  tab = open_tab("/")
-  start_barn(tab)
+  tab = open_barn()
   tab.store(:unsent, "job", no_roof, is_heard: false)
   tab.click("Add plank")
   expect tab.stored(:unsent, "job") == no_roof
