@@ -66,21 +66,6 @@ test "times are those of the device's own zone" {
   expect tab.texts(css(".last-tap p")) == ["1:30 PM 3 on the roof"]
 }
 
-test "two tabs work on one job, and an answer that comes too late records nothing" {
-  first = open_at_eight()
-  start_barn(first)
-  set_rain(first, "08:30")
-  second = open_after(0s)
-  for tab in [first, second] { tab.click("Start tear-off") }
-  for tab in [first, second] { tab.click("Open it anyway") }
-  expect second.is_visible("That no longer applies, so nothing was recorded.")
-  second.click("Add plank")
-  first.click("Add plywood")
-  for tab in [first, second] {
-    expect tab.texts(css(".tag.open")) == ["A Tearing off 2 rot"]
-  }
-}
-
 test "without a signal the page opens again, and goes on taking taps" {
   tab = open_at_eight()
   start_barn(tab)
@@ -98,20 +83,6 @@ test "a tap that can't be saved says so" {
   tab.set_storage_full(true)
   tab.click("Add plank")
   expect tab.is_visible("Your changes couldn't be saved on this device.")
-}
-
-test "practice on the sample leaves the foreman's own job alone" {
-  tab = open_at_eight()
-  start_barn(tab)
-  tab.click("Job")
-  tab.click("Practice on the sample")
-  tab.click("Repaired")
-  tab.click("Skip 15 minutes")
-  expect tab.texts(css(".ends span")) == ["Now 2:25 PM"]
-  tab.click("Start over")
-  expect advice(tab).starts_with("Open B next: A and B would be covered at 4:06 PM")
-  tab.click("Back to my job")
-  expect tab.texts(css(".last-tap p")) == ["8:00 AM 3 on the roof"]
 }
 
 test "a new job replaces the old one only after a question" {

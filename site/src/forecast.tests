@@ -100,12 +100,17 @@ test "taking the advice leaves the crew on time" (steps: List<(Minutes, Small, S
   }
 }
 
-test "rot always puts the finish later" (steps: List<(Minutes, Small, Small)>, index: Small) {
+test "rot adds a board's work, and puts the finish later" (
+  steps: List<(Minutes, Small, Small)>,
+  index: Small,
+) {
   var tally = any_morning(steps)
   before = outlook(tally, 14, 0)
   tally.apply(:section(index, :mark_rot(:plywood)))
   after = outlook(tally, 14, 0)
   expect after.exposed_with(index) >= before.exposed_with(index) + before.paces.board
+  sooner = before.finish(before.exposed_with(index)) else panic("the crew is up")
+  expect after.finish(after.exposed_with(index)) is some(later) and later > sooner
 }
 
 // Marks boards in these sections in every way, and counts how many it takes at the least before

@@ -80,8 +80,8 @@ test "a part that a board was moved to can't be removed or cut anew" {
   expect job.remeasure([part, Part { ..part, strips: 2 }]) fails CutAnew {}
 }
 
-// A slow model of the ticket, which follows each piece of wood. `marks` has every mark that it has
-// had, as a section and a number, and the last is where it is.
+// A slow model of moving boards, which follows each piece of wood. `marks` has every mark that it
+// has had, as a section and a number, and the last is where it is.
 data Wood { lumber: Lumber, went_in: Stamp? = none, marks: List<(Size, Size)> }
 
 fn Wood.section(self) -> Size { @marks[@marks.size - 1].0 }

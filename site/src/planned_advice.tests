@@ -69,7 +69,7 @@ test "the panel's times to cover and to shingle include the break" {
   expect panel_says(tab) == "Watertight. About 2 h 5 min to shingle."
 }
 
-test "a break that's skipped ahead of time isn't but is owed again the next day" {
+test "a break that's skipped ahead of time isn't counted today, but is owed again the next day" {
   tab = barn_at(11, 0)
   add_break(tab, "12:00", "45", is_daily: true)
   tab.click("Skip today: the 12:00 PM break")

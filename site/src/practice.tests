@@ -2,12 +2,26 @@
 import test_tabs { BrowserTab, css, open_tab }
 import ./pace { Chore }
 import ./page_helpers {
-  add_departure, add_lunch, click_each, enter, name_and_total, running_total, show_screen,
-  start_barn, start_day,
+  add_departure, add_lunch, advice, click_each, enter, name_and_total, open_at_eight, running_total,
+  show_screen, start_barn, start_day,
 }
 import ./section { Lumber }
 
 with test_tabs
+
+test "practice on the sample leaves the foreman's own job alone" {
+  tab = open_at_eight()
+  start_barn(tab)
+  tab.click("Job")
+  tab.click("Practice on the sample")
+  tab.click("Repaired")
+  tab.click("Skip 15 minutes")
+  expect tab.texts(css(".ends span")) == ["Now 2:25 PM"]
+  tab.click("Start over")
+  expect advice(tab).starts_with("Open B next: A and B would be covered at 4:06 PM")
+  tab.click("Back to my job")
+  expect tab.texts(css(".last-tap p")) == ["8:00 AM 3 on the roof"]
+}
 
 fn notes(tab: BrowserTab) -> List<Text> { tab.texts(css(".box:has(input) .sample-note")) }
 

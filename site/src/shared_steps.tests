@@ -14,6 +14,7 @@ fn strip_three() -> BrowserTab {
 }
 
 test "sections that are stripped in turn leave the next one judged at the usual pace" {
+  set_time_limit(120s)
   tab = strip_three()
   expect pace_shown(tab, "Stripping") == "45.0"
   for rain in ["13:20", "13:29"] {

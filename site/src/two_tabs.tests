@@ -1,6 +1,9 @@
 // A form, a question or a whole tab can be left showing a job that another tab has since changed.
 import test_tabs { BrowserTab, css, open_tab, wait }
-import ./page_helpers { click_each, enter, name_and_total, open_barn, part_field, show_screen }
+import ./page_helpers {
+  click_each, enter, name_and_total, open_after, open_at_eight, open_barn, part_field, set_rain,
+  show_screen, start_barn,
+}
 
 with test_tabs
 
@@ -9,6 +12,21 @@ fn start_next_door(tab: BrowserTab) {
   tab.type("Address or job name", "Next door")
   click_each(tab, ["Start the job", "Replace it"])
   click_each(tab, ["A worker joins", "A worker joins", "Start tear-off"])
+}
+
+test "two tabs work on one job, and an answer that comes too late records nothing" {
+  first = open_at_eight()
+  start_barn(first)
+  set_rain(first, "08:30")
+  second = open_after(0s)
+  for tab in [first, second] { tab.click("Start tear-off") }
+  for tab in [first, second] { tab.click("Open it anyway") }
+  expect second.is_visible("That no longer applies, so nothing was recorded.")
+  second.click("Add plank")
+  first.click("Add plywood")
+  for tab in [first, second] {
+    expect tab.texts(css(".tag.open")) == ["A Tearing off 2 rot"]
+  }
 }
 
 test "removing a part doesn't move a board that was billed there meanwhile" {
