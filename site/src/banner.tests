@@ -1,5 +1,5 @@
-import test_tabs { css, open_tab }
-import ./page_helpers { advice, click_each, set_rain, tone }
+import test_tabs { css, open_tab, wait }
+import ./page_helpers { advice, click_each, cover, set_rain, start_day, tap, tone }
 
 with test_tabs
 
@@ -90,4 +90,21 @@ test "a sentence that would begin with the letter I begins with Section I" {
   expect advice(tab).starts_with("Open B next: Section I and B would be covered at ")
   tab.click("Break")
   expect advice(tab).starts_with("Nobody is on the roof: Section I is open.")
+}
+
+test "the banner says when the tear-off is over, and when only the bill is left" {
+  set_time_limit(120s)
+  tab = start_day()
+  for section in ["A", "B", "C"] { cover(tab, section) }
+  tap(tab, "D", "Start tear-off")
+  expect advice(tab)
+    == "Don't open any more: D should be covered at 1:00 PM, 4 h before quitting time. That's the last of the tear-off."
+  for (time, stage) in [(45m, "Stripped"), (10m, "Repaired"), (20m, "Waterproofed")] {
+    wait(time)
+    tab.click(stage)
+  }
+
+  for section in ["A", "B", "C", "D"] { tap(tab, section, "Shingled") }
+  expect advice(tab)
+    == "The whole roof is watertight: Every section is shingled. All that's left is the bill."
 }

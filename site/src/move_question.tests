@@ -1,8 +1,8 @@
 import test_tabs { BrowserTab, css, open_tab, wait }
 import ./job { Job }
 import ./page_helpers {
-  advice, bill_rows, click_each, diary, open_after, open_job, pace_shown, panel_says, read_screen,
-  reopen_after, running_total, select, show_screen, tap,
+  advice, bill_rows, choice, click_each, diary, move_board, open_after, open_job, pace_shown,
+  panel_says, read_screen, reopen_after, running_total, select, show_screen, start_day, tap,
 }
 import ./roof { Part }
 
@@ -31,12 +31,6 @@ fn open_saved_barn() -> BrowserTab {
   tab = open_after(30m)
   tab.store(:unsent, "job", saved_barn)
   tab
-}
-
-fn choice(section: Str) -> Text { css(".choices b", text: section) }
-
-fn move(tab: BrowserTab, mark: Str, section: Str) {
-  click_each(tab, ["Move {mark}", choice(section)])
 }
 
 fn rows(tab: BrowserTab, section: Str) -> List<Text> {
@@ -89,7 +83,7 @@ test "a rotten board takes the next mark in its new section, and its work goes w
 
 test "Repaired bills a moved board in its new section, and not in its old one" {
   tab = open_saved_barn()
-  move(tab, "A2", "B")
+  move_board(tab, "A2", "B")
   for section in ["A", "B"] { tap(tab, section, "Repaired") }
   expect read_screen(tab, "Repairs", bill_rows) == [
     "A: House front 1 2 $159.00",
@@ -100,6 +94,37 @@ test "Repaired bills a moved board in its new section, and not in its old one" {
     "B2 Deck plank Mar 1, 9:30 AM $38.50",
   ]
   expect running_total(tab) == "$236.00"
+}
+
+test "boards that go to two sections are each billed where they end up, or are still to come" {
+  set_time_limit(120s)
+  morning = start_day()
+  for section in ["A", "B"] { tap(morning, section, "Start tear-off") }
+  tab = reopen_after(morning, 90m)
+  for section in ["B", "A"] { tap(tab, section, "Stripped") }
+  click_each(tab, ["Add plywood", "Add plank", "Add fascia", "Add plywood", "Add plank"])
+  move_board(tab, "A3", "B")
+  tab.click("Replace A4")
+  move_board(tab, "A4", "B")
+  move_board(tab, "A5", "C")
+  expect rows(tab, "A") == [
+    "A1 Plywood sheet Replace Move",
+    "A2 Deck plank Replace Move",
+    "A3 Fascia board moved to B1",
+    "A4 Plywood sheet moved to B2",
+    "A5 Deck plank moved to C1",
+  ]
+  for section in ["A", "B"] { tap(tab, section, "Repaired") }
+  expect read_screen(tab, "Repairs", "{bill_rows}, .total, .to-come") == [
+    "A: House front 1 2 $133.50",
+    "A1 Plywood sheet Mar 2, 9:30 AM $95.00",
+    "A2 Deck plank Mar 2, 9:30 AM $38.50",
+    "B: House front 2 2 $159.00",
+    "B1 Fascia board Mar 2, 9:30 AM $64.00",
+    "B2 Plywood sheet Mar 2, 9:30 AM $95.00",
+    "Total for 4 boards $292.50",
+    "Not billed yet: 1 rotten board still to replace, for $38.50.",
+  ]
 }
 
 test "a replaced board keeps its time and its timing, and is billed under its new mark" {
@@ -136,9 +161,9 @@ test "a board can be moved back, and each move is one Undo" {
   set_time_limit(120s)
   tab = open_saved_barn()
   at_first = both_rows(tab)
-  move(tab, "A2", "B")
+  move_board(tab, "A2", "B")
   tab.click("Section B")
-  move(tab, "B2", "A")
+  move_board(tab, "B2", "A")
   moved_back: List<Text> = [
     "B1 Deck plank Replace Move",
     "B2 Deck plank moved to A4",
@@ -166,7 +191,7 @@ test "a board that was billed yesterday moves between finished sections" {
 
   expect running_total(first_day) == "$236.00"
   tab = reopen_after(first_day, 23h)
-  move(tab, "A1", "B")
+  move_board(tab, "A1", "B")
   expect read_screen(tab, "Repairs", "tbody tr:has(button)")
     == ["A: House front 1 2 $102.50", "B: House front 2 2 $133.50"]
   expect running_total(tab) == "$236.00"
@@ -236,7 +261,7 @@ test "each kind of row can be read on a phone and a laptop" {
   first_day.click("Replace A3")
   tab = reopen_after(first_day, 24h)
   tab.resize(width, 740)
-  move(tab, "A2", "B")
+  move_board(tab, "A2", "B")
   expect not tab.overflows_horizontally(css("html"))
   for row in 1..=3 {
     selector = ".boards li:nth-child({row})"

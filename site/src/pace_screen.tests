@@ -1,7 +1,7 @@
 import test_tabs { BrowserTab, css, open_tab, wait }
 import ./page_helpers {
-  advice, click_each, enter, open_at_eight, open_barn, part_field, reopen_after, start_barn,
-  start_day, strip,
+  advice, click_each, cover, enter, open_at_eight, open_barn, pace_shown, part_field, reopen_after,
+  set_rain, start_barn, start_day, strip,
 }
 
 with test_tabs
@@ -41,6 +41,17 @@ test "the usual pace sets the first estimate of the day" {
   tab.click("Roof")
   expect tab.texts(css(".stretch")) == ["A, if opened"]
   expect advice(tab).ends_with("There's time for 7 more rotten boards.")
+}
+
+test "the pace is the day's average, so earlier steps water down a slow one" {
+  set_time_limit(120s)
+  tab = start_day()
+  for section in ["A", "B"] { cover(tab, section) }
+  cover(tab, "C", tear_off: 90m)
+  expect tab.texts(css(".last-tap p")) == ["12:30 PM C waterproofed"]
+  expect pace_shown(tab, "Stripping") == "60.0"
+  set_rain(tab, "14:30")
+  expect advice(tab).starts_with("Open D next: D would be covered at 2:00 PM")
 }
 
 test "catching up on taps finishes the roof, and teaches nothing" {

@@ -74,6 +74,16 @@ pub fn strip(tab: BrowserTab, section: Str, time: Duration) {
   tab.click("Stripped")
 }
 
+// Takes one of the barn's sections to waterproofed. Three workers at the usual pace need 75
+// minutes.
+pub fn cover(tab: BrowserTab, section: Str, tear_off: Duration = 45m) {
+  strip(tab, section, tear_off)
+  wait(10m)
+  tab.click("Repaired")
+  wait(20m)
+  tab.click("Waterproofed")
+}
+
 pub fn click_each(tab: BrowserTab, targets: [Str]) {
   for target in targets { tab.click(target) }
 }
@@ -156,4 +166,11 @@ pub fn stripped_before_lunch() -> BrowserTab {
   stripped = reopen_after(tab, 45m)
   stripped.click("Stripped")
   stripped
+}
+
+// A section's button in the question that Move asks.
+pub fn choice(section: Str) -> Text { css(".choices b", text: section) }
+
+pub fn move_board(tab: BrowserTab, mark: Str, section: Str) {
+  click_each(tab, ["Move {mark}", choice(section)])
 }

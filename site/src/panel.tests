@@ -1,5 +1,7 @@
 import test_tabs { css, open_tab }
-import ./page_helpers { click_each, panel_says, running_total }
+import ./page_helpers {
+  advice, barn_at, click_each, panel_says, reopen_after, running_total, take_break,
+}
 
 with test_tabs
 
@@ -42,6 +44,18 @@ test "a section that doesn't fit is opened only if the foreman insists" {
   tab.click("Start tear-off")
   tab.click("Open it anyway")
   expect tab.texts(css(".tag.open b")) == ["A", "G"]
+}
+
+test "late in the day the panel says why a section doesn't fit" {
+  afternoon = barn_at(16, 0)
+  expect panel_says(afternoon)
+    == "It doesn't fit. Opened now, all is covered again at 5:15 PM, after quitting time."
+  tab = reopen_after(afternoon, 1h)
+  expect advice(tab) == "Don't open any more: Nothing is open. It's quitting time."
+  take_break(tab)
+  expect panel_says(tab) == "Nobody is on the roof to cover it."
+  tab.click("Clear Quit or dusk")
+  expect panel_says(tab) == "There's no deadline to check it against."
 }
 
 test "a tap that was taken back can be put back, at the time that it was made" {
