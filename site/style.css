@@ -53,7 +53,7 @@ h1, h2, h3, p { margin: 0 }
   .roof-screen { grid-template-rows: auto auto 1fr; row-gap: 0 }
   .roof-screen > :is(.banner, .conditions) { margin-bottom: var(--screen-gap) }
   .roof-screen > .conditions { grid-area: 1 / 2 / 3 }
-  .roof-screen > .plan { grid-area: 2 / 1 / 4 }
+  .roof-screen > .roof-layout { grid-area: 2 / 1 / 4 }
   .roof-screen > .panel { grid-area: 3 / 2; align-self: start }
 }
 

@@ -14,7 +14,7 @@ pub type Standing = owed | skipped | taken
 pub type Line = pause(Break, Standing) | departure(Departure)
 
 pub data Agenda {
-  // Every entry for today, in time order.
+  // Every break and departure for today, in time order.
   lines: List<Line> = [],
   // The breaks that are still to be taken, the earliest first.
   owed: List<Break> = [],
@@ -81,7 +81,7 @@ pub fn Agenda.break_to_take(self, now: Second) -> Size? {
   if earliest.second <= now + leeway { earliest.id } else { none }
 }
 
-// The entries whose time has come, and that are waiting for a tap.
+// The lines whose time has come, and that are waiting for a tap.
 pub fn Agenda.reminders(self, now: Second, crew: Crew) -> List<Line> {
   @lines.filter(line => {
     crew > 0 and line.second() <= now and match line {

@@ -19,7 +19,7 @@ pub Line is fields.Fields
 fn line_for(charge: Charge) -> Line {
   mark = words.board_mark(charge.section, charge.board)
   Line {
-    section: "{letter(charge.section)}: {state.plan.facets[charge.section].name}",
+    section: "{letter(charge.section)}: {state.layout.facets[charge.section].name}",
     mark,
     board: "{mark} {charge.lumber.label}",
     replaced: words.dated(charge.replaced_at),
@@ -130,9 +130,9 @@ view StillToCome() {
 // The letters mean nothing to a homeowner without a picture.
 view RepairMap() {
   <figure class="map">
-    <Drawing plan={state.plan}>
+    <Drawing layout={state.layout}>
       view shapes() {
-        for i, facet in state.plan.facets key i {
+        for i, facet in state.layout.facets key i {
           is_billed = @charges.any(charge => charge.section == i)
           <Surface facet={facet} stage={if is_billed { :repaired } else { :old_roof }}/>
         }

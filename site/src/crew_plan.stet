@@ -20,7 +20,7 @@ pub data Break {
 
 pub data Departure { id: Size, date: time.Date, second: Second, staying: Staying }
 
-// An id is never used again, so that what's said of one entry can't land on a later one.
+// An id is never used again, so that what's said of one line can't land on a later one.
 pub data CrewPlan { breaks: List<Break> = [], departures: List<Departure> = [], next_id: Size = 0 }
 
 Break is Json
@@ -29,7 +29,7 @@ CrewPlan is Json
 
 pub type Addition = pause(minutes: BreakMinutes, is_daily: Bool) | departure(staying: Staying)
 
-// The plan goes on from job to job, so this also drops the entries of days gone by.
+// The plan goes on from job to job, so this also drops the lines of days gone by.
 pub fn CrewPlan.add(edit self, today: time.Date, second: Second, addition: Addition) {
   @breaks.retain(it => (it.only_on else today) >= today)
   @departures.retain(it => it.date >= today)

@@ -1,7 +1,7 @@
 // The roof from above. Each stage has the look of its material, so it reads at a glance.
 import browser
 import ./crowding { Label, crowded }
-import ./roof { Bounds, Facet, Plan, Point, letter }
+import ./roof { Bounds, Facet, Layout, Point, letter }
 import ./section { Section }
 import ./stage { Stage }
 import ./state
@@ -11,27 +11,27 @@ const verge = 1.0
 
 pub view Diagram(selected: Size, on.select: Size) {
   <figure class="diagram">
-    <Drawing plan={state.plan}>
+    <Drawing layout={state.layout}>
       view shapes() {
-        for i, facet in state.plan.facets key i {
+        for i, facet in state.layout.facets key i {
           <Surface facet={facet} stage={state.tally.sections[i].stage} on.click={on.select(i)}/>
         }
-        for i, facet in state.plan.facets key i {
+        for i, facet in state.layout.facets key i {
           if state.tally.sections[i].stage.is_open() {
             <polygon class="edge open" points={points(facet)}/>
           }
         }
         if state.verdict is :open(advised) {
-          <polygon class="edge advised" points={points(state.plan.facets[advised])}/>
+          <polygon class="edge advised" points={points(state.layout.facets[advised])}/>
         }
-        if state.plan.facets.get(selected) is some(facet) {
+        if state.layout.facets.get(selected) is some(facet) {
           <polygon class="edge selected" points={points(facet)}/>
         }
       }
       view label(i) {
         <Tag
           index={i}
-          name={state.plan.facets[i].name}
+          name={state.layout.facets[i].name}
           section={state.tally.sections[i]}
           aria-pressed={selected == i}
           on.click={on.select(i)}
@@ -44,9 +44,9 @@ pub view Diagram(selected: Size, on.select: Size) {
 
 // The labels are HTML over the SVG, so that they keep their size on a phone. One that has no room
 // is listed below, and its pin is kept out of sight, to tell when there's room again.
-pub view Drawing(plan: Plan, shapes: view(), label: view(Size)) {
+pub view Drawing(layout: Layout, shapes: view(), label: view(Size)) {
   var moved = Set<Size>()
-  live frame = framed(plan.bounds)
+  live frame = framed(layout.bounds)
 
   fn find_room(drawing: HTMLElement) { @moved = crowded(measure_labels(drawing)) }
 
@@ -63,7 +63,7 @@ pub view Drawing(plan: Plan, shapes: view(), label: view(Size)) {
     <svg viewBox="{@frame.x} {@frame.y} {@frame.width} {@frame.height}" aria-hidden="true">
       shapes()
     </svg>
-    for i, facet in plan.facets key i {
+    for i, facet in layout.facets key i {
       <Pin facet={facet} frame={@frame} is_moved={@moved.has(i)}>label(i)</Pin>
     }
   </div>
@@ -71,7 +71,7 @@ pub view Drawing(plan: Plan, shapes: view(), label: view(Size)) {
     <div class="below">
       <small>"No room on the drawing for:"</small>
       <ul>
-        for i, facet in plan.facets key i {
+        for i, facet in layout.facets key i {
           if @moved.has(i) {
             <li>label(i) <small class="where">{facet.name}</small></li>
           }

@@ -13,7 +13,7 @@ import ./roof_rules { first_section, sections_in, spot_in }
 import ./tally { Tally, Tap }
 import ./tap_rules { progress_of }
 
-// `took` is the id of the planned break that a tap on Break took.
+// A tap in the diary. `took` is the id of the planned break that a tap on Break took.
 pub data Entry { at: Stamp, tap: Tap, took: Size? = none }
 
 pub data Job {

@@ -69,19 +69,19 @@ fn or_else(typed: Str, fallback: Str) -> Text {
 }
 
 view Preview(parts: List<Part>) {
-  live plan = roof.lay_out(parts)
-  live area = @plan.facets.sum(facet => facet.area)
+  live layout = roof.lay_out(parts)
+  live area = @layout.facets.sum(facet => facet.area)
 
   <figure class="preview">
-    <Drawing plan={@plan}>
+    <Drawing layout={@layout}>
       view shapes() {
-        for i, facet in @plan.facets key i { <Surface facet={facet} stage={:old_roof}/> }
+        for i, facet in @layout.facets key i { <Surface facet={facet} stage={:old_roof}/> }
       }
       view label(i) { <b>{letter(i)}</b> }
     </Drawing>
     <small>"The street is on this side."</small>
     <figcaption>
-      "{@plan.facets.size.with_noun("section", "sections")}, {@area.with_commas()} sq ft, or {locale.number(F64(@area) / F64(square), max_decimals: 1)} squares"
+      "{@layout.facets.size.with_noun("section", "sections")}, {@area.with_commas()} sq ft, or {locale.number(F64(@area) / F64(square), max_decimals: 1)} squares"
     </figcaption>
   </figure>
 }

@@ -18,7 +18,7 @@ pub fn ask_to_move(from: Size, number: Size) -> Move {
   for index, section in state.tally.sections {
     if index == from or (board.is_replaced() and section.stage == :old_roof) { continue }
     reopens = board.is_rotten() and section.stage.has_reached(:repaired)
-    choices.push(Choice { index, name: state.plan.facets[index].name, reopens })
+    choices.push(Choice { index, name: state.layout.facets[index].name, reopens })
   }
 
   Move { from, number, board, choices, seen: state.job }

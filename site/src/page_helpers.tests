@@ -132,7 +132,7 @@ pub fn add_departure(tab: BrowserTab, time: Str, staying: Str) {
   tab.click("Add")
 }
 
-pub fn listed(tab: BrowserTab) -> List<Text> { tab.texts(css(".entries p")) }
+pub fn listed(tab: BrowserTab) -> List<Text> { tab.texts(css(".plan p")) }
 
 pub fn add_lunch(tab: BrowserTab) { add_break(tab, "12:00", "45") }
 

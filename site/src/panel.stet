@@ -14,7 +14,7 @@ pub view Panel(index: Size) {
 
   <section class="box panel" id="panel" aria-label="Selected section">
     <header>
-      <h2><span class="letter">{letter(index)}</span>" {state.plan.facets[index].name}"</h2>
+      <h2><span class="letter">{letter(index)}</span>" {state.layout.facets[index].name}"</h2>
       <span class="muted">"{@section.area.with_commas()} sq ft"</span>
     </header>
     <p class="outlook" class.fits={state.outlook.sections[index].fits}>{prospect(index)}</p>

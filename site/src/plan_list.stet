@@ -19,7 +19,7 @@ pub view PlanList() {
   var adding: Kind? = none
 
   if not state.agenda.lines.is_empty() {
-    <ul class="entries" aria-label="Today's plan">
+    <ul class="plan" aria-label="Today's plan">
       for line in state.agenda.lines key line.id() { <Row line={line}/> }
     </ul>
   }
@@ -29,7 +29,7 @@ pub view PlanList() {
     }
   </div>
   if @adding is some(kind) {
-    <EntryDialog kind={kind} on.close={@adding = none}/>
+    <AdditionDialog kind={kind} on.close={@adding = none}/>
   }
 }
 
@@ -69,7 +69,7 @@ view Row(line: Line) {
 }
 
 // The form checks itself, since the browser's note on an empty field doesn't say what's allowed.
-view EntryDialog(kind: Kind, on.close) {
+view AdditionDialog(kind: Kind, on.close) {
   var typed_time = ""
   var typed_amount = ""
   var is_daily = false

@@ -18,7 +18,7 @@ fn enter_full_plan(tab: BrowserTab) {
   tab.click("Skip today: the 12:00 PM break")
 }
 
-test "entries are listed in time order, are kept by a reload, and can be removed" {
+test "the plan's lines are listed in time order, are kept by a reload, and can be removed" {
   tab = start_day()
   enter_full_plan(tab)
   add_departure(tab, "13:00", "1")
@@ -28,14 +28,14 @@ test "entries are listed in time order, are kept by a reload, and can be removed
   expect listed(tab) == full_plan[1..]
 }
 
-test "a double tap removes only one entry" {
+test "a double tap removes only one line" {
   tab = start_day()
   enter_full_plan(tab)
   tab.double_click("Remove the 3:00 PM break")
   expect listed(tab) == [full_plan[0], full_plan[2]]
 }
 
-test "the sample starts with no entries, and its own never reach the foreman's job" {
+test "the sample starts with no plan, and its own never reach the foreman's job" {
   tab = start_day()
   enter_full_plan(tab)
   saved = tab.stored(:unsent, "job")
@@ -57,7 +57,7 @@ test "only a break for every day is there the next day, and a new job keeps it" 
   expect listed(morning) == ["12:00 PM 45 min break Every day"]
 }
 
-test "today's entries go on to a new job today, as the rain does" {
+test "today's plan goes on to a new job today, as the rain does" {
   tab = start_day()
   enter_full_plan(tab)
   click_each(tab, ["Job", "Start a new job", "Start the job", "Replace it"])
@@ -112,7 +112,7 @@ test "the ends of each range are allowed" {
     == ["12:00 AM 5 min break", "3:00 PM 30 stay", "4:00 PM 1 stays", "11:59 PM 3 h break"]
 }
 
-test "a tab that's out of date loses no entry, and doesn't remove a later one" {
+test "a tab that's out of date loses no break, and doesn't remove a later one" {
   tab = start_day()
   add_break(tab, "12:00", "45")
   older = tab.stored(:unsent, "job")

@@ -45,14 +45,14 @@ fn job_after(events: [(Minutes, Action)]) -> (Job, Stamp) {
       }
     }
 
-    // A stop takes the plan's first entry, if that's a break.
+    // A stop takes the plan's first line, if that's a break.
     job.diary.push(Entry { at: now, tap, took: if tap == :crew(0) { 0 } else { none } })
   }
 
   (job, job.diary[job.diary.size - 1].at)
 }
 
-// Each entry is for 8:00, 10:00, 12:00 or 2:00.
+// Each addition is for 8:00, 10:00, 12:00 or 2:00.
 type Planned = List<(Small, Addition)> where it.size <= 4
 
 test "the promises hold on any diary" (

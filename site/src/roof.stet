@@ -45,7 +45,8 @@ pub data Facet { name: Text, faces: Side, outline: List<Point>, area: SquareFeet
 
 pub data Bounds { left: F64, top: F64, right: F64, bottom: F64 }
 
-pub data Plan { facets: List<Facet>, bounds: Bounds }
+// The whole roof from above, with a facet for each section.
+pub data Layout { facets: List<Facet>, bounds: Bounds }
 
 // Sections are lettered as a spreadsheet's columns are.
 pub fn letter(index: Size) -> Text {
@@ -54,7 +55,7 @@ pub fn letter(index: Size) -> Text {
 }
 
 // The first part is the main one, and its back left corner is the origin.
-pub fn lay_out(parts: [Part]) -> Plan {
+pub fn lay_out(parts: [Part]) -> Layout {
   claim result.facets.size == first_section(parts, parts.size)
   claim every p, part in parts {
     every number in 0..sections_in(part) {
@@ -69,7 +70,7 @@ pub fn lay_out(parts: [Part]) -> Plan {
     taken.push(plot)
   }
 
-  Plan { facets, bounds: around(taken) }
+  Layout { facets, bounds: around(taken) }
 }
 
 spec fn is_facet_of(facet: Facet, part: Part, number: Int) -> Bool {

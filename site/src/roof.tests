@@ -22,16 +22,16 @@ test "a hip roof that's deeper than it's wide has its long slopes at the sides, 
 test "each part stands on its own side of the house" {
   house = Part { name: "House", shape: :shed, width: 40, depth: 20 }
   wings = Side.all.map(side => Part { name: "Wing", shape: :shed, width: 10, depth: 6, side })
-  plan = lay_out([house] + wings)
-  expect plan.facets.map(facet => (facet.center().x, facet.center().y))
+  layout = lay_out([house] + wings)
+  expect layout.facets.map(facet => (facet.center().x, facet.center().y))
     == [(20.0, 10.0), (20.0, 23.0), (20.0, -3.0), (-5.0, 10.0), (45.0, 10.0)]
-  expect plan.bounds == Bounds { left: -10.0, top: -6.0, right: 50.0, bottom: 26.0 }
+  expect layout.bounds == Bounds { left: -10.0, top: -6.0, right: 50.0, bottom: 26.0 }
 }
 
 test "a porch stands against the house, though the garage is deeper" {
   house = Part { name: "House", shape: :shed, width: 40, depth: 20 }
-  plan = lay_out([house, Part { ..house, depth: 30 }, Part { ..house, depth: 6, side: :front }])
-  expect plan.facets[2].center() == Point { x: 20.0, y: 23.0 }
+  layout = lay_out([house, Part { ..house, depth: 30 }, Part { ..house, depth: 6, side: :front }])
+  expect layout.facets[2].center() == Point { x: 20.0, y: 23.0 }
 }
 
 test "the sections of any part add up to its footprint" (part: Part) {

@@ -26,7 +26,7 @@ pub view RoofScreen(edit tapped: Size) {
 
   <div class="roof-screen">
     <Banner><Timeline outlook={state.outlook} selected={@selected}/><Reminders/></Banner>
-    <div class="plan">
+    <div class="roof-layout">
       <Diagram selected={@selected} on.select={select(value)}/>
       <LastTap/>
     </div>

@@ -158,7 +158,7 @@ test "a second tap on a part's Remove doesn't take the next part" {
   expect saved_parts(tab) == left
 }
 
-test "a second tap on a plan's Remove doesn't take the next entry" {
+test "a second tap on a plan's Remove doesn't take the next line" {
   tab = open_job(barn_with_rot(), window: (1280, 900))
   for (clock, staying) in [("15:00", "2"), ("16:00", "1")] { add_departure(tab, clock, staying) }
   place = middle_of(tab, "Remove the 3:00 PM departure")

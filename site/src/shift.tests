@@ -4,11 +4,11 @@ import ./helpers { at, morning }
 
 type Offset = Int where -120 <= it <= 240
 
-// It's 8:00, and each entry's time is in minutes from then.
-fn shift_with(crew: Crew, entries: [(Offset, Addition)]) -> Shift {
+// It's 8:00, and each addition's time is in minutes from then.
+fn shift_with(crew: Crew, additions: [(Offset, Addition)]) -> Shift {
   today = at(8, 0).date
   var plan = CrewPlan {}
-  for (minutes, addition) in entries { plan.add(today, at(8, minutes).second, addition) }
+  for (minutes, addition) in additions { plan.add(today, at(8, minutes).second, addition) }
   planned_shift(morning([100], crew), agenda_at(at(8, 0), plan, []))
 }
 
@@ -37,14 +37,14 @@ test "with nobody on the roof, no work is ever done" {
   expect shift.finish(1) is none and shift.work_by(at(17, 0).second) == 0
 }
 
-type Entries = List<(Offset, Addition)> where it.size <= 6
+type Additions = List<(Offset, Addition)> where it.size <= 6
 type Workers = Int where 1 <= it <= 30
 
 // A crew that looks at the plan each minute, and starts a break if one is due and it's not on one.
-fn hands_each_minute(crew: Int, entries: [(Offset, Addition)], count: Int) -> List<Int> {
+fn hands_each_minute(crew: Int, additions: [(Offset, Addition)], count: Int) -> List<Int> {
   var here = crew, rest = 0, hands = List<Int>()
   for now in 0..count {
-    for (time, addition) in entries {
+    for (time, addition) in additions {
       if max(time, 0) != now { continue }
       match addition {
         :pause(minutes, _) => rest += minutes
@@ -59,10 +59,13 @@ fn hands_each_minute(crew: Int, entries: [(Offset, Addition)], count: Int) -> Li
   hands
 }
 
-test "the shift matches a crew that's followed minute by minute" (crew: Workers, entries: Entries) {
-  shift = shift_with(crew, entries)
+test "the shift matches a crew that's followed minute by minute" (
+  crew: Workers,
+  additions: Additions,
+) {
+  shift = shift_with(crew, additions)
   var done = 0
-  for passed, hands in hands_each_minute(crew, entries, 1400) {
+  for passed, hands in hands_each_minute(crew, additions, 1400) {
     start = shift.now + passed * minute
     expect shift.work_by(start) == done
     if hands > 0 {

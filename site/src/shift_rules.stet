@@ -81,7 +81,7 @@ pub proof fn more_time_does_no_less(shift: Shift, earlier: Int, later: Int) {
   if earlier < later { more_time_does_no_less(shift, earlier, later - 1) }
 }
 
-// With no entries, the work is simply the count times the time.
+// With no plan, the work is simply the count times the time.
 pub proof fn whole_crew_works(shift: Shift, end: Int) {
   require shift.pauses.is_empty() and shift.departures.is_empty()
   claim done_by(shift, end) == max(0, end - shift.now) * shift.crew

@@ -41,7 +41,7 @@ pub live kept = kept_in(@saved.value, @is_unreadable)
 pub live is_sample = @wants_sample or @own_job is none
 pub live job = if @is_sample { @practice } else { @own_job else @practice }
 pub live now = if @is_sample { @practice_now } else { @real_now }
-pub live plan = roof.lay_out(@job.parts)
+pub live layout = roof.lay_out(@job.parts)
 pub live tally = @job.tally_at(@now)
 pub live agenda = agenda_at(@tally.now, @job.crew_plan, @job.diary)
 pub live outlook = forecast(@tally, @job.limits, @agenda)

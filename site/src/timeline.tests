@@ -72,7 +72,7 @@ test "the list, the reminders and the timeline fit a phone and a laptop" {
   add_departure(tab, "12:05", "2")
   add_departure(tab, "16:55", "30")
   expect not tab.overflows_horizontally(css("html"))
-  for (parent, count) in [(".entries", 3), (".reminders", 2), (".marks", 3)] {
+  for (parent, count) in [(".plan", 3), (".reminders", 2), (".marks", 3)] {
     expect tab.count(css("{parent} > *")) == count
     for row in 1..=count {
       target = css("{parent} > :nth-child({row})")
