@@ -18,23 +18,23 @@ pub fn crowded(labels: [Label]) -> Set<Size> {
     any lower in labels[..i] { meet(upper.body, lower.body) }
   }
 
-  var moved = Set<Size>()
+  var crowded_out = Set<Size>()
   for i, upper in labels {
-    spec before = moved
+    spec before = crowded_out
     for done, lower in labels[..i] {
-      invariant every index in before { moved.has(index) }
+      invariant every index in before { crowded_out.has(index) }
       invariant every other in labels[..done] {
-        moved.has(upper.index) or not meet(upper.body, other.body)
+        crowded_out.has(upper.index) or not meet(upper.body, other.body)
       }
 
       if overlap(upper.body, lower.body) {
-        moved.add(lower.index)
-        moved.add(upper.index)
+        crowded_out.add(lower.index)
+        crowded_out.add(upper.index)
       }
     }
   }
 
-  moved
+  crowded_out
 }
 
 // Two boxes meet if each begins before the other ends, both across and down.

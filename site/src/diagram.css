@@ -57,7 +57,7 @@ polygon { vector-effect: non-scaling-stroke; stroke-linejoin: round }
 /* The selected tag's ring goes under its neighbors. */
 .pin:has([aria-pressed=false]) { z-index: 1 }
 
-.pin.moved { visibility: hidden; overflow: clip }
+.pin.crowded-out { visibility: hidden; overflow: clip }
 
 /* The space above is for a tag that overhangs the drawing. */
 .below { margin-block: 1.25rem .5rem; text-align: center }

@@ -45,10 +45,10 @@ pub view Diagram(selected: Size, on.select: Size) {
 // The labels are HTML over the SVG, so that they keep their size on a phone. One that has no room
 // is listed below, and its pin is kept out of sight, to tell when there's room again.
 pub view Drawing(layout: Layout, shapes: view(), label: view(Size)) {
-  var moved = Set<Size>()
+  var crowded_out = Set<Size>()
   live frame = framed(layout.bounds)
 
-  fn find_room(drawing: HTMLElement) { @moved = crowded(measure_labels(drawing)) }
+  fn find_room(drawing: HTMLElement) { @crowded_out = crowded(measure_labels(drawing)) }
 
   fn watch(drawing: HTMLElement) {
     ResizeObserver(_ => find_room(drawing)).observe(drawing)
@@ -64,15 +64,15 @@ pub view Drawing(layout: Layout, shapes: view(), label: view(Size)) {
       shapes()
     </svg>
     for i, facet in layout.facets key i {
-      <Pin facet={facet} frame={@frame} is_moved={@moved.has(i)}>label(i)</Pin>
+      <Pin facet={facet} frame={@frame} is_crowded_out={@crowded_out.has(i)}>label(i)</Pin>
     }
   </div>
-  if not @moved.is_empty() {
+  if not @crowded_out.is_empty() {
     <div class="below">
       <small>"No room on the drawing for:"</small>
       <ul>
         for i, facet in layout.facets key i {
-          if @moved.has(i) {
+          if @crowded_out.has(i) {
             <li>label(i) <small class="where">{facet.name}</small></li>
           }
         }
@@ -105,12 +105,12 @@ pub view Surface(facet: Facet, stage: Stage, ...g) {
 }
 
 // A pin is as wide as its section, so that the style sheet can shrink a label to fit.
-view Pin(facet: Facet, frame: Frame, is_moved: Bool, children: view()) {
+view Pin(facet: Facet, frame: Frame, is_crowded_out: Bool, children: view()) {
   point = facet.center()
 
   <div
     class="pin"
-    class.moved={is_moved}
+    class.crowded-out={is_crowded_out}
     style.width="{facet.width() / frame.width * 100.0}%"
     style.left="{(point.x - frame.x) / frame.width * 100.0}%"
     style.top="{(point.y - frame.y) / frame.height * 100.0}%"

@@ -8,7 +8,7 @@ pub data Need {
   stage: Stage,
   steps: Size,
   rot: Size,
-  // What has come off `steps` for the step that's under way.
+  // The part of the section's headway that has come off `steps`.
   credit: Size,
   // The deck check, which a repaired section needs again if rot reopens it.
   deck_check: Size,

@@ -1,10 +1,10 @@
 import ./day { minute }
-import ./helpers { at, morning, move }
+import ./helpers { advance, at, morning }
 
 // The worker-minutes that three squares need at the standard paces.
 fn minutes_needed(stage: Stage, rotten: Int = 0, headway_minutes: Size = 0) -> Int {
   var tally = morning([300], 1)
-  move(edit tally, 0, stage, at(8, 0))
+  advance(edit tally, 0, stage, at(8, 0))
   for _ in 0..rotten { tally.apply(:section(0, :mark_rot(:plank))) }
   need(tally.sections[0], headway_minutes * minute, Paces {}).work() / minute
 }

@@ -215,7 +215,7 @@ pub fn Forecast.spare_boards(self, work: Int) -> Int {
   boards_within(room - @credit_at_risk(), @paces.board, @setbacks())
 }
 
-// One board in a repaired section starts every section's credit over.
+// One board in a repaired section starts every section's headway over, and so ends its credit.
 pub fn Forecast.credit_at_risk(self) -> Int {
   if @has_repaired_section() { @sections.sum(it => it.need.credit) } else { 0 }
 }

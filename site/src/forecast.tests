@@ -1,5 +1,5 @@
 import ./day { Stamp }
-import ./helpers { at, morning, move }
+import ./helpers { advance, at, morning }
 import ./tally { Change }
 
 // At the standard paces a square takes 75 worker-minutes to cover, which is 25 minutes for three.
@@ -21,7 +21,7 @@ test "the biggest section that fits is suggested, and the first of two that tie"
 
 test "open sections use up the time first" {
   var tally = morning([400, 200], 3)
-  move(edit tally, 0, :tearing_off, at(8, 0))
+  advance(edit tally, 0, :tearing_off, at(8, 0))
   verdicts = [(11, 0), (10, 59), (10, 10), (10, 9), (9, 40), (9, 39), (7, 0)].map(
     ((hours, minutes)) => outlook(tally, hours, minutes).verdict()
   )
@@ -31,7 +31,7 @@ test "open sections use up the time first" {
 test "one rotten board, in the new section or an open one, can withdraw a suggestion" {
   rotten_in = each(0, 1)
   var tally = morning([400, 200], 3)
-  move(edit tally, 0, :tearing_off, at(8, 0))
+  advance(edit tally, 0, :tearing_off, at(8, 0))
   tally.apply(:section(rotten_in, :mark_rot(:plank)))
   expect outlook(tally, 11, 7).verdict() == :hold
   expect outlook(tally, 11, 8).verdict() == :open(1)
@@ -39,8 +39,8 @@ test "one rotten board, in the new section or an open one, can withdraw a sugges
 
 test "waterproofing that rot has undone isn't left credited to a section that waits" {
   var tally = morning([300, 300], 3)
-  move(edit tally, 0, :repaired, at(8, 0))
-  move(edit tally, 1, :stripped, at(8, 0))
+  advance(edit tally, 0, :repaired, at(8, 0))
+  advance(edit tally, 1, :stripped, at(8, 0))
   tally.run_until(at(8, 14))
   tally.apply(:section(0, :mark_rot(:plank)))
 
@@ -64,7 +64,7 @@ test "nothing is suggested without a crew or a deadline" {
 
 test "a late crew is told how many hands would make it, and an early one how many boards" {
   var tally = morning([400], 3)
-  move(edit tally, 0, :tearing_off, at(8, 0))
+  advance(edit tally, 0, :tearing_off, at(8, 0))
   expect outlook(tally, 9, 0).crew_needed() == 5
   expect outlook(tally, 8, 59).crew_needed() == 6
   expect outlook(tally, 8, 0).crew_needed() is none

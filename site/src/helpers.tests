@@ -20,7 +20,7 @@ pub fn morning(areas: [SquareFeet], crew: Crew) -> Tally {
 }
 
 // Taps each stage that a section has yet to reach, up to this one.
-pub fn move(edit tally: Tally, index: Size, stage: Stage, now: Stamp) {
+pub fn advance(edit tally: Tally, index: Size, stage: Stage, now: Stamp) {
   tally.run_until(now)
   while tally.sections[index].stage != stage {
     next = tally.sections[index].stage.next() else panic("the stage comes later")

@@ -1,7 +1,7 @@
 // Moving a board, as the tally and the job see it.
 import ./bill { Prices, charges, total }
 import ./day { Stamp, minute }
-import ./helpers { at, morning, move, shed }
+import ./helpers { advance, at, morning, shed }
 import ./job { CutAnew, Entry, Job }
 import ./pace { Paces, Timing }
 import ./roof { Part }
@@ -12,7 +12,7 @@ import ./tally { Tally }
 // A and B were stripped at 8:00. A1 is a rotten plank, and A2 is a sheet that went in at 8:40.
 fn two_bare_sections() -> Tally {
   var tally = morning([300, 300, 300], 3)
-  for index in [0, 1] { move(edit tally, index, :stripped, at(8, 0)) }
+  for index in [0, 1] { advance(edit tally, index, :stripped, at(8, 0)) }
   for lumber in [Lumber.plank, :plywood] { tally.apply(:section(0, :mark_rot(lumber))) }
   tally.run_until(at(8, 40))
   tally.apply(:section(0, :replace_board(1)))
@@ -26,7 +26,7 @@ test "a row that's left behind can't be replaced, struck out or moved" {
   expect tally.apply(:section(0, :replace_board(board))) fails Refusal.no_such_board
   expect tally.apply(:section(0, :strike_board(board))) fails Refusal.no_such_board
   expect tally.apply(:move_board(0, board, 1)) fails Refusal.no_such_board
-  move(edit tally, 0, :repaired, at(9, 0))
+  advance(edit tally, 0, :repaired, at(9, 0))
   expect tally.sections[0].boards[board].condition == :moved(1, 0)
 }
 
@@ -45,13 +45,13 @@ test "a board goes only to another section of the roof, and only rot goes under 
 test "rot that's moved past a section's repairs makes it a patch, but a replaced board doesn't" {
   var tally = two_bare_sections()
   stage = each(Stage.repaired, :waterproofed, :shingled)
-  move(edit tally, 1, stage, at(8, 40))
+  advance(edit tally, 1, stage, at(8, 40))
   tally.apply(:move_board(0, 1, 1))
   expect tally.sections[1].stage == stage
   tally.apply(:move_board(0, 0, 1))
   expect tally.sections[1].stage == :stripped
   timings = copy tally.timings
-  move(edit tally, 1, :waterproofed, at(10, 0))
+  advance(edit tally, 1, :waterproofed, at(10, 0))
   expect tally.timings == timings
 }
 
@@ -62,11 +62,11 @@ test "a timing that was made stands, and later ones go by where the board now is
 
   // Each section's share is now 90 worker-minutes, and its deck check explains 30.
   var other = copy tally
-  move(edit other, 1, :repaired, at(9, 0))
+  advance(edit other, 1, :repaired, at(9, 0))
   one_board = Timing { chore: :board, amount: 1, work: 60 * minute, is_shared: true }
   expect other.timings.last() == one_board
   tally.apply(:section(0, :strike_board(0)))
-  move(edit tally, 0, :repaired, at(9, 0))
+  advance(edit tally, 0, :repaired, at(9, 0))
   expect tally.timings.last()
     == Timing { ..one_board, chore: :deck, amount: 300, work: 90 * minute }
 }
@@ -111,7 +111,7 @@ type Day = List<(Minutes, Action)> where it.size <= 30
 
 test "each board is where its moves took it, and none changes the bill or the pace" (day: Day) {
   var tally = morning([100, 300, 200], 3), woods = List<Wood>()
-  move(edit tally, 0, :stripped, at(8, 0))
+  advance(edit tally, 0, :stripped, at(8, 0))
   for (minutes, action) in day {
     tally.run_until(Stamp { ..tally.now, second: tally.now.second + minutes * minute })
     match action {

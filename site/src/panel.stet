@@ -40,7 +40,7 @@ view Step(index: Size, section: Section, stage: Stage) {
     class.done={is_done}
     disabled={not is_next}
     aria-label={label}
-    on.click={await move(index, stage)}
+    on.click={await advance(index, stage)}
   >
     <Swatch stage={stage}/>
     <span>{label}</span>
@@ -53,7 +53,7 @@ view Step(index: Size, section: Section, stage: Stage) {
 }
 
 // The page advises, but it records whatever the crew really does.
-fn move(index: Size, stage: Stage) {
+fn advance(index: Size, stage: Stage) {
   seen = copy state.job
   if stage == :tearing_off and not state.outlook.sections[index].fits {
     question = "Open {letter(index)} against the advice?"

@@ -18,7 +18,7 @@ test "a section is tapped through its stages, one at a time" {
   expect tab.count(css(".edge.open")) == 0
 }
 
-test "a double tap moves a section only one stage, and Undo moves it back" {
+test "a double tap advances a section only one stage, and Undo takes that back" {
   tab = open_tab("/")
   tab.double_click("Repaired")
   expect tab.texts(css(".last-tap p")) == ["2:10 PM A repaired"]

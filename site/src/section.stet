@@ -67,7 +67,7 @@ pub fn Section.new(area: SquareFeet) -> Section {
 pub fn Section.rotten_count(self) -> Size { @boards.count(board => board.is_rotten()) }
 
 // Calling a section repaired says that all of its rotten boards have been replaced.
-pub fn Section.move_to(edit self, stage: Stage, now: Stamp) {
+pub fn Section.advance_to(edit self, stage: Stage, now: Stamp) {
   claim succeeds == (old @stage.next() == stage)
   claim if fails { identical(self, old self) } else { @stage == stage }
   claim @boards.size == old @boards.size

@@ -3,7 +3,7 @@ import ./helpers { at }
 fn section_at(stage: Stage) -> Section {
   var section = Section(300)
   while section.stage != stage {
-    section.move_to(section.stage.next() else panic("the stage comes later"), at(8, 0))
+    section.advance_to(section.stage.next() else panic("the stage comes later"), at(8, 0))
   }
 
   section
@@ -11,8 +11,8 @@ fn section_at(stage: Stage) -> Section {
 
 test "a section can't skip a stage or repeat one" {
   var section = section_at(:tearing_off)
-  expect section.move_to(:waterproofed, at(9, 0)) fails Refusal.out_of_order
-  expect section.move_to(:tearing_off, at(9, 0)) fails Refusal.out_of_order
+  expect section.advance_to(:waterproofed, at(9, 0)) fails Refusal.out_of_order
+  expect section.advance_to(:tearing_off, at(9, 0)) fails Refusal.out_of_order
 }
 
 test "calling a section repaired replaces the boards that were still rotten" {
@@ -20,7 +20,7 @@ test "calling a section repaired replaces the boards that were still rotten" {
   for lumber in Lumber.all { section.mark_rot(lumber) }
   section.replace_board(0, at(9, 0))
   section.strike_board(1)
-  section.move_to(:repaired, at(9, 30))
+  section.advance_to(:repaired, at(9, 30))
   expect section.boards.map(board => board.condition)
     == [:replaced(at(9, 0)), :struck_out, :replaced(at(9, 30))]
 }
@@ -30,7 +30,7 @@ test "a board is replaced only once, and not through the old roof" {
   section.mark_rot(:plank)
   expect section.replace_board(0, at(9, 0)) fails Refusal.not_stripped
   expect section.add_replaced_board(:plank, at(9, 0)) fails Refusal.not_stripped
-  section.move_to(:tearing_off, at(9, 0))
+  section.advance_to(:tearing_off, at(9, 0))
   section.replace_board(0, at(9, 10))
   expect section.replace_board(0, at(9, 20)) fails Refusal.no_such_board
   expect section.boards.count(board => board.is_replaced()) == 1

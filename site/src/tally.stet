@@ -10,6 +10,7 @@ import ./tap_rules { Progress, progress_of }
 pub const max_crew = 30
 pub type Crew = Int where 0 <= it <= max_crew
 
+// These names are in saved jobs. So `move_to` advances a stage, though elsewhere only boards move.
 pub type Change =
   | move_to(stage: Stage)
   | mark_rot(lumber: Lumber)
@@ -31,8 +32,9 @@ pub data Stopwatch {
   spent: Size? = none,
   // When the step was begun, or midnight if that was before today.
   began: Second = 0,
-  // What may be taken off the estimate. It starts over when any section's step is finished or
-  // undone, and a board's time is taken out of it when the board is replaced.
+  // The work that's taken to have gone into this step. It starts over when any section's step is
+  // finished or undone, and a board's time is taken out of it when the board is replaced. The part
+  // of it that comes off the estimate is `Need.credit`.
   headway: Size = 0,
   // Whether another section was open during any of the work.
   is_shared: Bool = false,
@@ -60,7 +62,7 @@ pub type Tally {
   claim every i, watch in @stopwatches {
     watch.boards_so_far is none or @sections[i].stage != :old_roof
   }
-  // However many sections are open, no minute of the crew's is credited to two of them.
+  // However many sections are open, no minute of the crew's is headway in two of them.
   claim @stopwatches.sum(watch => watch.headway) <= @since_last_step
 
 pub fn Tally.new(areas: [SquareFeet], usual: Paces, now: Stamp) -> Tally {
@@ -284,7 +286,7 @@ pub fn Tally.apply(edit self, tap: Tap) {
   }
 
   // A step's stopwatch starts from nothing, and no tap adds to one or changes whether it's shared.
-  // Finishing a step starts every section's credit over, and so does rot that undoes one.
+  // Finishing a step starts every section's headway over, and so does rot that undoes one.
   spec is_finish = succeeds and tap is :section(_, :move_to(stage)) and stage != :tearing_off
   spec rot_in = section_given_rot(tap, old @sections)
   spec is_undone = succeeds and rot_in is some(index) and old @sections[index].stage == :repaired
@@ -329,14 +331,13 @@ pub fn Tally.apply(edit self, tap: Tap) {
 
   spec board_work = learned(old @all_steps(), :board, old @usual)
 
-  // A board that's replaced comes off the estimate, so its time can't be credited to a step as
-  // well.
+  // A board that's replaced comes off the estimate, so its time can't be a step's headway as well.
   claim if succeeds and tap is :section(_, :replace_board(_)) {
     @stopwatches.sum(watch => watch.headway)
       <= max(0, old @stopwatches.sum(watch => watch.headway) - board_work)
   }
 
-  // Other sections lose credit only for the part of a board that its own section's doesn't cover.
+  // Other sections lose headway only for the part of a board that its own section's doesn't cover.
   claim if succeeds and tap is :section(index, :replace_board(_)) {
     every i, before in old @stopwatches {
       covered = if i == index { 0 } else { min(board_work, old @stopwatches[index].headway) }
@@ -464,7 +465,7 @@ fn Tally.change_section(edit self, index: Size, change: Change) {
   edit section = @sections[index]
   match change {
     :move_to(stage) => {
-      section.move_to(stage, @now)
+      section.advance_to(stage, @now)
       proof if stage == :repaired { same_steps(old self, self) }
       if stage != :tearing_off { @finish_step(index) }
       @stopwatches[index] = Stopwatch { spent: 0, began: @now.second }
@@ -475,7 +476,7 @@ fn Tally.change_section(edit self, index: Size, change: Change) {
       proof same_steps(old self, self)
       board_work = @paces().board
       @time_boards_so_far(index)
-      @take_board_from_credit(index, board_work)
+      @take_board_from_headway(index, board_work)
     }
     :add_replaced_board(lumber) => section.add_replaced_board(lumber, @now)
     :strike_board(board) => section.strike_board(board)
@@ -487,7 +488,7 @@ fn Tally.mark_rot(edit self, index: Size, lumber: Lumber) {
   if section.stage.has_reached(:repaired) { @patched.add(index) }
   undoes_waterproofing = section.stage == :repaired
   section.mark_rot(lumber)
-  if undoes_waterproofing { @start_credit_over() }
+  if undoes_waterproofing { @start_headway_over() }
 }
 
 // A move isn't work, so it times nothing, and leaves the timings that were made.
@@ -513,7 +514,7 @@ fn Tally.time_boards_so_far(edit self, index: Size) {
 
 // A board's time comes out of its own section's share, and any more was borrowed from the others.
 // The taps can't tell which of those lent it, so each gives it up.
-fn Tally.take_board_from_credit(edit self, index: Size, work: Pace) {
+fn Tally.take_board_from_headway(edit self, index: Size, work: Pace) {
   claim @stopwatches.sum(watch => watch.headway)
     <= max(0, old @stopwatches.sum(watch => watch.headway) - work)
 
@@ -533,12 +534,12 @@ fn Tally.take_board_from_credit(edit self, index: Size, work: Pace) {
 fn Tally.finish_step(edit self, index: Size) {
   if @timing_of(index, @sections[index].stage) is some(timing) { @timings.push(timing) }
   if @sections[index].stage == :shingled { @spent_shingling = 0 }
-  @start_credit_over()
+  @start_headway_over()
   @since_last_step = 0
 }
 
 // When a step is finished or undone, the time that other sections were given may have gone into it.
-fn Tally.start_credit_over(edit self) {
+fn Tally.start_headway_over(edit self) {
   for edit watch in @stopwatches { watch.headway = 0 }
 }
 

@@ -1,25 +1,25 @@
 import ./day { minute }
-import ./helpers { at, morning, move }
+import ./helpers { advance, at, morning }
 import ./pace { Chore }
 
 test "a step's work follows the workers as they come and go" {
   var tally = morning([300], 3)
-  move(edit tally, 0, :tearing_off, at(8, 30))
+  advance(edit tally, 0, :tearing_off, at(8, 30))
   for (now, workers) in [(at(8, 50), 0), (at(9, 20), 4)] {
     tally.run_until(now)
     tally.apply(:crew(workers))
   }
 
   // That's 20 minutes with three, a break, and 30 minutes with four.
-  move(edit tally, 0, :stripped, at(9, 50))
+  advance(edit tally, 0, :stripped, at(9, 50))
   expect tally.timings == [Timing { chore: :strip, amount: 300, work: 180 * minute }]
 }
 
 test "two open sections share the crew" {
   var tally = morning([200, 200], 4)
-  move(edit tally, 0, :tearing_off, at(8, 0))
-  move(edit tally, 1, :tearing_off, at(8, 0))
-  move(edit tally, 0, :stripped, at(9, 0))
+  advance(edit tally, 0, :tearing_off, at(8, 0))
+  advance(edit tally, 1, :tearing_off, at(8, 0))
+  advance(edit tally, 0, :stripped, at(9, 0))
   expect tally.paces().strip == 60 * minute
   expect tally.stopwatches[1]
     == Stopwatch { spent: 120 * minute, began: at(8, 0).second, headway: 0, is_shared: true }
@@ -27,14 +27,14 @@ test "two open sections share the crew" {
 
 test "a step is shared if another section was open for any of it, but shingling never is" {
   var tally = morning([100, 100], 1)
-  move(edit tally, 0, :tearing_off, at(8, 0))
-  move(edit tally, 0, :stripped, at(8, 45))
-  move(edit tally, 1, :tearing_off, at(8, 54))
-  move(edit tally, 0, :repaired, at(8, 55))
-  move(edit tally, 0, :waterproofed, at(9, 15))
-  move(edit tally, 0, :shingled, at(9, 30))
-  move(edit tally, 1, :stripped, at(10, 0))
-  move(edit tally, 1, :repaired, at(10, 10))
+  advance(edit tally, 0, :tearing_off, at(8, 0))
+  advance(edit tally, 0, :stripped, at(8, 45))
+  advance(edit tally, 1, :tearing_off, at(8, 54))
+  advance(edit tally, 0, :repaired, at(8, 55))
+  advance(edit tally, 0, :waterproofed, at(9, 15))
+  advance(edit tally, 0, :shingled, at(9, 30))
+  advance(edit tally, 1, :stripped, at(10, 0))
+  advance(edit tally, 1, :repaired, at(10, 10))
   expect tally.timings.map(it => (it.chore, it.is_shared)) == [
     (:strip, false),
     (:deck, true),
@@ -47,85 +47,85 @@ test "a step is shared if another section was open for any of it, but shingling 
 
 test "a shared step is timed from the last one that was finished, unless it's a tear-off" {
   var tally = morning([100, 100], 2)
-  for index in [0, 1] { move(edit tally, index, :tearing_off, at(8, 0)) }
-  move(edit tally, 0, :stripped, at(8, 50))
-  move(edit tally, 0, :repaired, at(8, 55))
-  move(edit tally, 1, :stripped, at(9, 20))
-  move(edit tally, 0, :waterproofed, at(9, 30))
+  for index in [0, 1] { advance(edit tally, index, :tearing_off, at(8, 0)) }
+  advance(edit tally, 0, :stripped, at(8, 50))
+  advance(edit tally, 0, :repaired, at(8, 55))
+  advance(edit tally, 1, :stripped, at(9, 20))
+  advance(edit tally, 0, :waterproofed, at(9, 30))
   expect tally.timings.map(it => it.work / minute) == [50, 5, 80, 20]
 }
 
 test "an unshared step keeps all its time when another section is tapped Shingled" {
   var tally = morning([100, 100], 1)
-  move(edit tally, 0, :waterproofed, at(8, 0))
-  move(edit tally, 1, :repaired, at(8, 0))
-  move(edit tally, 0, :shingled, at(8, 25))
-  move(edit tally, 1, :waterproofed, at(8, 30))
+  advance(edit tally, 0, :waterproofed, at(8, 0))
+  advance(edit tally, 1, :repaired, at(8, 0))
+  advance(edit tally, 0, :shingled, at(8, 25))
+  advance(edit tally, 1, :waterproofed, at(8, 30))
   expect tally.paces().waterproof == 30 * minute
 }
 
 test "a sound deck times the check, and a rotten one times its boards" {
   var tally = morning([200, 200], 2)
-  move(edit tally, 0, :stripped, at(8, 0))
-  move(edit tally, 0, :waterproofed, at(8, 15))
+  advance(edit tally, 0, :stripped, at(8, 0))
+  advance(edit tally, 0, :waterproofed, at(8, 15))
   expect tally.paces().deck == 15 * minute
 
-  move(edit tally, 1, :stripped, at(9, 0))
+  advance(edit tally, 1, :stripped, at(9, 0))
   for _ in 0..2 { tally.apply(:section(1, :mark_rot(:plank))) }
-  move(edit tally, 1, :repaired, at(9, 45))
+  advance(edit tally, 1, :repaired, at(9, 45))
   expect tally.paces() == Paces { deck: 15 * minute, board: 30 * minute }
 }
 
 test "a slow deck check that was shared doesn't speed boards that were replaced alone" {
   var tally = morning([300, 300, 300], 4)
-  for index in [0, 1] { move(edit tally, index, :stripped, at(8, 0)) }
-  for index in [0, 1] { move(edit tally, index, :waterproofed, at(8, 30)) }
+  for index in [0, 1] { advance(edit tally, index, :stripped, at(8, 0)) }
+  for index in [0, 1] { advance(edit tally, index, :waterproofed, at(8, 30)) }
   expect tally.paces().deck == 20 * minute
 
   // One worker takes the usual 30 minutes for the deck, and the usual 24 for each board.
   tally.apply(:crew(1))
-  move(edit tally, 2, :stripped, at(8, 30))
+  advance(edit tally, 2, :stripped, at(8, 30))
   for _ in 0..2 { tally.apply(:section(2, :mark_rot(:plank))) }
-  move(edit tally, 2, :repaired, at(9, 48))
+  advance(edit tally, 2, :repaired, at(9, 48))
   expect tally.paces().board == 24 * minute
 }
 
 test "shingling gets the time when nothing is open" {
   var tally = morning([100, 100], 2)
-  move(edit tally, 0, :waterproofed, at(8, 30))
-  move(edit tally, 1, :tearing_off, at(9, 0))
-  move(edit tally, 1, :waterproofed, at(10, 0))
-  move(edit tally, 0, :shingled, at(10, 20))
+  advance(edit tally, 0, :waterproofed, at(8, 30))
+  advance(edit tally, 1, :tearing_off, at(9, 0))
+  advance(edit tally, 1, :waterproofed, at(10, 0))
+  advance(edit tally, 0, :shingled, at(10, 20))
   expect tally.paces().shingle == 100 * minute
-  move(edit tally, 1, :shingled, at(11, 30))
+  advance(edit tally, 1, :shingled, at(11, 30))
   expect tally.paces().shingle == 120 * minute
 }
 
 test "a new day keeps the roof, and forgets the crew and its pace" {
   var tally = morning([300], 3)
-  move(edit tally, 0, :tearing_off, at(8, 0))
-  move(edit tally, 0, :repaired, at(10, 0))
+  advance(edit tally, 0, :tearing_off, at(8, 0))
+  advance(edit tally, 0, :repaired, at(10, 0))
   tally.run_until(at(7, 0, day: 8))
   expect tally.sections[0].stage == :repaired
   expect (tally.crew, tally.resting, tally.paces()) == (0, 3, Paces {})
 
   tally.apply(:crew(3))
-  move(edit tally, 0, :waterproofed, at(7, 10, day: 8))
+  advance(edit tally, 0, :waterproofed, at(7, 10, day: 8))
   expect tally.timings == []
 }
 
 test "going back for one board doesn't time the whole section" {
   var tally = morning([300], 3)
-  move(edit tally, 0, :waterproofed, at(8, 0))
+  advance(edit tally, 0, :waterproofed, at(8, 0))
   tally.apply(:section(0, :mark_rot(:plywood)))
-  move(edit tally, 0, :repaired, at(9, 0))
-  move(edit tally, 0, :waterproofed, at(9, 10))
+  advance(edit tally, 0, :repaired, at(9, 0))
+  advance(edit tally, 0, :waterproofed, at(9, 10))
   expect tally.paces() == Paces {}
 }
 
 test "a tear-off that runs over slows the pace before it's tapped" {
   var tally = morning([300], 3)
-  move(edit tally, 0, :tearing_off, at(8, 0))
+  advance(edit tally, 0, :tearing_off, at(8, 0))
   tally.run_until(at(8, 44))
   expect tally.paces() == Paces {}
   tally.run_until(at(9, 30))
@@ -135,13 +135,13 @@ test "a tear-off that runs over slows the pace before it's tapped" {
 test "an overdue tear-off counts by itself if it's alone, and among all steps if it's shared" {
   is_shared = each(false, true)
   var tally = morning([300, 300, 300], 3)
-  move(edit tally, 0, :tearing_off, at(8, 0))
-  move(edit tally, 0, :stripped, at(9, 0))
-  move(edit tally, 1, :tearing_off, at(9, 0))
-  move(edit tally, 1, :stripped, at(10, 0))
-  move(edit tally, 1, :waterproofed, at(10, 0))
-  if not is_shared { move(edit tally, 0, :waterproofed, at(10, 0)) }
-  move(edit tally, 2, :tearing_off, at(10, 0))
+  advance(edit tally, 0, :tearing_off, at(8, 0))
+  advance(edit tally, 0, :stripped, at(9, 0))
+  advance(edit tally, 1, :tearing_off, at(9, 0))
+  advance(edit tally, 1, :stripped, at(10, 0))
+  advance(edit tally, 1, :waterproofed, at(10, 0))
+  if not is_shared { advance(edit tally, 0, :waterproofed, at(10, 0)) }
+  advance(edit tally, 2, :tearing_off, at(10, 0))
 
   // C has had 150 worker-minutes, which isn't overdue at the 60 a square that A took.
   tally.run_until(if is_shared { at(11, 40) } else { at(10, 50) })
@@ -164,7 +164,7 @@ fn find_rot(edit tally: Tally, index: Size, count: Int) {
 
 test "boards that are worked on side by side look slow until all are tapped" {
   var tally = morning([300], 3)
-  move(edit tally, 0, :stripped, at(8, 0))
+  advance(edit tally, 0, :stripped, at(8, 0))
   find_rot(edit tally, 0, 3)
   for board, minutes in [72, 36, 24] {
     replace_at(edit tally, 0, board, at(8, 34))
@@ -174,10 +174,10 @@ test "boards that are worked on side by side look slow until all are tapped" {
 
 test "a repair so far counts only while it's slower than the finished ones" {
   var tally = morning([300, 300], 3)
-  move(edit tally, 0, :stripped, at(8, 0))
+  advance(edit tally, 0, :stripped, at(8, 0))
   find_rot(edit tally, 0, 1)
-  move(edit tally, 0, :waterproofed, at(8, 30))
-  move(edit tally, 1, :stripped, at(8, 30))
+  advance(edit tally, 0, :waterproofed, at(8, 30))
+  advance(edit tally, 1, :stripped, at(8, 30))
   find_rot(edit tally, 1, 3)
 
   // A's board took 60 worker-minutes. So does B's first, and its second takes 120.
@@ -196,9 +196,9 @@ type Untimed = during_tear_off | patch | begun_yesterday
 test "a slow board isn't timed in a tear-off, a patch or a repair that was begun yesterday" {
   var tally = morning([3000], 3)
   match each(Untimed.during_tear_off, :patch, :begun_yesterday) {
-    :during_tear_off => move(edit tally, 0, :tearing_off, at(8, 0, day: 8))
-    :patch => move(edit tally, 0, :repaired, at(8, 0, day: 8))
-    :begun_yesterday => move(edit tally, 0, :stripped, at(8, 0))
+    :during_tear_off => advance(edit tally, 0, :tearing_off, at(8, 0, day: 8))
+    :patch => advance(edit tally, 0, :repaired, at(8, 0, day: 8))
+    :begun_yesterday => advance(edit tally, 0, :stripped, at(8, 0))
   }
 
   tally.run_until(at(8, 0, day: 8))
@@ -210,7 +210,7 @@ test "a slow board isn't timed in a tear-off, a patch or a repair that was begun
 
 test "a clock that's set back doesn't count the same time twice" {
   var tally = morning([300], 3)
-  move(edit tally, 0, :tearing_off, at(8, 0))
+  advance(edit tally, 0, :tearing_off, at(8, 0))
   for now in [at(9, 0), at(8, 30), at(9, 0)] { tally.run_until(now) }
   expect tally.stopwatches[0].spent == 180 * minute
 }
@@ -232,13 +232,13 @@ fn work_steadily(edit tally: Tally, turn: Turn) {
   }
 
   tally.apply(:crew(4 - turn.absent))
-  if goal == :stripped { move(edit tally, turn.index, :tearing_off, tally.now) }
+  if goal == :stripped { advance(edit tally, turn.index, :tearing_off, tally.now) }
   if goal == :repaired {
     for _ in 0..turn.rot { tally.apply(:section(turn.index, :mark_rot(:plank))) }
   }
 
   done = Stamp { ..tally.now, second: tally.now.second + worker_minutes * minute / tally.crew }
-  move(edit tally, turn.index, goal, done)
+  advance(edit tally, turn.index, goal, done)
 }
 
 test "a crew at the usual pace is shown just that pace, in any order of work" (turns: List<Turn>) {
