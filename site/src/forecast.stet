@@ -4,7 +4,7 @@ import ./day { Second, minute }
 import ./deadline { Deadline, Limits }
 import ./estimate { Need, is_need_of, work_left }
 import ./pace { Paces }
-import ./pace_rules { are_learned_from }
+import ./pace_rules { all_steps, are_learned_from }
 import ./shift { Shift, planned_shift }
 import ./shift_rules { done_by, is_planned }
 import ./spare_boards { boards_within }
@@ -40,7 +40,7 @@ pub data Forecast {
 }
 
 pub fn forecast(tally: Tally, limits: Limits, agenda: Agenda = Agenda {}) -> Forecast {
-  claim are_learned_from(result.paces, tally.all_steps(), tally.usual)
+  claim are_learned_from(result.paces, all_steps(tally), tally.usual)
   claim (result.now, result.crew) == (tally.now.second, tally.crew)
   claim is_planned(result.shift, tally, agenda) and result.back_at == agenda.back_at
   claim result.deadline == limits.deadline_on(tally.now.date)

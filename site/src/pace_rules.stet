@@ -61,6 +61,11 @@ pub spec fn are_learned_from(paces: Paces, timings: [Timing], usual: Paces) -> B
   every chore: Chore { pace_for(chore, paces) == learned(timings, chore, usual) }
 }
 
+// Today's finished steps, and then the unfinished ones that are slower than those would suggest.
+pub spec fn all_steps(tally: Tally) -> [Timing] {
+  tally.timings + overdue_among(tally, tally.sections.size)
+}
+
 // Among the first `count` sections, the steps under way that are slower than the finished ones.
 pub spec fn overdue_among(tally: Tally, count: Int) -> [Timing] {
   require 0 <= count <= tally.sections.size
@@ -88,7 +93,7 @@ spec fn under_way(section: Section, watch: Stopwatch) -> Timing? {
 pub proof fn same_steps(before: Tally, after: Tally) {
   require after.timings == before.timings and after.sections.size == before.sections.size
   require every i in 0..before.sections.size { overdue(after, i) == overdue(before, i) }
-  claim after.all_steps() == before.all_steps()
+  claim all_steps(after) == all_steps(before)
 
   indexes = range_list(0, before.sections.size)
   flat_map_same(indexes, i => overdue(after, i), indexes, i => overdue(before, i))

@@ -11,7 +11,7 @@ import ./estimate { is_need_of, rot_always_adds, work_left }
 import ./forecast { Forecast, forecast, open_work, open_work_in }
 import ./job { Entry, Job }
 import ./pace { Pace, Paces }
-import ./pace_rules { pace_for, same_steps }
+import ./pace_rules { all_steps, pace_for, same_steps }
 import ./roof { Part }
 import ./section { Lumber }
 import ./shift { Shift }
@@ -109,7 +109,7 @@ pub fn spare_boards_fit(
   var after = copy before, counts = List.filled(before.sections.size, Size(0))
   for marked, (index, lumber) in marks {
     invariant counts.sum() == marked and is_marked(before, after, counts)
-    invariant after.all_steps() == before.all_steps()
+    invariant all_steps(after) == all_steps(before)
     invariant every i, count in counts {
       count == 0 or i == advised or before.sections[i].stage.is_open()
     }

@@ -2,10 +2,12 @@
 import json { Json }
 import ./day { Second, Stamp }
 import ./pace { Pace, Paces, Timing }
-import ./pace_rules { are_learned_from, done_alone, learned, overdue_among, same_steps }
+import ./pace_rules { all_steps, are_learned_from, done_alone, learned, overdue_among, same_steps }
 import ./section { Lumber, Refusal, Section, SquareFeet }
 import ./stage { Stage }
-import ./tap_rules { Progress, progress_of }
+import ./stopwatch_rules { is_open_beside_another, section_given_rot, share_of }
+import ./tap_rules { Progress, billable_count, boards_billed_by, progress_of }
+import ./timing_rules { boards_since, is_possible, is_repair_of, is_timed_rightly }
 
 pub const max_crew = 30
 pub type Crew = Int where 0 <= it <= max_crew
@@ -79,19 +81,16 @@ pub fn Tally.new(areas: [SquareFeet], usual: Paces, now: Stamp) -> Tally {
 }
 
 pub fn Tally.paces(self) -> Paces {
-  claim are_learned_from(result, @all_steps(), @usual)
+  claim are_learned_from(result, all_steps(self), @usual)
 
   pace.learn_paces(@evidence(), @usual)
 }
 
 pub fn Tally.evidence(self) -> List<Timing> {
-  claim result == @all_steps()
+  claim result == all_steps(self)
 
   @timings + @overdue_steps()
 }
-
-// Today's finished steps, and then the unfinished ones that are slower than those would suggest.
-pub spec fn Tally.all_steps(self) -> [Timing] { @timings + overdue_among(self, @sections.size) }
 
 // The steps that were left out and suggest that the usual pace is too slow. A shared one doesn't,
 // since it may have been timed at just a part of its work.
@@ -178,21 +177,6 @@ pub fn Tally.run_until(edit self, now: Stamp) {
     @now = now
   }
 }
-
-spec fn share_of(work: Int, sections: [Section], index: Int) -> Int {
-  require 0 <= index < sections.size
-
-  if not is_bare(sections[index]) { return 0 }
-  work / sections.count(is_bare)
-}
-
-spec fn is_open_beside_another(sections: [Section], index: Int) -> Bool {
-  require 0 <= index < sections.size
-
-  is_bare(sections[index]) and any i, other in sections { i != index and is_bare(other) }
-}
-
-spec fn is_bare(section: Section) -> Bool { section.stage is :tearing_off | :stripped | :repaired }
 
 fn Tally.start_day(edit self, now: Stamp) {
   @now = now
@@ -329,7 +313,7 @@ pub fn Tally.apply(edit self, tap: Tap) {
     }
   }
 
-  spec board_work = learned(old @all_steps(), :board, old @usual)
+  spec board_work = learned(all_steps(old self), :board, old @usual)
 
   // A board that's replaced comes off the estimate, so its time can't be a step's headway as well.
   claim if succeeds and tap is :section(_, :replace_board(_)) {
@@ -376,88 +360,6 @@ pub fn Tally.apply(edit self, tap: Tap) {
     :section(index, change) => @change_section(index, change)
     :move_board(from, board, to) => @move_board(from, board, to)
   }
-}
-
-spec fn section_given_rot(tap: Tap, sections: [Section]) -> Int? {
-  match tap {
-    :section(index, :mark_rot(_)) => index
-    :move_board(from, b, to) if sections.get(from)?.boards.get(b)?.condition is some(:rotten) => to
-    else => none
-  }
-}
-
-spec fn billable_count(section: Section) -> Int {
-  section.boards.count(board => board.condition is :replaced(_))
-}
-
-spec fn boards_billed_by(change: Change, section: Section) -> Int {
-  match change {
-    :replace_board(_) | :add_replaced_board(_) => 1
-    :move_to(:repaired) => section.boards.count(board => board.condition == :rotten)
-    :strike_board(b) if section.boards.get(b)?.condition is some(:replaced(_)) => -1
-    else => 0
-  }
-}
-
-// Shingling has no stopwatch of its own, so this says nothing about it.
-spec fn is_possible(timing: Timing, watch: Stopwatch, since_last_step: Int) -> Bool {
-  if timing.chore == :shingle { return true }
-  spent = watch.spent else return false
-  timing.work <= spent
-    and timing.is_shared == watch.is_shared
-    and (timing.chore == :strip or not timing.is_shared or timing.work <= since_last_step)
-}
-
-// `before` is the tally before the tap, and `section` is as the tap left it.
-spec fn is_timed_rightly(
-  timing: Timing,
-  before: Tally,
-  index: Int,
-  section: Section,
-  ends_in: Stage,
-) -> Bool {
-  require 0 <= index < before.stopwatches.size
-
-  watch = before.stopwatches[index]
-  share = watch.spent else 0
-  work = if watch.is_shared { min(share, before.since_last_step) } else { share }
-  found = (timing.chore, timing.amount, timing.work)
-  match ends_in {
-    :stripped => found == (:strip, section.area, share)
-    :repaired => {
-      steps = if watch.is_shared { before.all_steps() } else { done_alone(before.timings) }
-      began = Stamp { date: before.now.date, second: watch.began }
-      is_repair_of(timing, section, began, work, steps, before.usual)
-    }
-    :waterproofed => found == (:waterproof, section.area, work)
-    else => timing.chore == :shingle and timing.amount == section.area and not timing.is_shared
-  }
-}
-
-// Only the boards that went in after the step began are timed. The deck check is taken at the pace
-// that `steps` show.
-spec fn is_repair_of(
-  timing: Timing,
-  section: Section,
-  began: Stamp,
-  work: Int,
-  steps: [Timing],
-  usual: Paces,
-) -> Bool {
-  boards = boards_since(section, began)
-  check = (learned(steps, :deck, usual) * section.area + 99) / 100
-  (timing.chore, timing.amount, timing.work)
-    == if boards == 0 {
-      (:deck, section.area, work)
-    } else {
-      (:board, boards, max(0, work - check))
-    }
-}
-
-spec fn boards_since(section: Section, began: Stamp) -> Int {
-  section.boards.count(board => {
-    board.condition is :replaced(at) and at.date == began.date and at.second > began.second
-  })
 }
 
 fn Tally.change_section(edit self, index: Size, change: Change) {
@@ -586,7 +488,7 @@ fn Tally.repair_timing(
     section,
     began,
     spent,
-    if is_shared { @all_steps() } else { done_alone(@timings) },
+    if is_shared { all_steps(self) } else { done_alone(@timings) },
     @usual,
   )
 

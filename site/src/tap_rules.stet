@@ -80,3 +80,16 @@ pub spec fn Progress.after_taking(self, b: Int, source: Progress) -> Progress {
   is_reopened = board.condition == :rotten and @stage is :repaired | :waterproofed | :shingled
   Progress { stage: if is_reopened { :stripped } else { @stage }, boards: @boards + [board] }
 }
+
+pub spec fn billable_count(section: Section) -> Int {
+  section.boards.count(board => board.condition is :replaced(_))
+}
+
+pub spec fn boards_billed_by(change: Change, section: Section) -> Int {
+  match change {
+    :replace_board(_) | :add_replaced_board(_) => 1
+    :move_to(:repaired) => section.boards.count(board => board.condition == :rotten)
+    :strike_board(b) if section.boards.get(b)?.condition is some(:replaced(_)) => -1
+    else => 0
+  }
+}
