@@ -2,12 +2,19 @@
 import json { Json }
 import ./day { Second, Stamp }
 import ./pace { Pace, Paces, Timing }
-import ./pace_rules { all_steps, are_learned_from, done_alone, learned, overdue_among, same_steps }
+import ./pace_rules { all_steps, are_learned_from, done_alone, overdue_among, same_steps }
 import ./section { Lumber, Refusal, Section, SquareFeet }
 import ./stage { Stage }
-import ./stopwatch_rules { is_open_beside_another, section_given_rot, share_of }
-import ./tap_rules { Progress, billable_count, boards_billed_by, progress_of }
-import ./timing_rules { boards_since, is_possible, is_repair_of, is_timed_rightly }
+import ./stopwatch_rules {
+  gains_at_most, marks_shared_steps, resets_stopwatches, shares_evenly, takes_board_out_of_headway,
+}
+import ./tap_rules {
+  Progress, bills_what_went_in, does_what_it_says, finishes_step, is_allowed, keeps_billed_boards,
+  leaves_other_sections, progress_of,
+}
+import ./timing_rules {
+  adds_only_possible_timing, is_repair_of, marks_patches, times_finished_step, times_repair_so_far,
+}
 
 pub const max_crew = 30
 pub type Crew = Int where 0 <= it <= max_crew
@@ -58,7 +65,7 @@ pub type Tally {
   pub readonly since_last_step: Size = 0,
   // These sections were opened again for a board. A patch says nothing about a whole section's
   // pace.
-  patched: Set<Size> = Set(),
+  pub readonly patched: Set<Size> = Set(),
 }
   claim @stopwatches.size == @sections.size
   claim every i, watch in @stopwatches {
@@ -127,17 +134,10 @@ pub fn Tally.run_until(edit self, now: Stamp) {
   claim @sections == old @sections
   claim @now.date == now.date and @now.second >= now.second
   claim if now.date != old @now.date { @crew == 0 and @timings.is_empty() }
-
-  // No step's stopwatch gains more than the whole crew could do in the time that passed.
-  spec possible = max(0, now.second - old @now.second) * old @crew
-  claim @since_last_step <= old @since_last_step + possible
-  claim every i, watch in @stopwatches {
-    watch.spent is not some(spent)
-      or (old @stopwatches[i].spent is some(before) and spent <= before + possible)
-  }
+  claim @usual == old @usual and identical(@patched, old @patched)
 
   // Time is counted once, for those who were on the roof, and none of it is carried overnight.
-  claim @usual == old @usual and identical(@patched, old @patched)
+  spec possible = max(0, now.second - old @now.second) * old @crew
   claim if now.date == old @now.date {
     @now.second == max(now.second, old @now.second)
       and @crew == old @crew
@@ -147,28 +147,10 @@ pub fn Tally.run_until(edit self, now: Stamp) {
     @now == now and @since_last_step == 0 and every watch in @stopwatches { watch == Stopwatch {} }
   }
 
-  // Each open section gets an even share, and no other gets any.
-  claim if now.date == old @now.date {
-    every i, before in old @stopwatches {
-      share = share_of(possible, @sections, i)
-      @stopwatches[i].headway == before.headway + share
-        and @stopwatches[i].began == before.began
-        and @stopwatches[i].boards_so_far == before.boards_so_far
-        and if before.spent is some(spent) {
-          @stopwatches[i].spent is some(after) and after == spent + share
-        } else {
-          @stopwatches[i].spent is none
-        }
-    }
-  }
-
-  // A step becomes shared just when the crew works while its section and another are both open.
-  claim if now.date == old @now.date {
-    every i, before in old @stopwatches {
-      @stopwatches[i].is_shared
-        == (before.is_shared or (possible > 0 and is_open_beside_another(@sections, i)))
-    }
-  }
+  // The stopwatches' rules are in stopwatch_rules.stet.
+  claim gains_at_most(possible, old self, self)
+  claim if now.date == old @now.date { shares_evenly(possible, old self, self) }
+  claim if now.date == old @now.date { marks_shared_steps(possible, old self, self) }
 
   if now.date != @now.date {
     @start_day(now)
@@ -216,144 +198,29 @@ fn Tally.set_crew(edit self, workers: Crew) {
 }
 
 pub fn Tally.apply(edit self, tap: Tap) {
-  claim succeeds == match tap {
-    :crew(_) => true
-    :section(index, change) =>
-      index < old @sections.size and progress_of(old @sections[index]).allows(change)
-    :move_board(from, b, to) => from != to
-      and max(from, to) < old @sections.size
-      and progress_of(old @sections[from]).allows_move(b, progress_of(old @sections[to]))
-  }
-
+  claim succeeds == is_allowed(tap, old @sections)
   claim if fails { identical(self, old self) }
+  claim @now == old @now and @usual == old @usual
   claim @crew == if tap is :crew(workers) { workers } else { old @crew }
   claim @resting == if tap == :crew(0) and old @crew > 0 { old @crew } else { old @resting }
-  claim @now == old @now and @usual == old @usual
 
-  // A tap does just what it says to its own section's stage and boards.
-  claim if succeeds and tap is :section(index, change) {
-    progress_of(@sections[index]) == progress_of(old @sections[index]).after(change, @now)
-      and @sections[index].area == old @sections[index].area
-  }
-
-  // A move does just what it says to its two sections.
-  claim if succeeds and tap is :move_board(from, b, to) {
-    (source, target) = (progress_of(old @sections[from]), progress_of(old @sections[to]))
-    progress_of(@sections[from]) == source.after_giving(b, to, target)
-      and progress_of(@sections[to]) == target.after_taking(b, source)
-      and @sections[from].area == old @sections[from].area
-      and @sections[to].area == old @sections[to].area
-  }
-
-  // The homeowner gets one more board on the bill for each that the tap says went in.
-  claim if succeeds and tap is :section(index, change) {
-    billable_count(@sections[index])
-      == billable_count(old @sections[index]) + boards_billed_by(change, old @sections[index])
-  }
-
-  // A tap reaches only the sections that it names, so no board can land on another.
+  // The stages, the boards and the bill. These are in tap_rules.stet.
   claim @sections.size == old @sections.size
-  claim every i, before in old @sections {
-    (tap is :section(index, _) and index == i)
-      or (tap is :move_board(from, _, to) and (from == i or to == i))
-      or @sections[i] == before
-  }
+  claim if succeeds { does_what_it_says(tap, @now, old @sections, @sections) }
+  claim if succeeds { bills_what_went_in(tap, old @sections, @sections) }
+  claim leaves_other_sections(tap, old @sections, @sections)
+  claim keeps_billed_boards(tap, old @sections, @sections)
 
-  // A board that's on the bill stays there, just as it was, unless it's struck out or moved.
-  claim every i, before in old @sections {
-    every b, board in before.boards {
-      not board.is_replaced()
-        or tap == :section(i, :strike_board(b))
-        or (tap is :move_board(from, moved, _) and from == i and moved == b)
-        or @sections[i].boards.get(b) == board
-    }
-  }
+  // The steps that are under way. These are in stopwatch_rules.stet.
+  claim @since_last_step == if succeeds and finishes_step(tap) { 0 } else { old @since_last_step }
+  claim if succeeds { resets_stopwatches(tap, old self, self) }
+  claim if succeeds { takes_board_out_of_headway(tap, old self, self) }
 
-  // A step's stopwatch starts from nothing, and no tap adds to one or changes whether it's shared.
-  // Finishing a step starts every section's headway over, and so does rot that undoes one.
-  spec is_finish = succeeds and tap is :section(_, :move_to(stage)) and stage != :tearing_off
-  spec rot_in = section_given_rot(tap, old @sections)
-  spec is_undone = succeeds and rot_in is some(index) and old @sections[index].stage == :repaired
-  claim @since_last_step == if is_finish { 0 } else { old @since_last_step }
-  claim every i, before in old @stopwatches {
-    @stopwatches[i]
-      == if succeeds and tap is :section(index, :move_to(_)) and index == i {
-        Stopwatch { spent: 0, began: @now.second, headway: 0, is_shared: false }
-      } else if is_finish or is_undone {
-        Stopwatch { ..before, headway: 0 }
-      } else if succeeds and tap is :section(index, :replace_board(_)) {
-        Stopwatch {
-          ..before,
-          headway: @stopwatches[i].headway,
-          boards_so_far: if i == index {
-            @stopwatches[i].boards_so_far
-          } else {
-            before.boards_so_far
-          },
-        }
-      } else {
-        before
-      }
-  }
-
-  // Replacing a board times its repair so far, as Repaired would, for just the boards that are in.
-  claim if succeeds and tap is :section(index, :replace_board(_)) {
-    watch = old @stopwatches[index]
-    is_timed = @sections[index].stage == :stripped
-      and not @patched.has(index)
-      and watch.spent is not none
-      and boards_since(@sections[index], Stamp { date: @now.date, second: watch.began }) > 0
-
-    if is_timed {
-      @stopwatches[index].boards_so_far is some(timing)
-        and is_timed_rightly(timing, old self, index, @sections[index], :repaired)
-        and is_possible(timing, watch, @since_last_step)
-    } else {
-      @stopwatches[index].boards_so_far == watch.boards_so_far
-    }
-  }
-
-  spec board_work = learned(all_steps(old self), :board, old @usual)
-
-  // A board that's replaced comes off the estimate, so its time can't be a step's headway as well.
-  claim if succeeds and tap is :section(_, :replace_board(_)) {
-    @stopwatches.sum(watch => watch.headway)
-      <= max(0, old @stopwatches.sum(watch => watch.headway) - board_work)
-  }
-
-  // Other sections lose headway only for the part of a board that its own section's doesn't cover.
-  claim if succeeds and tap is :section(index, :replace_board(_)) {
-    every i, before in old @stopwatches {
-      covered = if i == index { 0 } else { min(board_work, old @stopwatches[index].headway) }
-      @stopwatches[i].headway == max(0, before.headway - (board_work - covered))
-    }
-  }
-
-  // A tap adds only the step that it finishes, timed at no more than the crew could have put in.
-  claim @timings == old @timings
-    or (tap is :section(index, :move_to(_))
-      and @timings.last() is some(timing)
-      and @timings == old @timings + [timing]
-      and is_possible(timing, old @stopwatches[index], old @since_last_step))
-
-  // Every step that was done whole today is timed by the README's rules, unless it's a patch.
-  claim if is_finish and tap is :section(index, :move_to(stage)) {
-    if old @patched.has(index) or (stage != :shingled and old @stopwatches[index].spent is none) {
-      @timings == old @timings
-    } else {
-      @timings.size == old @timings.size + 1
-        and is_timed_rightly(@timings[@timings.size - 1], old self, index, @sections[index], stage)
-    }
-  } else {
-    @timings == old @timings
-  }
-
-  // Only rot in a deck that had passed makes a section a patch.
-  claim every i, before in old @sections {
-    @patched.has(i)
-      == (old @patched.has(i)
-        or (succeeds and rot_in == i and before.stage is :repaired | :waterproofed | :shingled))
-  }
+  // What the pace is learned from. These are in timing_rules.stet.
+  claim if succeeds { times_finished_step(tap, old self, self) }
+  claim if succeeds { adds_only_possible_timing(tap, old self, self) }
+  claim if succeeds { times_repair_so_far(tap, old self, self) }
+  claim if succeeds { marks_patches(tap, old self, self) }
 
   match tap {
     :crew(workers) => @set_crew(workers)
@@ -377,6 +244,7 @@ fn Tally.change_section(edit self, index: Size, change: Change) {
       section.replace_board(board, @now)
       proof same_steps(old self, self)
       board_work = @paces().board
+      prove board_work == pace_rules.learned(all_steps(old self), :board, old @usual)
       @time_boards_so_far(index)
       @take_board_from_headway(index, board_work)
     }
@@ -419,6 +287,10 @@ fn Tally.time_boards_so_far(edit self, index: Size) {
 fn Tally.take_board_from_headway(edit self, index: Size, work: Pace) {
   claim @stopwatches.sum(watch => watch.headway)
     <= max(0, old @stopwatches.sum(watch => watch.headway) - work)
+  claim @stopwatches.size == old @stopwatches.size and every i, was in old @stopwatches {
+    covered = if i == index { 0 } else { min(work, old @stopwatches[index].headway) }
+    @stopwatches[i] == Stopwatch { ..was, headway: max(0, was.headway - (work - covered)) }
+  }
 
   own = min(work, @stopwatches[index].headway)
   @stopwatches[index].headway -= own
