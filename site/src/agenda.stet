@@ -1,10 +1,10 @@
 // Today's part of the crew's plan, and what's left of it.
 import time
+import ./crew { Crew }
 import ./crew_plan { Break, CrewPlan, Departure }
 import ./day { Second, Stamp, minute }
 import ./diary_rules { crew_on, stays_down }
 import ./job { Entry }
-import ./tally { Crew }
 
 // Break takes a break that's at most this far off.
 const leeway = 15 * minute

@@ -5,7 +5,7 @@ import ./page_helpers {
   bill_rows, click_each, enter, open_barn, open_job, running_total, show_screen,
 }
 import ./roof { Part }
-import ./tally { Tap }
+import ./taps { Tap }
 
 with test_tabs
 

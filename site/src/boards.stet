@@ -7,7 +7,7 @@ import ./move_question { Move, MoveQuestion, ask_to_move }
 import ./roof { letter }
 import ./section { Board, Lumber, Section }
 import ./state
-import ./tally { Change }
+import ./taps { Change }
 import ./words
 
 data Question { lumber: Lumber, seen: Job }

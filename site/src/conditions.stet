@@ -1,11 +1,11 @@
 // Who is on the roof, and how long they have.
 import icons { Icon }
 import time
+import ./crew { max_crew }
 import ./day { Second, Stamp }
 import ./deadline { MarginMinutes }
 import ./plan_list { PlanList }
 import ./state
-import ./tally { max_crew }
 import ./words
 
 const margins: List<MarginMinutes> = [0, 15, 30, 45, 60, 90, 120]

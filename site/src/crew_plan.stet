@@ -1,8 +1,8 @@
 // The breaks and departures that the foreman has entered ahead.
 import json { Json }
 import time
+import ./crew { max_crew }
 import ./day { Second }
-import ./tally { max_crew }
 
 pub type BreakMinutes = Int where 5 <= it <= 180
 pub type Staying = Int where 1 <= it <= max_crew

@@ -5,7 +5,7 @@ import ./page_helpers {
   click_each, enter, open_job, panel_says, part_field, show_screen, start_barn, tap,
 }
 import ./roof { Part }
-import ./tally { Change }
+import ./taps { Change }
 
 with test_tabs
 

@@ -3,8 +3,8 @@
 import time
 import ./day { Stamp }
 import ./job { Entry }
-import ./tally { Tap }
 import ./tap_rules { Progress }
+import ./taps { Tap }
 
 spec fn all_but_last(diary: [Entry]) -> [Entry] {
   require not diary.is_empty()

@@ -1,5 +1,6 @@
 // Whether the crew can cover what's open in time, and which section it can open next.
 import ./agenda { Agenda }
+import ./crew { Crew }
 import ./day { Second, minute }
 import ./deadline { Deadline, Limits }
 import ./estimate { Need, is_need_of, work_left }
@@ -8,7 +9,7 @@ import ./pace_rules { all_steps, are_learned_from }
 import ./shift { Shift, planned_shift }
 import ./shift_rules { done_by, is_planned }
 import ./spare_boards { boards_within }
-import ./tally { Crew, Tally }
+import ./tally { Tally }
 
 pub type Verdict =
   | watertight  // The whole roof is new and covered.

@@ -1,6 +1,6 @@
 import ./day { Stamp }
 import ./helpers { advance, at, morning }
-import ./tally { Change }
+import ./taps { Change }
 
 // At the standard paces a square takes 75 worker-minutes to cover, which is 25 minutes for three.
 fn outlook(tally: Tally, hours: Int, minutes: Int) -> Forecast {

@@ -1,11 +1,12 @@
 import time
+import ./crew { Crew }
 import ./day { Stamp, hour, minute }
 import ./job { Job }
 import ./pace { Paces }
 import ./roof { Part }
 import ./section { SquareFeet }
 import ./stage { Stage }
-import ./tally { Crew, Tally }
+import ./tally { Tally }
 
 // A time on a day in June.
 pub fn at(hours: Int, minutes: Int, day: time.Day = 7) -> Stamp {

@@ -10,8 +10,9 @@ import ./pace { Paces }
 import ./replay { after_taps, replayed }
 import ./roof { Part }
 import ./roof_rules { first_section, sections_in, spot_in }
-import ./tally { Tally, Tap }
+import ./tally { Tally }
 import ./tap_rules { progress_of }
+import ./taps { Tap }
 
 // A tap in the diary. `took` is the id of the planned break that a tap on Break took.
 pub data Entry { at: Stamp, tap: Tap, took: Size? = none }

@@ -1,5 +1,5 @@
 import ./helpers { at, shed }
-import ./tally { Change }
+import ./taps { Change }
 
 fn entry(hours: Int, change: Change) -> Entry {
   Entry { at: at(hours, 0), tap: :section(0, change) }

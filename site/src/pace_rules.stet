@@ -2,7 +2,8 @@
 // calls none of the code that it checks.
 import ./pace { Chore, Paces, Timing }
 import ./section { Section }
-import ./tally { Stopwatch, Tally }
+import ./stopwatch { Stopwatch }
+import ./tally { Tally }
 
 // So many square feet or boards, and the worker-seconds that they took.
 pub spec data Total { amount: Int, work: Int }

@@ -3,7 +3,7 @@
 import ./agenda { agenda_at }
 import ./crew_plan { Addition, CrewPlan }
 import ./helpers { at }
-import ./tally { Change, Tap }
+import ./taps { Change, Tap }
 
 type Small = Int where 0 <= it <= 3
 type Minutes = Int where -20 <= it <= 60

@@ -4,7 +4,8 @@ import ./day { Stamp }
 import ./job { Entry }
 import ./pace { Paces }
 import ./roof { Part }
-import ./tally { Tally, Tap }
+import ./tally { Tally }
+import ./taps { Tap }
 
 pub spec fn replayed(parts: [Part], usual: Paces, diary: [Entry], now: Stamp) -> Tally? {
   first = try untouched(parts, usual, diary.first()?.at else now)

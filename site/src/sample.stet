@@ -4,7 +4,7 @@ import ./day { Second, Stamp, hour, minute }
 import ./deadline { Limits }
 import ./job { Entry, Job }
 import ./roof { Part }
-import ./tally { Tap }
+import ./taps { Tap }
 
 pub const starts_at: Second = 14 * hour + 10 * minute
 

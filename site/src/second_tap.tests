@@ -8,7 +8,7 @@ import ./job { Entry, Job }
 import ./page_helpers { add_departure, click_each, listed, open_job, part_field, running_total }
 import ./roof { Part, letter }
 import ./stage { Stage }
-import ./tally { Change }
+import ./taps { Change }
 
 with test_tabs
 

@@ -1,10 +1,11 @@
 // Who will be at work from now on, and so how long any work will take. Times are seconds of the
 // day, and may run past midnight.
 import ./agenda { Agenda }
+import ./crew { Crew }
 import ./crew_plan { Departure }
 import ./day { Second, minute }
 import ./shift_rules { done_by, is_planned, staying_at, steady_work, working_at }
-import ./tally { Crew, Tally }
+import ./tally { Tally }
 
 pub data Pause { start: Int, end: Int }
 

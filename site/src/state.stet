@@ -18,7 +18,7 @@ import ./roof
 import ./sample { sample_job }
 import ./section { Lumber }
 import ./shift { staying }
-import ./tally { Tap }
+import ./taps { Tap }
 import ./words
 
 data Saved { job: Job? = none }

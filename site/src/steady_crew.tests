@@ -5,7 +5,8 @@ import ./deadline { Limits }
 import ./forecast { forecast }
 import ./helpers { morning }
 import ./pace { Chore }
-import ./tally { Change, Tally }
+import ./tally { Tally }
+import ./taps { Change }
 
 type Few = Int where 0 <= it <= 2
 

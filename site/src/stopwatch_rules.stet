@@ -2,8 +2,10 @@
 // calls none of the code that it checks.
 import ./pace_rules { all_steps, learned }
 import ./section { Section }
-import ./tally { Stopwatch, Tally, Tap }
+import ./stopwatch { Stopwatch }
+import ./tally { Tally }
 import ./tap_rules { finishes_step, is_allowed, section_given_rot }
+import ./taps { Tap }
 
 // No stopwatch gains more than `work`, which is all that the crew could do in the time that passed.
 pub spec fn gains_at_most(work: Int, before: Tally, after: Tally) -> Bool {

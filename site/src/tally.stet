@@ -1,10 +1,11 @@
 // The state of the roof and the crew at one moment, which is worked out from the foreman's taps.
-import json { Json }
-import ./day { Second, Stamp }
-import ./pace { Pace, Paces, Timing }
+import ./crew { Crew }
+import ./day { Stamp }
+import ./pace { Paces, Timing }
 import ./pace_rules { all_steps, are_learned_from, done_alone, overdue_among, same_steps }
 import ./section { Lumber, Refusal, Section, SquareFeet }
 import ./stage { Stage }
+import ./stopwatch { Stopwatch, share_out, start_headway_over, take_board_from_headway }
 import ./stopwatch_rules {
   gains_at_most, marks_shared_steps, resets_stopwatches, shares_evenly, takes_board_out_of_headway,
 }
@@ -12,43 +13,9 @@ import ./tap_rules {
   Progress, bills_what_went_in, does_what_it_says, finishes_step, is_allowed, keeps_billed_boards,
   leaves_other_sections, progress_of,
 }
+import ./taps { Change, Tap }
 import ./timing_rules {
   adds_only_possible_timing, is_repair_of, marks_patches, times_finished_step, times_repair_so_far,
-}
-
-pub const max_crew = 30
-pub type Crew = Int where 0 <= it <= max_crew
-
-// These names are in saved jobs. So `move_to` advances a stage, though elsewhere only boards move.
-pub type Change =
-  | move_to(stage: Stage)
-  | mark_rot(lumber: Lumber)
-  | replace_board(board: Size)
-  | add_replaced_board(lumber: Lumber)
-  | strike_board(board: Size)
-
-pub type Tap =
-  | crew(workers: Crew)
-  | section(index: Size, change: Change)
-  | move_board(from: Size, board: Size, to: Size)
-
-Change is Json
-Tap is Json
-
-// The work that has gone into an open section's current step.
-pub data Stopwatch {
-  // This is none unless the whole step was done today, since part of one would look too fast.
-  spent: Size? = none,
-  // When the step was begun, or midnight if that was before today.
-  began: Second = 0,
-  // The work that's taken to have gone into this step. It starts over when any section's step is
-  // finished or undone, and a board's time is taken out of it when the board is replaced. The part
-  // of it that comes off the estimate is `Need.credit`.
-  headway: Size = 0,
-  // Whether another section was open during any of the work.
-  is_shared: Bool = false,
-  // A repair's boards, as they were timed when the latest was replaced.
-  boards_so_far: Timing? = none,
 }
 
 pub type Tally {
@@ -155,7 +122,7 @@ pub fn Tally.run_until(edit self, now: Stamp) {
   if now.date != @now.date {
     @start_day(now)
   } else if now.second > @now.second {
-    @share_out((now.second - @now.second) * @crew)
+    @put_in((now.second - @now.second) * @crew)
     @now = now
   }
 }
@@ -169,26 +136,14 @@ fn Tally.start_day(edit self, now: Stamp) {
   @stopwatches = List.filled(@sections.size, Stopwatch {})
 }
 
-// The crew is taken to be spread evenly over the open sections, and to shingle when none is open.
-fn Tally.share_out(edit self, work: Size) {
+// The crew works on the open sections, and is taken to shingle when none is open.
+fn Tally.put_in(edit self, work: Size) {
   @since_last_step += work
   open_count = @sections.count(section => section.stage.is_open())
-  if open_count == 0 {
-    if @sections.any(section => section.stage == :waterproofed) { @spent_shingling += work }
-    return
-  }
-
-  share = work / open_count
-  for i, section in @sections {
-    invariant @stopwatches.sum(watch => watch.headway)
-      == old @stopwatches.sum(watch => watch.headway)
-        + share * @sections[..i].count(it => it.stage.is_open())
-
-    if not section.stage.is_open() { continue }
-    edit watch = @stopwatches[i]
-    watch.headway += share
-    if edit watch.spent is some(spent) { spent += share }
-    if work > 0 and open_count > 1 { watch.is_shared = true }
+  if open_count > 0 {
+    share_out(edit @stopwatches, @sections, open_count, work)
+  } else if @sections.any(section => section.stage == :waterproofed) {
+    @spent_shingling += work
   }
 }
 
@@ -246,7 +201,7 @@ fn Tally.change_section(edit self, index: Size, change: Change) {
       board_work = @paces().board
       prove board_work == pace_rules.learned(all_steps(old self), :board, old @usual)
       @time_boards_so_far(index)
-      @take_board_from_headway(index, board_work)
+      take_board_from_headway(edit @stopwatches, index, board_work)
     }
     :add_replaced_board(lumber) => section.add_replaced_board(lumber, @now)
     :strike_board(board) => section.strike_board(board)
@@ -258,7 +213,7 @@ fn Tally.mark_rot(edit self, index: Size, lumber: Lumber) {
   if section.stage.has_reached(:repaired) { @patched.add(index) }
   undoes_waterproofing = section.stage == :repaired
   section.mark_rot(lumber)
-  if undoes_waterproofing { @start_headway_over() }
+  if undoes_waterproofing { start_headway_over(edit @stopwatches) }
 }
 
 // A move isn't work, so it times nothing, and leaves the timings that were made.
@@ -282,39 +237,11 @@ fn Tally.time_boards_so_far(edit self, index: Size) {
   if timing.chore == :board { @stopwatches[index].boards_so_far = timing }
 }
 
-// A board's time comes out of its own section's share, and any more was borrowed from the others.
-// The taps can't tell which of those lent it, so each gives it up.
-fn Tally.take_board_from_headway(edit self, index: Size, work: Pace) {
-  claim @stopwatches.sum(watch => watch.headway)
-    <= max(0, old @stopwatches.sum(watch => watch.headway) - work)
-  claim @stopwatches.size == old @stopwatches.size and every i, was in old @stopwatches {
-    covered = if i == index { 0 } else { min(work, old @stopwatches[index].headway) }
-    @stopwatches[i] == Stopwatch { ..was, headway: max(0, was.headway - (work - covered)) }
-  }
-
-  own = min(work, @stopwatches[index].headway)
-  @stopwatches[index].headway -= own
-  borrowed = work - own
-  spec before = @stopwatches.sum(watch => watch.headway)
-  for i in 0..@stopwatches.size {
-    invariant @stopwatches.sum(watch => watch.headway) <= before - borrowed
-      or (@stopwatches.sum(watch => watch.headway) <= before
-        and every earlier in 0..i { @stopwatches[earlier].headway == 0 })
-
-    @stopwatches[i].headway = max(0, @stopwatches[i].headway - borrowed)
-  }
-}
-
 fn Tally.finish_step(edit self, index: Size) {
   if @timing_of(index, @sections[index].stage) is some(timing) { @timings.push(timing) }
   if @sections[index].stage == :shingled { @spent_shingling = 0 }
-  @start_headway_over()
+  start_headway_over(edit @stopwatches)
   @since_last_step = 0
-}
-
-// When a step is finished or undone, the time that other sections were given may have gone into it.
-fn Tally.start_headway_over(edit self) {
-  for edit watch in @stopwatches { watch.headway = 0 }
 }
 
 // What a section's step says about the crew's pace, if it ends now, in this stage.

@@ -3,7 +3,7 @@
 import ./day { Stamp }
 import ./section { Board, Section }
 import ./stage { Stage }
-import ./tally { Change, Tap }
+import ./taps { Change, Tap }
 
 // All that the taps decide about a section. Its area comes from the measurements.
 pub spec data Progress { stage: Stage = :old_roof, boards: [Board] = [] }

@@ -5,8 +5,10 @@ import ./pace { Paces, Timing }
 import ./pace_rules { all_steps, done_alone, learned }
 import ./section { Section }
 import ./stage { Stage }
-import ./tally { Stopwatch, Tally, Tap }
+import ./stopwatch { Stopwatch }
+import ./tally { Tally }
 import ./tap_rules { finishes_step, is_allowed, section_given_rot }
+import ./taps { Tap }
 
 // Every step that was done whole today is timed by the README's rules, unless it's a patch.
 pub spec fn times_finished_step(tap: Tap, before: Tally, after: Tally) -> Bool {

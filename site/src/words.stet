@@ -5,7 +5,7 @@ import unicode
 import ./bill { Usd }
 import ./day { Stamp, hour, minute }
 import ./roof { letter }
-import ./tally { Change, Tap }
+import ./taps { Change, Tap }
 
 // A time that has come is rounded down, as a watch shows it. A break may end after midnight.
 pub fn clock(second: Int) -> Text {
