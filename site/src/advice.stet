@@ -5,6 +5,7 @@ import ./deadline { Deadline }
 import ./forecast { Forecast }
 import ./roof { letter }
 import ./shift_rules { done_by }
+import ./spare_boards { spare_boards }
 import ./stage { Stage }
 import ./words
 
@@ -82,7 +83,7 @@ fn covered(outlook: Forecast) -> Text {
 fn opening(outlook: Forecast, index: Size) -> Text {
   sections = words.subject(letters(outlook, stage => stage.is_open()) + [letter(index)])
   work = outlook.exposed_with(index)
-  room = match outlook.spare_boards(work) {
+  room = match spare_boards(outlook, work) {
     0 => "One more rotten board could cut into your margin."
     boards => "There's time for {boards.with_noun("more rotten board", "more rotten boards")}."
   }

@@ -8,7 +8,6 @@ import ./pace { Paces }
 import ./pace_rules { all_steps, are_learned_from }
 import ./shift { Shift, planned_shift }
 import ./shift_rules { done_by, is_planned }
-import ./spare_boards { boards_within }
 import ./tally { Tally }
 
 pub type Verdict =
@@ -207,28 +206,3 @@ pub fn Forecast.crew_needed(self) -> Crew? {
   seconds = (try @deadline).second - @now
   if seconds <= 0 { none } else { Crew.of(@exposed.ceil_div(seconds)) }
 }
-
-// How many more rotten boards could turn up, on top of this much work, without using the margin.
-// They may fall anywhere in the open sections, or in one that's yet to be opened.
-pub fn Forecast.spare_boards(self, work: Int) -> Int {
-  deadline = @deadline else return 0
-  room = @shift.work_by(deadline.second - @margin) - work
-  boards_within(room - @credit_at_risk(), @paces.board, @setbacks())
-}
-
-// One board in a repaired section starts every section's headway over, and so ends its credit.
-pub fn Forecast.credit_at_risk(self) -> Int {
-  if @has_repaired_section() { @sections.sum(it => it.need.credit) } else { 0 }
-}
-
-// What each section's first board would cost, besides its own work and that credit.
-pub fn Forecast.setbacks(self) -> List<Size> {
-  is_credit_counted = @has_repaired_section()
-  @sections.map(it => match it.need.stage {
-    :repaired => it.need.deck_check
-    :stripped if not is_credit_counted => it.need.credit
-    else => 0
-  })
-}
-
-fn Forecast.has_repaired_section(self) -> Bool { @sections.any(it => it.need.stage == :repaired) }

@@ -90,6 +90,15 @@ spec fn under_way(section: Section, watch: Stopwatch) -> Timing? {
   Timing { chore: :strip, amount, work, is_shared: watch.is_shared }
 }
 
+pub proof fn same_paces(a: Paces, b: Paces) {
+  require pace_for(:strip, a) == pace_for(:strip, b)
+  require pace_for(:deck, a) == pace_for(:deck, b)
+  require pace_for(:board, a) == pace_for(:board, b)
+  require pace_for(:waterproof, a) == pace_for(:waterproof, b)
+  require pace_for(:shingle, a) == pace_for(:shingle, b)
+  claim a == b
+}
+
 // Of the sections, only the steps that are overdue bear on the pace.
 pub proof fn same_steps(before: Tally, after: Tally) {
   require after.timings == before.timings and after.sections.size == before.sections.size

@@ -3,6 +3,7 @@
 import ./agenda { agenda_at }
 import ./crew_plan { Addition, CrewPlan }
 import ./helpers { at }
+import ./spare_boards_promises { spare_boards_fit }
 import ./taps { Change, Tap }
 
 type Small = Int where 0 <= it <= 3

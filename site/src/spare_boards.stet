@@ -1,9 +1,48 @@
 // How many rotten boards there's time for, when a section's first can cost more than its own work.
+import ./forecast { Forecast }
 import ./pace { Pace }
+
+// How many more rotten boards could turn up, on top of this much work, without using the margin.
+// They may fall anywhere in the open sections, or in one that's yet to be opened.
+pub fn spare_boards(outlook: Forecast, work: Int) -> Int {
+  deadline = outlook.deadline else return 0
+  room = outlook.shift.work_by(deadline.second - outlook.margin) - work
+  setbacks = setbacks_in(outlook)
+  boards_within(room - setbacks.once, outlook.paces.board, setbacks.by_section)
+}
+
+// The work that rot can put back on the estimate, besides its boards' own.
+pub data Setbacks {
+  // This is lost at most once, however many boards there are.
+  once: Int,
+  // Each of these is lost to that section's first board.
+  by_section: List<Size>,
+}
+
+pub fn setbacks_in(outlook: Forecast) -> Setbacks {
+  sections = outlook.sections
+  if sections.any(it => it.need.stage == :repaired) {
+    // A board there reopens it, so its deck is checked again and every section loses its credit.
+    Setbacks {
+      once: sections.sum(it => it.need.credit),
+      by_section: sections.map(it => if it.need.stage == :repaired {
+        it.need.deck_check
+      } else {
+        0
+      }),
+    }
+  } else {
+    // Only a deck check can lose its credit, and only to a board in its own section.
+    Setbacks {
+      once: 0,
+      by_section: sections.map(it => if it.need.stage == :stripped { it.need.credit } else { 0 }),
+    }
+  }
+}
 
 // The most boards that fit in `room`, however they fall. Each takes `board`, and the first in a
 // section takes that section's setback as well.
-pub fn boards_within(room: Int, board: Pace, setbacks: [Size]) -> Int {
+fn boards_within(room: Int, board: Pace, setbacks: [Size]) -> Int {
   claim result >= 0
   claim result == 0 or always_fit(result, room, board, setbacks)
 
@@ -29,7 +68,7 @@ pub fn boards_within(room: Int, board: Pace, setbacks: [Size]) -> Int {
 }
 
 // `counts` has the boards that are marked in each section.
-pub spec fn always_fit(boards: Int, room: Int, board: Int, setbacks: [Size]) -> Bool {
+spec fn always_fit(boards: Int, room: Int, board: Int, setbacks: [Size]) -> Bool {
   every counts: [Size] {
     counts.size != setbacks.size
       or counts.sum() > boards
