@@ -1,8 +1,18 @@
 // The promises are proved of calls that return. These tests see that the calls do, on diaries that
 // run over several days, go back in time, and have taps that make no sense.
-import ./agenda { agenda_at }
+import ./advice_promises {
+  a_board_ends_later, advice_is_safe_to_take, fitting_is_finishing, rot_adds_to_estimate,
+}
+import ./agenda { Agenda, agenda_at }
 import ./crew_plan { Addition, CrewPlan }
+import ./day { Stamp }
+import ./deadline { Limits }
+import ./forecast { forecast }
 import ./helpers { at }
+import ./measurement_promises { remeasuring_keeps_boards }
+import ./move_promises { moving_keeps_bill, moving_keeps_pace }
+import ./roof { Part }
+import ./section { Lumber }
 import ./spare_boards_promises { spare_boards_fit }
 import ./taps { Change, Tap }
 
