@@ -1,8 +1,7 @@
 // Who is on the roof, and how long they have.
 import icons { Icon }
-import time
 import ./crew { max_crew }
-import ./day { Second, Stamp }
+import ./day { Second, Stamp, second_of, time_of_day }
 import ./deadline { MarginMinutes }
 import ./plan_list { PlanList }
 import ./state
@@ -72,16 +71,12 @@ fn count_in(workers: Int) {
 }
 
 view TimeField(label: Str, second: Second?, on.set: Second?) {
-  live shown = second.map(it => time.TimeOfDay.from_ms_since_midnight(it * 1000))
+  live shown = second.map(time_of_day)
 
   <div class="time">
     <label>
       {label}
-      <input
-        type="time"
-        value={@shown}
-        on.change={on.set(value.map(it => it.ms_since_midnight() / 1000))}
-      />
+      <input type="time" value={@shown} on.change={on.set(value.map(second_of))}/>
     </label>
     if second is not none {
       <button class="link" aria-label="Clear {label}" on.click={on.set(none)}>"Clear"</button>

@@ -5,7 +5,7 @@ import unicode
 import widgets/dialog
 import ./agenda { Line }
 import ./crew_plan { Addition, BreakMinutes, Staying }
-import ./day { hour }
+import ./day { hour, second_of }
 import ./second_tap
 import ./state
 import ./words
@@ -76,7 +76,7 @@ view AdditionDialog(kind: Kind, on.close) {
   var problems: List<Text> = []
 
   fn add() {
-    second = time.TimeOfDay.parse(@typed_time).map(it => it.ms_since_midnight() / 1000)
+    second = time.TimeOfDay.parse(@typed_time).map(second_of)
     addition = read_addition(kind, @typed_amount, @is_daily)
     if second is some(at) and addition is some(what) {
       state.add_to_plan(at, what)

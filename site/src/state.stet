@@ -8,7 +8,7 @@ import widgets/toasts
 import ./agenda { agenda_at }
 import ./bill { Price }
 import ./crew_plan { Addition }
-import ./day { Second, Stamp, hour }
+import ./day { Second, Stamp, hour, second_of }
 import ./deadline { Limits }
 import ./decision { Decision, Kept, Outdated, carry_out, next_job }
 import ./forecast { forecast }
@@ -68,7 +68,7 @@ task catch_up {
 fn read_clock() -> Stamp {
   moment = Clock.now()
   local = moment + (locale.utc_offset(moment) else panic("the device has a time zone"))
-  Stamp { date: time.date(local), second: time.time_of_day(local).ms_since_midnight() / 1000 }
+  Stamp { date: time.date(local), second: second_of(time.time_of_day(local)) }
 }
 
 fn kept_in(stored: Saved, is_garbled: Bool) -> Kept {

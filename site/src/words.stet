@@ -3,14 +3,12 @@ import locale
 import time
 import unicode
 import ./bill { Usd }
-import ./day { Stamp, hour, minute }
+import ./day { Stamp, hour, minute, time_of_day }
 import ./roof { letter }
 import ./taps { Change, Tap }
 
 // A time that has come is rounded down, as a watch shows it. A break may end after midnight.
-pub fn clock(second: Int) -> Text {
-  locale.time(time.TimeOfDay.from_ms_since_midnight(second % (24 * hour) * 1000))
-}
+pub fn clock(second: Int) -> Text { locale.time(time_of_day(second % (24 * hour))) }
 
 pub fn dated(at: Stamp) -> Text { "{locale.date(at.date, :month_and_day)}, {clock(at.second)}" }
 
