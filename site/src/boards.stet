@@ -54,7 +54,9 @@ pub view Boards(index: Size, section: Section) {
       index={index}
       lumber={question.lumber}
       on.answer={
-        if value is some(change) { state.record_answer(question.seen, :section(index, change)) }
+        if value is some(change) {
+          state.record(:section(index, change), asked_about: question.seen)
+        }
         @question = none
       }
     />

@@ -28,7 +28,7 @@ pub view MoveQuestion(move: Move, on.close) {
   mark = words.board_mark(move.from, move.number)
 
   fn choose(to: Size) {
-    state.record_answer(move.seen, :move_board(move.from, move.number, to))
+    state.record(:move_board(move.from, move.number, to), asked_about: move.seen)
     on.close()
   }
 

@@ -66,7 +66,7 @@ fn advance(index: Size, stage: Stage) {
     if not is_sure { return }
   }
 
-  state.record_answer(seen, :section(index, :move_to(stage)))
+  state.record(:section(index, :move_to(stage)), asked_about: seen)
 }
 
 fn prospect(index: Size) -> Text {

@@ -113,23 +113,17 @@ pub fn decide(seen: Job, decision: Decision) {
   if not change(it => carry_out(edit it, seen, decision)) { fail Outdated.roof }
 }
 
-pub fn record(tap: Tap) { record_answer(copy @job, tap) }
-
-// For a tap that follows a question. `seen` is the job as it was when that was asked.
-pub fn record_answer(seen: Job, tap: Tap) {
-  @real_now = read_clock()
-  record_entry(seen, Entry { at: @now, tap })
-}
+// If the tap answers a question, `asked_about` is the job as it was when that was asked.
+pub fn record(tap: Tap, asked_about: Job? = none) { record_now(asked_about else copy @job, tap) }
 
 // Only this stop takes a planned break.
-pub fn take_break() {
-  @real_now = read_clock()
-  took = if @tally.crew > 0 { @agenda.break_to_take(@tally.now.second) } else { none }
-  record_entry(copy @job, Entry { at: @now, tap: :crew(0), took })
-}
+pub fn take_break() { record_now(copy @job, :crew(0), is_break: true) }
 
-fn record_entry(seen: Job, entry: Entry) {
-  decide(seen, :record(entry)) catch _ {
+// Every new tap comes here, and reads the clock afresh, since `keep_time` may be seconds behind.
+fn record_now(seen: Job, tap: Tap, is_break: Bool = false) {
+  @real_now = read_clock()
+  took = if is_break and @tally.crew > 0 { @agenda.break_to_take(@tally.now.second) } else { none }
+  decide(seen, :record(Entry { at: @now, tap, took })) catch _ {
     toasts.show("That no longer applies, so nothing was recorded.")
   }
 }
