@@ -49,7 +49,7 @@ pub spec fn pace_shown_by(total: Total, unit: Int, usual: Int) -> Int {
   max(60, ((total.work + 2 * usual) * unit + amount - 1) / amount)
 }
 
-// Rule 1: the slower of the pace from all counted steps, and the pace from the unshared ones.
+// The slower of the pace from all counted steps, and the pace from the unshared ones.
 pub spec fn learned(timings: [Timing], chore: Chore, usual: Paces) -> Int {
   (unit, usual_pace) = (unit_of(chore), pace_for(chore, usual))
   max(
